@@ -1,0 +1,37 @@
+// Inputs that several modules' tests share.
+import ./traces { Reading, Trace }
+import ./units { Amount }
+
+// Makes a trace from pairs of seconds and degrees.
+pub fn trace_of(points: [(Amount, Amount)]) -> Trace {
+  points.map(((time, temperature)) => Reading { time, temperature })
+}
+
+// A generated step to the next reading. There are few temperatures, so that readings often tie
+// with each other and with a level.
+pub data Step { tenths_of_a_second: Pause, tens_of_degrees: Level }
+type Pause = Int where 1 <= it <= 5
+type Level = Int where 14 <= it <= 23
+
+pub fn trace_of_steps(steps: [Step]) -> Trace {
+  var readings: List<Reading> = [Reading { time: 0, temperature: 140 }], time: Amount = 0
+  for step in steps {
+    time += Amount.units(100 * step.tenths_of_a_second)
+    readings.push(Reading { time, temperature: Amount(10 * step.tens_of_degrees) })
+  }
+
+  readings
+}
+
+// A plain model of the temperature at a moment, in floats.
+pub fn degrees_at(trace: Trace, seconds: F64) -> F64 {
+  for i in 1..trace.size {
+    (a, b) = (trace[i - 1], trace[i])
+    if seconds <= F64(b.time) {
+      share = (seconds - F64(a.time)) / F64(b.time - a.time)
+      return F64(a.temperature) + share * F64(b.temperature - a.temperature)
+    }
+  }
+
+  F64(trace[trace.size - 1].temperature)
+}

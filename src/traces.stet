@@ -1,0 +1,138 @@
+// One probe's readings, and the phases in them. Between two readings, the temperature is taken to
+// follow a straight line.
+import ./units { Amount, Celsius, Seconds, nearest }
+
+pub data Reading { time: Seconds, temperature: Celsius }
+
+pub type Trace = List<Reading>
+  where it.size > 0 and every i in 1..it.size { it[i - 1].time < it[i].time }
+
+// A stretch of time.
+pub data Spell { start: Seconds, end: Seconds } where start <= end
+
+pub fn total_time(spells: [Spell]) -> Amount {
+  claim result.units == milliseconds_in(spells)
+
+  Amount.units(spells.sum(spell => spell.end.units - spell.start.units))
+}
+
+// Returns the position of the highest reading, or of the first one if there's a tie.
+pub fn find_peak(trace: Trace) -> Size {
+  claim result < trace.size
+  claim every reading in trace { reading.temperature <= trace[result].temperature }
+
+  trace.find_max_by(reading => reading.temperature) else panic("a trace isn't empty")
+}
+
+// Returns the millisecond at which the line from `a` to `b` is nearest to `level`.
+fn crossing(a: Reading, b: Reading, level: Celsius) -> Seconds {
+  require a.time < b.time, a.temperature != b.temperature
+  require min(a.temperature, b.temperature) <= level <= max(a.temperature, b.temperature)
+  claim a.time <= result <= b.time
+  claim {
+    rise = b.temperature.units - a.temperature.units
+    miss = (result.units - a.time.units) * rise
+      - (b.time.units - a.time.units) * (level.units - a.temperature.units)
+    2 * miss.abs() <= rise.abs()
+  }
+
+  part = (level - a.temperature).units.abs()
+  whole = (b.temperature - a.temperature).units.abs()
+  a.time + Amount.units(nearest((b.time - a.time).units * part, whole))
+}
+
+// Returns when the line from `a` to `b` is above `level`.
+fn part_above(a: Reading, b: Reading, level: Celsius) -> Spell? {
+  require a.time < b.time
+
+  match (a.temperature > level, b.temperature > level) {
+    (true, true) => Spell { start: a.time, end: b.time }
+    (true, false) => Spell { start: a.time, end: crossing(a, b, level) }
+    (false, true) => Spell { start: crossing(a, b, level), end: b.time }
+    (false, false) => none
+  }
+}
+
+// Returns when the line from `a` to `b` is from `low` to `high`.
+fn part_between(a: Reading, b: Reading, low: Celsius, high: Celsius) -> Spell? {
+  require a.time < b.time, low <= high
+
+  if max(a.temperature, b.temperature) < low or min(a.temperature, b.temperature) > high {
+    return none
+  }
+
+  if a.temperature == b.temperature { return Spell { start: a.time, end: b.time } }
+  Spell {
+    start: crossing(a, b, a.temperature.clamp(low, high)),
+    end: crossing(a, b, b.temperature.clamp(low, high)),
+  }
+}
+
+// Adds `next` to the last spell if it carries straight on from it, and otherwise starts a new one.
+fn add_spell(edit spells: List<Spell>, next: Spell) {
+  if spells.last() is some(last) and last.end == next.start {
+    spells[spells.size - 1] = Spell { start: last.start, end: next.end }
+  } else if next.start < next.end {
+    spells.push(next)
+  }
+}
+
+pub spec fn milliseconds_in(spells: [Spell]) -> Int {
+  spells.sum(spell => spell.end.units - spell.start.units)
+}
+
+// The milliseconds for which the line from `a` to `b` is above `level`.
+spec fn step_above(a: Reading, b: Reading, level: Celsius) -> Int {
+  if a.time >= b.time or max(a.temperature, b.temperature) <= level { return 0 }
+  if min(a.temperature, b.temperature) > level { return b.time.units - a.time.units }
+  crossed = crossing(a, b, level).units
+  if a.temperature > level { crossed - a.time.units } else { b.time.units - crossed }
+}
+
+// The milliseconds for which the line through the first `count` readings is above `level`.
+pub spec fn milliseconds_above(trace: [Reading], count: Int, level: Celsius) -> Int {
+  if count < 2 or count > trace.size { return 0 }
+  milliseconds_above(trace, count - 1, level)
+    + step_above(trace[count - 2], trace[count - 1], level)
+}
+
+// Returns every spell above the melting point, in order.
+pub fn molten_spells(trace: Trace, melting_point: Celsius) -> List<Spell> {
+  // No time above the melting point is left out, and none is counted twice.
+  claim milliseconds_in(result) == milliseconds_above(trace, trace.size, melting_point)
+
+  // Solder that never melted gets no credit.
+  claim if trace.all(reading => reading.temperature <= melting_point) { result.is_empty() }
+
+  var spells = List<Spell>()
+  for i in 1..trace.size {
+    invariant milliseconds_in(spells) == milliseconds_above(trace, i, melting_point)
+
+    if part_above(trace[i - 1], trace[i], melting_point) is some(part) {
+      add_spell(edit spells, part)
+    }
+  }
+
+  spells
+}
+
+// Returns every spell from `low` to `high` on the way up, which ends when the solder first melts,
+// or at the peak if it never does. Cooling through the same temperatures isn't a soak.
+pub fn soak_spells(
+  trace: Trace,
+  low: Celsius,
+  high: Celsius,
+  melting_point: Celsius,
+) -> List<Spell> {
+  require low <= high
+
+  top = trace.find_where(reading => reading.temperature > melting_point) else find_peak(trace)
+  var spells = List<Spell>()
+  for i in 0..top {
+    if part_between(trace[i], trace[i + 1], low, high) is some(part) {
+      add_spell(edit spells, part)
+    }
+  }
+
+  spells
+}

@@ -1,0 +1,49 @@
+import ./samples { Step, degrees_at, trace_of, trace_of_steps }
+
+test "time molten adds up every spell, and leaves out the dip between them" {
+  spells =
+    molten_spells(trace_of([(0, 207), (10, 227), (20, 237), (30, 197), (40, 237), (50, 187)]), 217)
+  expect spells == [Spell { start: 5, end: 25 }, Spell { start: 35, end: 44 }]
+  expect total_time(spells) == 29
+}
+
+test "resting on the melting point isn't being above it" {
+  expect molten_spells(trace_of([(0, 200), (10, 217), (20, 217), (30, 200)]), 217).is_empty()
+}
+
+test "the soak leaves out cooling, and a dip after the solder has melted" {
+  trace = trace_of([(0, 100), (100, 200), (110, 220), (120, 180), (130, 240), (200, 100)])
+  expect soak_spells(trace, 150, 200, 217) == [Spell { start: 50, end: 100 }]
+}
+
+test "the soak of a probe that never melts ends at its peak" {
+  trace = trace_of([(0, 100), (80, 180), (160, 100)])
+  expect soak_spells(trace, 150, 200, 217) == [Spell { start: 50, end: 80 }]
+}
+
+test "one step can cross the whole soak" {
+  expect soak_spells(trace_of([(0, 100), (15, 250)]), 150, 200, 217)
+    == [Spell { start: 5, end: 10 }]
+}
+
+expect find_peak(trace_of([(0, 20), (1, 240), (2, 240), (3, 20)])) == 1
+
+test "the spells agree with looking at every millisecond" (steps: List<Step>) {
+  trace = trace_of_steps(steps.first_items(12))
+  peak_time = F64(trace[find_peak(trace)].time)
+  var molten = 0, soak = 0, has_melted = false
+  for ms in 0..trace[trace.size - 1].time.units {
+    seconds = (F64(ms) + 0.5) / 1000.0
+    degrees = degrees_at(trace, seconds)
+    if degrees > 210.0 {
+      molten += 1
+      has_melted = true
+    }
+
+    if not has_melted and seconds < peak_time and 150.0 <= degrees <= 200.0 { soak += 1 }
+  }
+
+  // A crossing that's halfway through a millisecond may be counted on either side.
+  expect (total_time(molten_spells(trace, 210)).units - molten).abs() < trace.size
+  expect (total_time(soak_spells(trace, 150, 200, 210)).units - soak).abs() < trace.size
+}
