@@ -1,0 +1,73 @@
+import ./samples { Step, degrees_at, trace_of, trace_of_steps }
+import ./traces { Reading }
+
+// Warms by 2.5 degrees a second, with a reading each second.
+fn steady_ramp() -> List<Reading> {
+  List.filled_by(20, i => Reading {
+    time: Amount(i),
+    temperature: Amount.units(100_000 + 2500 * i),
+  })
+}
+
+test "one noisy sample of any size, anywhere, doesn't change a ramp's rate" {
+  var ramp = steady_ramp()
+  ramp[each(0..20)].temperature += Amount(each(-80, -3, -1, 0, 1, 3, 80))
+  expect fastest_warming(ramp, Amount.units(each(1000, 2000, 2400, 5000)))?.rate == 2.5
+}
+
+test "nor do several that are apart" {
+  var ramp = steady_ramp()
+  for index in [4, 9, 15] { ramp[index].temperature += 4 }
+  expect fastest_warming(ramp, 2)?.rate == 2.5
+}
+
+test "a short burst shows in full over a short span, and is averaged over a long one" {
+  // One degree a second, but five from 10 s to 14 s.
+  burst = List.filled_by(30, i => Reading {
+    time: Amount(i),
+    temperature: Amount(i + 4 * (i - 10).clamp(0, 4)),
+  })
+
+  expect fastest_warming(burst, 2) == Warming { spell: Spell { start: 11, end: 13 }, rate: 5 }
+  expect fastest_warming(burst, 8)?.rate == 3
+}
+
+test "the span is a time, however unevenly the readings come" {
+  trace = trace_of([(0, 20), (0.1, 20.2), (0.3, 20.6), (1.9, 23.8), (2, 24), (3.7, 27.4), (4, 28)])
+  expect fastest_warming(trace, 2)?.rate == 2
+}
+
+expect fastest_warming(trace_of([(0, 20), (1, 21), (2, 22), (3, 23)]), 2) is none
+
+test "the rate agrees with leaving out every reading in turn" (steps: List<Step>, step: Step) {
+  trace = trace_of_steps(steps.first_items(12))
+  span = Amount.units(150 * step.tenths_of_a_second)
+  var best: F64? = none
+  for reading in trace {
+    for start in [Amount(reading.time), reading.time - span] {
+      if trace.size < 4 or start < trace[1].time or start + span > trace[trace.size - 2].time {
+        continue
+      }
+
+      var rate = F64.infinity()
+      for left_out in 0..trace.size {
+        var rest: List<Reading> = copy trace
+        _ = rest.remove(left_out)
+        rate = min(
+          rate,
+          (degrees_at(rest, F64(start + span)) - degrees_at(rest, F64(start))) / F64(span),
+        )
+      }
+
+      best = max(best else rate, rate)
+    }
+  }
+
+  warming = fastest_warming(trace, span)
+  expect (warming is none) == (best is none)
+
+  // Each end, and then the rate, is rounded to a thousandth.
+  if warming is some(found) and best is some(expected) {
+    expect (F64(found.rate) - expected).abs() <= 0.001 / F64(span) + 0.0005
+  }
+}
