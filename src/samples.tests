@@ -2,6 +2,9 @@
 import ./traces { Reading, Trace }
 import ./units { Amount }
 
+pub const oven_json: Str = embed "../examples/oven.json"
+pub const solder_json: Str = embed "../examples/sac305.json"
+
 // Makes a trace from pairs of seconds and degrees.
 pub fn trace_of(points: [(Amount, Amount)]) -> Trace {
   points.map(((time, temperature)) => Reading { time, temperature })

@@ -1,0 +1,38 @@
+// An oven's zones and belt, and when a board passes through each zone.
+import json { Json }
+import ./traces { Spell }
+import ./units { Amount, Celsius, Seconds, nearest }
+
+type Positive = Amount where 0 < it <= 100_000
+type Zones = List<Zone> where not it.is_empty(), "needs at least one zone"
+
+pub data Zone { name: Text = "", length_cm: Positive, set_c: Celsius }
+pub data Oven { name: Text = "", belt_cm_per_min: Positive, zones: Zones }
+
+pub Oven is Json
+
+pub fn parse(source: [u8]) -> Oven { json.decode_strict<Oven>(source) }
+
+// The board's time in one zone.
+pub data Visit { zone: Zone, spell: Spell }
+
+// The zones in the order that the board meets them, on the log's clock.
+pub type Passage = List<Visit> where it.size > 0
+
+// Returns none if the board would still be inside after the longest time that a log can hold.
+pub fn Oven.passage(self, entry: Seconds) -> Passage? {
+  var visits = List<Visit>(), traveled: Amount = 0, start = entry
+  for zone in @zones {
+    // Each end comes from the whole distance so far, so that rounding doesn't build up.
+    traveled += zone.length_cm
+    end = try Seconds.of(
+      entry + Amount.units(nearest(traveled.units * 60_000, @belt_cm_per_min.units))
+    )
+    visits.push(Visit { zone, spell: Spell { start, end } })
+    start = end
+  }
+
+  visits
+}
+
+pub fn exit_time(passage: Passage) -> Seconds { passage[passage.size - 1].spell.end }

@@ -1,0 +1,23 @@
+import ./samples { oven_json }
+
+test "a zone's length and the belt's speed give its times" {
+  passage = parse(oven_json).passage(10) else panic("it's a short oven")
+  expect passage[0].spell == Spell { start: 10, end: 44.286 }
+  expect passage[6].spell == Spell { start: 215.714, end: 250 }
+  expect exit_time(passage) == 327.143
+}
+
+test "an oven needs a moving belt, and zones with a length" {
+  source = each(
+    `{"belt_cm_per_min": 0, "zones": [{"length_cm": 40, "set_c": 150}]}`,
+    `{"belt_cm_per_min": 70, "zones": [{"length_cm": -40, "set_c": 150}]}`,
+    `{"belt_cm_per_min": 70, "zones": []}`,
+  )
+
+  expect parse(source) fails json.Error { .. }
+}
+
+test "a belt that would take years is refused" {
+  oven = parse(`{"belt_cm_per_min": 0.001, "zones": [{"length_cm": 100000, "set_c": 150}]}`)
+  expect oven.passage(0) is none
+}
