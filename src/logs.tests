@@ -1,0 +1,48 @@
+import ./samples { trace_of }
+
+test "each column is a probe, and times count from the first row" {
+  expect parse("t, U1 ,C4\r\n1800000000,25,26.5\r\n1800000000.5, 25.25 ,27.00000000002\r\n", 2)
+    == TemperatureLog {
+      end: 0.5,
+      columns: [
+        Column { name: "U1", readings: trace_of([(0, 25), (0.5, 25.25)]) },
+        Column { name: "C4", readings: trace_of([(0, 26.5), (0.5, 27)]) },
+      ],
+    }
+}
+
+test "semicolons, decimal commas and Latin-1 are understood" {
+  log = parse(concat(["s;U1 ", [0xb0], "C\n0;25,5\n0,5;26\n"]), 2)
+  expect log.columns == [Column { name: "U1 °C", readings: trace_of([(0, 25.5), (0.5, 26)]) }]
+}
+
+test "an open circuit isn't a reading" {
+  log = parse("t,U1\n0,25\n1,{each("", "OPEN", "NaN", "-9999")}\n2,27\n", 2)
+  expect log.columns[0].readings == trace_of([(0, 25), (2, 27)])
+}
+
+test "a mistake is refused with its line" {
+  (text, line) = each(
+    ("", 1),
+    ("t\n0\n", 1),
+    ("0,25\n1,26\n", 1),
+    ("t,U1, U1\n0,25,25\n", 1),
+    ("t,U1,\n0,25,25\n", 1),
+    ("t,U1\n", 2),
+    ("t,U1\n0,2x5\n", 2),
+    ("t,U1\n0,inf\n", 2),
+    ("t,U1\nnoon,25\n", 2),
+    ("t,U1\n0,25\n1\n", 3),
+    ("t,U1\n0,25\n0,26\n", 3),
+    ("t,U1\n5,25\n4,26\n", 3),
+    ("t,U1\n0,25\n2.001,26\n", 3),
+    ("t,U1\n9e15,25\n-9e15,26\n", 3),
+  )
+
+  _ = parse(text, 2) catch e {
+    expect e.line == line
+    return
+  }
+
+  panic("it was accepted")
+}
