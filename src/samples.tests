@@ -38,3 +38,24 @@ pub fn degrees_at(trace: Trace, seconds: F64) -> F64 {
 
   F64(trace[trace.size - 1].temperature)
 }
+
+// Follows straight lines between pairs of whole seconds and degrees, with a reading each second.
+pub fn logged(corners: [(Int, Int)]) -> List<Reading> {
+  var readings: List<Reading> = [
+    Reading { time: Amount(corners[0].0), temperature: Amount(corners[0].1) },
+  ]
+  for i in 1..corners.size {
+    ((start, from), (end, to)) = (corners[i - 1], corners[i])
+    for second in start + 1..=end {
+      thousandths = 1000 * from + 1000 * (to - from) * (second - start) / (end - start)
+      readings.push(Reading { time: Amount(second), temperature: Amount.units(thousandths) })
+    }
+  }
+
+  readings
+}
+
+// Warms at 2 °C/s, soaks for 100 s, peaks at 240 °C, is molten for 69 s, and ends at 340 s.
+pub fn good_run() -> List<Reading> {
+  logged([(0, 30), (60, 150), (160, 200), (200, 240), (223, 240), (246, 217), (340, 60)])
+}
