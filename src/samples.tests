@@ -1,4 +1,8 @@
 // Inputs that several modules' tests share.
+import ./faults
+import ./ovens
+import ./probes { Setup }
+import ./solders
 import ./traces { Reading, Trace }
 import ./units { Amount }
 
@@ -58,4 +62,13 @@ pub fn logged(corners: [(Int, Int)]) -> List<Reading> {
 // Warms at 2 °C/s, soaks for 100 s, peaks at 240 °C, is molten for 69 s, and ends at 340 s.
 pub fn good_run() -> List<Reading> {
   logged([(0, 30), (60, 150), (160, 200), (200, 240), (223, 240), (246, 217), (340, 60)])
+}
+
+// The example oven and solder. The last hot zone ends at 240 s, and the board leaves at 317 s.
+pub fn example_setup() -> Setup {
+  Setup {
+    solder: solders.parse(solder_json),
+    passage: ovens.parse(oven_json).passage(0) else panic("it's a short oven"),
+    leap_rate: faults.default_leap_rate,
+  }
 }

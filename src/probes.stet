@@ -1,0 +1,115 @@
+// Decides whether a probe is usable, and takes its four measurements if it is.
+import ./faults { Fault }
+import ./limits { Kind, Measurement }
+import ./logs { Column }
+import ./ovens { Passage }
+import ./rates { Warming }
+import ./solders { Rate, Solder }
+import ./traces { Reading, Spell, Trace, milliseconds_above, total_time }
+import ./units { Amount, Seconds }
+
+// All that's known about a run, apart from its temperatures.
+pub data Setup { solder: Solder, passage: Passage, leap_rate: Rate }
+
+// The phases that were found on a trace. There's a measurement of each Kind, in order.
+pub data Profile {
+  warming: Warming,
+  soak: List<Spell>,
+  peak: Reading,
+  molten: List<Spell>,
+  measurements: [Measurement; 4],
+}
+
+// A probe has a profile if it's usable. It has a fault too if it came loose when its work was done.
+pub data Probe {
+  name: Text,
+  readings: List<Reading>,
+  spikes: List<Reading>,
+  fault: Fault?,
+  profile: Profile?,
+} where fault is not none or profile is not none
+
+// Whether the solder may have been molten at some time after `last`.
+fn may_melt_after(last: Reading, setup: Setup) -> Bool {
+  last.temperature > setup.solder.melting_c
+    or setup.passage.any(
+      visit => visit.spell.end > last.time and visit.zone.set_c > setup.solder.melting_c
+    )
+}
+
+// Returns none if the trace is too short to have a rate.
+pub fn measure(trace: Trace, setup: Setup) -> Profile? {
+  claim if result is some(profile) {
+    solder = setup.solder
+    [warming, soak, peak, molten] = profile.measurements
+    warming.value == profile.warming.rate
+      and soak.value.units == traces.milliseconds_in(profile.soak)
+      and trace.any(reading => reading.temperature == peak.value)
+      and trace.all(reading => reading.temperature <= peak.value)
+      and molten.value.units == milliseconds_above(trace, trace.size, solder.melting_c)
+      and profile.measurements.all(each => each.allowed == solder.allowed(each.kind))
+  }
+
+  // A part that got too hot, never got hot enough or was still molten at the end misses a limit.
+  claim if result is some(profile) and profile.measurements.all(each => each.is_met()) {
+    trace.all(reading => reading.temperature <= setup.solder.peak.max_c)
+      and trace.any(reading => reading.temperature >= setup.solder.peak.min_c)
+      and trace[trace.size - 1].temperature <= setup.solder.melting_c
+  }
+
+  solder = setup.solder
+  warming = try rates.fastest_warming(trace, solder.warming.span_s)
+  soak = traces.soak_spells(trace, solder.soak.from_c, solder.soak.to_c, solder.melting_c)
+  peak = trace[traces.find_peak(trace)]
+  molten = traces.molten_spells(trace, solder.melting_c)
+  measurements = [
+    measurement(solder, :warming, warming.rate),
+    measurement(
+      solder,
+      :soak,
+      total_time(soak),
+      is_partial: trace[0].temperature > solder.soak.from_c,
+    ),
+    measurement(solder, :peak, peak.temperature),
+    measurement(
+      solder,
+      :molten,
+      total_time(molten),
+      is_partial: may_melt_after(trace[trace.size - 1], setup),
+    ),
+  ]
+
+  Profile { warming, soak, peak, molten, measurements }
+}
+
+fn measurement(solder: Solder, kind: Kind, value: Amount, is_partial: Bool = false) -> Measurement {
+  Measurement { kind, value, allowed: solder.allowed(kind), is_partial }
+}
+
+// Returns the readings to judge a probe by, which are none at all if it came loose. One that was
+// pulled off after the run is judged on what came before, or that would hide its failures.
+fn usable_readings(believed: [Reading], fault: Fault?, setup: Setup) -> List<Reading> {
+  some(found) = fault else return copy believed
+  before = believed.filter(reading => reading.time <= found.time)
+  last = before.last() else return []
+  is_done =
+    found.time >= ovens.exit_time(setup.passage) and last.temperature <= setup.solder.melting_c
+  if is_done { before } else { [] }
+}
+
+pub fn examine(column: Column, log_end: Seconds, setup: Setup) -> Probe {
+  claim result.name == column.name
+
+  // A probe that came loose in the oven is never measured.
+  claim if result.fault is some(fault) and fault.time < ovens.exit_time(setup.passage) {
+    result.profile is none
+  }
+
+  sifted = faults.sift(column.readings, setup.leap_rate)
+  var fault =
+    faults.find_fault(column.readings, log_end, setup.solder.warming.span_s, setup.leap_rate)
+  usable = usable_readings(sifted.believed, fault, setup)
+  profile = if usable.is_empty() { none } else { measure(usable, setup) }
+  if profile is none and fault is none { fault = Fault { sign: :too_few_readings, time: 0 } }
+  Probe { name: column.name, readings: column.readings, spikes: sifted.spikes, fault, profile }
+}

@@ -1,0 +1,77 @@
+import ./samples { example_setup, good_run, logged }
+
+fn examined(readings: [Reading]) -> Probe {
+  examine(
+    Column { name: "U1", readings: copy readings },
+    readings[readings.size - 1].time,
+    example_setup(),
+  )
+}
+
+fn values(probe: Probe) -> List<Amount> {
+  profile = probe.profile else return []
+  profile.measurements.map(each => each.value)
+}
+
+fn missed(probe: Probe) -> List<Kind> {
+  profile = probe.profile else panic("the probe is usable")
+  profile.measurements.filter(each => not each.is_met()).map(each => each.kind)
+}
+
+test "a good run's measurements" {
+  expect values(examined(good_run())) == [2, 100, 240, 69]
+  expect missed(examined(good_run())).is_empty()
+}
+
+test "two spells that are each short enough are too long together" {
+  probe = examined(logged([
+    (0, 30),
+    (60, 150),
+    (160, 200),
+    (180, 240),
+    (226, 217),
+    (230, 213),
+    (234, 217),
+    (257, 240),
+    (280, 217),
+    (340, 60),
+  ]))
+  expect values(probe)[3] == 103.5
+  expect missed(probe) == [:molten]
+}
+
+test "a spike doesn't lift a cold peak into range" {
+  var readings =
+    logged([(0, 30), (60, 150), (160, 200), (190, 230), (233, 230), (246, 217), (340, 60)])
+  readings[210].temperature = 245
+  expect values(examined(readings))[2] == 230
+  expect examined(readings).spikes == [readings[210]]
+}
+
+test "a log that misses part of a phase can't meet that limit" {
+  expect missed(examined(good_run()[..244])) == [:molten]
+
+  // It's solid at the end, but still in a zone that could melt it again.
+  expect missed(examined(logged([(0, 30), (60, 150), (130, 200), (150, 240), (210, 210)])))
+    == [:molten]
+
+  // It's already soaking at the start.
+  expect missed(examined(logged([(0, 160), (80, 200), (120, 240), (166, 217), (340, 60)])))
+    == [:soak]
+}
+
+test "a probe that comes loose in the oven isn't measured" {
+  var readings = good_run()
+  for edit reading in readings[281..] { reading.temperature = 60 }
+  expect examined(readings).fault == Fault { sign: :leap, time: 280 }
+  expect examined(readings).profile is none
+}
+
+test "a probe that's pulled off after the oven is still judged" {
+  var readings = good_run()
+  for edit reading in readings[326..] { reading.temperature = 25 }
+  expect examined(readings).fault == Fault { sign: :leap, time: 325 }
+  expect values(examined(readings)) == [2, 100, 240, 69]
+}
+
+expect examined(logged([(0, 30), (3, 45)])).fault == Fault { sign: :too_few_readings, time: 0 }
