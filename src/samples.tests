@@ -1,5 +1,7 @@
 // Inputs that several modules' tests share.
+import ./boards { Board }
 import ./faults
+import ./logs { Column, TemperatureLog }
 import ./ovens
 import ./probes { Setup }
 import ./solders
@@ -71,4 +73,29 @@ pub fn example_setup() -> Setup {
     passage: ovens.parse(oven_json).passage(0) else panic("it's a short oven"),
     leap_rate: faults.default_leap_rate,
   }
+}
+
+// Like `good_run`, but with another peak.
+pub fn run_with_peak(peak: Int) -> List<Reading> {
+  logged([
+    (0, 30),
+    (60, 150),
+    (160, 200),
+    (177, 217),
+    (200, peak),
+    (223, peak),
+    (246, 217),
+    (340, 60),
+  ])
+}
+
+// Overheats, but only after it has come loose at 100 s.
+pub fn loose_run() -> List<Reading> {
+  logged([(0, 30), (60, 150), (100, 170), (101, 215), (200, 270), (340, 60)])
+}
+
+// Each run has to end at 340 s.
+pub fn board_of(runs: [(Str, List<Reading>)]) -> Board {
+  columns = runs.map(((name, readings)) => Column { name, readings })
+  boards.examine(TemperatureLog { end: 340, columns }, example_setup())
 }

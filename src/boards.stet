@@ -1,0 +1,91 @@
+// The verdict on a whole board, and its tightest measurement.
+import ./limits { Measurement }
+import ./logs { TemperatureLog }
+import ./probes { Probe, Setup }
+import ./units { Seconds }
+
+pub data Board { setup: Setup, log_end: Seconds, probes: List<Probe> }
+
+pub fn examine(log: TemperatureLog, setup: Setup) -> Board {
+  // No probe is left out.
+  claim result.probes.size == log.columns.size
+  claim every index, column in log.columns { result.probes[index].name == column.name }
+
+  Board {
+    setup,
+    log_end: log.end,
+    probes: log.columns.map(column => probes.examine(column, log.end, setup)),
+  }
+}
+
+// A measurement, and the position of the probe that it's from.
+pub data Finding { probe: Size, measurement: Measurement }
+
+// Returns every measurement of every usable probe.
+pub fn Board.findings(self) -> List<Finding> {
+  claim every index, probe in @probes {
+    if probe.profile is some(profile) {
+      every measurement in profile.measurements {
+        result.has(Finding { probe: index, measurement })
+      }
+    }
+  }
+
+  claim every finding in result {
+    @probes[finding.probe].profile is some(profile)
+      and profile.measurements.has(finding.measurement)
+  }
+
+  var findings = List<Finding>()
+  for index, probe in @probes {
+    profile = probe.profile else continue
+    for measurement in profile.measurements { findings.push(Finding { probe: index, measurement }) }
+  }
+
+  findings
+}
+
+pub fn Board.passes(self) -> Bool {
+  claim result
+    == ((any probe in @probes { probe.profile is not none }) and every probe in @probes {
+      if probe.profile is some(profile) {
+        every each in profile.measurements {
+          not each.is_partial
+            and each.value <= each.allowed.max
+            and each.value >= (each.allowed.min else each.value)
+        }
+      }
+    })
+
+  @probes.any(probe => probe.profile is not none)
+    and @probes.all(
+      probe => probe.profile is not some(profile) or profile.measurements.all(each => each.is_met())
+    )
+}
+
+// Returns the measurement with the least margin, or the first of them if there's a tie.
+pub fn tightest_of(findings: [Finding]) -> Finding? {
+  claim (result is none) == findings.is_empty()
+  claim if result is some(tightest) {
+    findings.has(tightest) and every other in findings {
+      not other.measurement.margin().is_tighter_than(tightest.measurement.margin())
+    }
+  }
+
+  // The chart never points to a good measurement while another is out of range.
+  claim if result is some(tightest)
+      and tightest.measurement.allowed.has(tightest.measurement.value) {
+    every other in findings { other.measurement.allowed.has(other.measurement.value) }
+  }
+
+  var tightest = try findings.first()
+  for finding in findings {
+    if finding.measurement.margin().is_tighter_than(tightest.measurement.margin()) {
+      tightest = finding
+    }
+  }
+
+  tightest
+}
+
+pub fn Board.tightest(self) -> Finding? { tightest_of(@findings()) }
