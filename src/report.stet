@@ -1,0 +1,47 @@
+// The verdict and the measurements as plain text.
+import unicode
+import ./boards { Board }
+import ./limits { Kind, Measurement }
+import ./wording
+
+// A measurement that misses its limit is marked with a "!".
+fn cell(measurement: Measurement) -> Text {
+  "{if measurement.is_met() { "" } else { "! " }}{wording.value(measurement)} {measurement.kind.unit}"
+}
+
+fn measurement_table(board: Board) -> Text {
+  var rows: List<List<Text>> = [["probe"], ["allowed"]]
+  for kind in Kind.all {
+    rows[0].push(kind.title)
+    rows[1].push(wording.range(board.setup.solder.allowed(kind), kind))
+  }
+
+  for probe in board.probes {
+    var row: List<Text> = [probe.name]
+    row.extend(
+      if probe.profile is some(profile) {
+        profile.measurements.map(cell)
+      } else {
+        List.filled(Kind.all.size, Text("loose"))
+      }
+    )
+    rows.push(row)
+  }
+
+  unicode.format_table(rows, [:left, :right, :right, :right, :right])
+}
+
+pub fn text(board: Board) -> Text {
+  var out = "{wording.verdict(board)}: {wording.reason(board)}"
+  if wording.loose_names(board) is some(names) { out.add(" {names}") }
+  out.add("\n\n{measurement_table(board)}\n")
+  if board.tightest() is some(tightest) {
+    out.add("Tightest: {wording.finding(board, tightest)}.\n")
+  }
+
+  for probe in board.probes {
+    for note in wording.notes(probe) { out.add("{note}\n") }
+  }
+
+  out
+}

@@ -1,0 +1,18 @@
+import ./samples { board_of, good_run, loose_run, run_with_peak }
+
+test "the report marks what failed, and names the tightest and the loose" {
+  board = board_of([("U1", good_run()), ("C4", run_with_peak(253)), ("J2", loose_run())])
+  expect text(board) == """
+    FAIL: 1 of 8 measurements misses its limit. Loose, and not judged: J2.
+
+    probe    warming rate    soak time           peak  time molten
+    allowed  up to 3 °C/s  60 to 120 s  235 to 250 °C   45 to 90 s
+    U1          2.00 °C/s      100.0 s       240.0 °C       69.0 s
+    C4          2.00 °C/s      100.0 s     ! 253.0 °C       69.0 s
+    J2              loose        loose          loose        loose
+
+    Tightest: C4, peak 253.0 °C, 3.0 °C over the maximum of 250 °C.
+    J2 came loose at 100 s: its temperature leapt faster than a part's can. It isn't judged.
+
+    """
+}

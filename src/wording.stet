@@ -1,0 +1,127 @@
+// The numbers and sentences that the report and the chart share.
+import ./boards { Board, Finding }
+import ./limits { Kind, Measurement, Range }
+import ./probes { Probe }
+import ./units { Amount, brief }
+
+// Whether `a` and `b` are both below `limit`, both on it or both above it.
+fn is_same_side(a: Amount, b: Amount, limit: Amount) -> Bool {
+  (a < limit) == (b < limit) and (a > limit) == (b > limit)
+}
+
+// Returns the value as it's shown, and its decimal places. It gets more than usual if rounding
+// would move it onto a limit or across one.
+fn rounded(measurement: Measurement) -> (Amount, Int) {
+  claim measurement.allowed.has(result.0) == measurement.allowed.has(measurement.value)
+
+  Measurement { value, allowed, .. } = measurement
+  for places in measurement.kind.places..Amount.places {
+    near = value.round(places, :half_up) else panic("a measurement is far from overflowing")
+    if is_same_side(near, value, allowed.low()) and is_same_side(near, value, allowed.max) {
+      return (near, places)
+    }
+  }
+
+  (value, Amount.places)
+}
+
+fn with_places(amount: Amount, places: Int) -> Text {
+  text = amount.text()
+  text[..text.size - (Amount.places - places)]
+}
+
+pub fn value(measurement: Measurement) -> Text {
+  (amount, places) = rounded(measurement)
+  "{if measurement.is_partial { "≥ " } else { "" }}{with_places(amount, places)}"
+}
+
+pub fn range(allowed: Range, kind: Kind) -> Text {
+  some(least) = allowed.min else return "up to {brief(allowed.max)} {kind.unit}"
+  "{brief(least)} to {brief(allowed.max)} {kind.unit}"
+}
+
+// Says how far a measurement is from its nearest limit, as in "1.5 s under the maximum of 90 s".
+pub fn margin(measurement: Measurement) -> Text {
+  nearest = measurement.margin()
+  (amount, places) = rounded(measurement)
+  unit = measurement.kind.unit
+  limit = "the {nearest.side.name} of {brief(nearest.limit)} {unit}"
+  if amount == nearest.limit { return "right on {limit}" }
+  distance = (amount - nearest.limit).abs()
+  digits = if distance.round(places, :down) == distance {
+    with_places(distance, places)
+  } else {
+    brief(distance)
+  }
+
+  "{digits} {unit} {if amount > nearest.limit { "over" } else { "under" }} {limit}"
+}
+
+pub fn finding(board: Board, found: Finding) -> Text {
+  measurement = found.measurement
+  "{board.probes[found.probe].name}, {measurement.kind.title} {value(measurement)} {measurement.kind.unit}, {margin(measurement)}"
+}
+
+pub fn verdict(board: Board) -> Str {
+  if board.passes() { "PASS" } else { "FAIL" }
+}
+
+// Gives the reason for the verdict.
+pub fn reason(board: Board) -> Text {
+  usable = board.probes.count(probe => probe.profile is not none)
+  missed = board.findings().count(found => not found.measurement.is_met())
+  if usable == 0 { return "No probe is usable." }
+  if missed > 0 {
+    return "{missed} of {board.findings().size} measurements {if missed == 1 { "misses its limit" } else { "miss their limits" }}."
+  }
+
+  if usable == 1 {
+    "The one usable probe meets every limit."
+  } else {
+    "All {usable} usable probes meet every limit."
+  }
+}
+
+// Names the probes that weren't judged, if there are any.
+pub fn loose_names(board: Board) -> Text? {
+  names = board.probes.filter(probe => probe.profile is none).map(probe => probe.name)
+  if names.is_empty() { none } else { "Loose, and not judged: {names.join(", ")}." }
+}
+
+// Returns a sentence for each thing about a probe that its numbers don't show.
+pub fn notes(probe: Probe) -> List<Text> {
+  var sentences = List<Text>()
+  if probe.fault is some(fault) {
+    when = if fault.time > 0 { " at {brief(fault.time)} s" } else { "" }
+    outcome = if probe.profile is none {
+      "It isn't judged."
+    } else {
+      "That was after the oven, so it's still judged."
+    }
+
+    sentences.push("{probe.name} came loose{when}: {fault.sign.meaning}. {outcome}")
+  }
+
+  profile = probe.profile else return sentences
+  if probe.spikes.first() is some(spike) {
+    which = if probe.spikes.size == 1 {
+      "a spike"
+    } else {
+      "{probe.spikes.size} spikes, starting with one"
+    }
+
+    sentences.push(
+      "{probe.name} had {which} of {brief(spike.temperature)} °C at {brief(spike.time)} s, left out as noise."
+    )
+  }
+
+  for measurement in profile.measurements {
+    if measurement.is_partial {
+      sentences.push(
+        "The log doesn't cover all of the {measurement.kind.title} of {probe.name}, so that can't pass."
+      )
+    }
+  }
+
+  sentences
+}
