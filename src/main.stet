@@ -1,4 +1,4 @@
-// reflow LOG --oven FILE --solder FILE
+// reflow LOG --oven FILE --solder FILE [--out FILE]
 //
 // Exits with 0 if the board passes, 1 if it fails, and 2 if there's no verdict.
 import cli
@@ -6,6 +6,7 @@ import io
 import json
 import system
 import ./boards { Board }
+import ./chart/page
 import ./faults
 import ./logs
 import ./ovens
@@ -19,6 +20,7 @@ data Options {
   log: cli.File,  // CSV with a column of seconds, and a column of °C for each probe
   oven: cli.File,  // JSON with the oven's zones and belt speed
   solder: cli.File,  // JSON with the solder's limits
+  out: cli.File?,  // where to save the chart, as SVG
   entry: Seconds = 0,  // seconds from the log's first row until the board entered the oven
   leap_rate: Rate = faults.default_leap_rate,  // a probe that moves faster, in °C/s, is loose
 }
@@ -48,7 +50,7 @@ fn read_setup(options: Options) -> Setup {
     fail Refusal { message: "--leap-rate has to be above the solder's max_c_per_s" }
   }
 
-  Setup { solder, passage, leap_rate: options.leap_rate }
+  Setup { solder, oven, passage, leap_rate: options.leap_rate }
 }
 
 fn read_board(options: Options) -> Board {
@@ -61,9 +63,20 @@ fn read_board(options: Options) -> Board {
   boards.examine(log, setup)
 }
 
+fn save_chart(board: Board, out: cli.File, options: Options) {
+  for input in [options.log, options.oven, options.solder] {
+    if io.is_same_file(input.path(), out.path()) {
+      fail Refusal { message: "--out would overwrite {input}" }
+    }
+  }
+
+  io.save_or_print(out.path(), add => add(page.svg(board)))
+}
+
 // Returns whether the board passes.
 fn run(options: Options) -> Bool {
   board = read_board(options)
+  if options.out is some(out) { save_chart(board, out, options) }
   io.write_stdout(report.text(board))
   board.passes()
 }

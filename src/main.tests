@@ -1,5 +1,5 @@
 // These tests run the real main on a simulated machine.
-import server/scenarios { CommandResult, run_command, write_file }
+import server/scenarios { CommandResult, read_file, run_command, write_file }
 import ./samples { oven_json, solder_json }
 
 const good_csv: Str = embed "../examples/good.csv"
@@ -67,5 +67,21 @@ test "input that can't be used gets no verdict" with scenarios {
     expect reflow("log") == refusal(`log: line 3: "hot" isn't a temperature`)
     write_file("solder", solder_json.replace(`"span_s": 2`, `"span_s": 0`))
     expect reflow("good") == refusal("solder: warming.span_s: must be more than 0")
+  })
+}
+
+test "the chart is saved whether the board passes or fails" with scenarios {
+  with_tool(() => {
+    expect reflow("good --out chart.svg").exit_code == 0
+    expect (read_file("chart.svg") else "").contains(">PASS</text>")
+    expect reflow("bad --out chart.svg").exit_code == 1
+    expect (read_file("chart.svg") else "").contains(">FAIL</text>")
+  })
+}
+
+test "the chart never replaces an input" with scenarios {
+  with_tool(() => {
+    expect reflow("good --out ./good") == refusal("--out would overwrite good")
+    expect read_file("good") == good_csv
   })
 }

@@ -2,17 +2,19 @@
 import ./faults { Fault }
 import ./limits { Kind, Measurement }
 import ./logs { Column }
-import ./ovens { Passage }
+import ./ovens { Oven, Passage }
 import ./rates { Warming }
 import ./solders { Rate, Solder }
 import ./traces { Reading, Spell, Trace, milliseconds_above, total_time }
 import ./units { Amount, Seconds }
 
 // All that's known about a run, apart from its temperatures.
-pub data Setup { solder: Solder, passage: Passage, leap_rate: Rate }
+pub data Setup { solder: Solder, oven: Oven, passage: Passage, leap_rate: Rate }
 
-// The phases that were found on a trace. There's a measurement of each Kind, in order.
+// The readings that a probe is judged by, and the phases in them. There's a measurement of each
+// Kind, in order.
 pub data Profile {
+  trace: Trace,
   warming: Warming,
   soak: List<Spell>,
   peak: Reading,
@@ -79,7 +81,7 @@ pub fn measure(trace: Trace, setup: Setup) -> Profile? {
     ),
   ]
 
-  Profile { warming, soak, peak, molten, measurements }
+  Profile { trace, warming, soak, peak, molten, measurements }
 }
 
 fn measurement(solder: Solder, kind: Kind, value: Amount, is_partial: Bool = false) -> Measurement {

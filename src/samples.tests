@@ -68,9 +68,11 @@ pub fn good_run() -> List<Reading> {
 
 // The example oven and solder. The last hot zone ends at 240 s, and the board leaves at 317 s.
 pub fn example_setup() -> Setup {
+  oven = ovens.parse(oven_json)
   Setup {
     solder: solders.parse(solder_json),
-    passage: ovens.parse(oven_json).passage(0) else panic("it's a short oven"),
+    oven,
+    passage: oven.passage(0) else panic("it's a short oven"),
     leap_rate: faults.default_leap_rate,
   }
 }

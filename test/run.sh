@@ -27,6 +27,10 @@ LC_ALL=C awk 'BEGIN {
   }
 }' > log.csv
 
-"$PROGRAM" log.csv --oven oven.json --solder solder.json > report
+"$PROGRAM" log.csv --oven oven.json --solder solder.json --out chart.svg > report
 grep -q '^PASS: All 12 usable probes' report
 grep -q '^P12  *1.00 °C/s  *50.0 s  *246.0 °C  *58.0 s$' report
+
+# The chart is whole, and doesn't grow with the number of rows.
+test "$(tail -n 1 chart.svg)" = '</svg>'
+test "$(wc -c < chart.svg)" -lt 400000

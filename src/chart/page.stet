@@ -1,0 +1,88 @@
+// The whole chart: its panels, one above another, in an SVG file.
+import markup
+import unicode
+import /src/boards { Board }
+import /src/probes { Setup }
+import /src/units { brief }
+import /src/wording
+import ./curves
+import ./drawing { Panel, box, label, margin, page_width, plot_left, plot_right, px }
+
+const style: Html = embed "style.html"
+
+// Breaks a sentence into lines that fit beside the left column.
+fn wrapped(sentence: Str) -> List<Text> {
+  var lines = List<Text>()
+  for word in unicode.words(sentence) {
+    if lines.last() is some(last)
+        and drawing.text_width("{last} {word}") <= plot_right - plot_left {
+      lines[lines.size - 1].add(" {word}")
+    } else {
+      lines.push(drawing.shorten(word, plot_right - plot_left))
+    }
+  }
+
+  lines
+}
+
+fn paragraphs(sentences: [Text]) -> Panel {
+  var parts = List<Html>(), y = 0.0
+  for text_line in sentences.flat_map(sentence => wrapped(sentence)) {
+    y += 18.0
+    parts.push(label(plot_left, y, "", text_line))
+  }
+
+  Panel { body: Html.join(parts), height: y + 16.0 }
+}
+
+fn conditions(board: Board) -> Text {
+  Setup { oven, solder, .. } = board.setup
+  facts: List<Text> = [
+    oven.name,
+    "belt at {brief(oven.belt_cm_per_min)} cm/min",
+    solder.name,
+    "rates over {brief(solder.warming.span_s)} s",
+  ]
+
+  "Oven profile: {facts.filter(fact => not fact.is_empty()).join(", ")}."
+}
+
+fn heading(board: Board) -> Panel {
+  var sentences = List<Text>()
+  if board.tightest() is some(tightest) {
+    sentences.push("Tightest: {wording.finding(board, tightest)}.")
+  }
+
+  if wording.loose_names(board) is some(names) { sentences.push(names) }
+  sentences.push(conditions(board))
+  details = paragraphs(sentences)
+  body = Html.join([
+    box(margin, 24.0, plot_left - 24.0, 80.0, if board.passes() { "passed" } else { "failed" }),
+    label(plot_left / 2.0, 61.0, "verdict middle", wording.verdict(board)),
+    label(plot_left, 39.0, "title", wording.reason(board)),
+    lowered(details, 42.0),
+  ])
+
+  Panel { body, height: max(details.height + 42.0, 100.0) }
+}
+
+fn lowered(panel: Panel, by_pixels: F64) -> Html {
+  "<g transform='translate(0 {px(by_pixels)})'>\n{panel.body}</g>\n"
+}
+
+pub fn svg(board: Board) -> Text {
+  notes = paragraphs(board.probes.flat_map(wording.notes))
+  var parts = List<Html>(), height = 0.0
+  for panel in [heading(board), curves.panel(board), notes] {
+    parts.push(lowered(panel, height))
+    height += panel.height
+  }
+
+  page: Html = """
+    <svg xmlns='http://www.w3.org/2000/svg' width='{px(page_width)}' height='{px(height)}' viewBox='0 0 {px(page_width)} {px(height)}' role='img'>
+    <title>{wording.verdict(board)}: {wording.reason(board)}</title>
+    {style}{box(0.0, 0.0, page_width, height, "paper")}{parts}</svg>
+
+    """
+  page.xml()
+}

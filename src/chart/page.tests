@@ -1,0 +1,30 @@
+import /src/samples { board_of, good_run, loose_run, run_with_peak }
+
+test "the chart has the verdict, the zones and a curve for each probe" {
+  chart = svg(board_of([("U1", good_run()), ("C4", run_with_peak(253)), ("J2", loose_run())]))
+  expect chart.contains(">FAIL</text>")
+  expect chart.count("class='tab'") == 9
+  expect chart.count("class='curve'") == 2
+  expect chart.count("class='curve loose'") == 1
+  expect chart.contains(">J2 came loose</text>")
+}
+
+test "a peak is drawn at its time and temperature" {
+  // 340 s take 1,000 pixels from 176, and 270 °C take 390 pixels up from 432.
+  expect svg(board_of([("U1", good_run())])).contains("<circle cx='764.2' cy='85.3' r='4.5'")
+}
+
+test "a name can't add markup" {
+  chart = svg(board_of([("<script>&", good_run())]))
+  expect chart.contains("&lt;script&gt;&amp;") and not chart.contains("<script")
+}
+
+test "a board with no readings at all is still drawn" {
+  expect svg(board_of([("U1", [])])).contains(">No probe is usable.</text>")
+}
+
+test "a long sentence is wrapped, and loses no words" {
+  sentence = List.filled(60, "probe").join(" ")
+  expect wrapped(sentence).size == 3
+  expect wrapped(sentence).join(" ") == sentence
+}
