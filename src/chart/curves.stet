@@ -189,7 +189,7 @@ pub fn panel(board: Board) -> Panel {
   ]
 
   for index, probe in board.probes {
-    parts.push(usable_part(probe, drawing.probe_color(index), axes))
+    parts.push(usable_part(probe, drawing.probe_color(probe, index), axes))
   }
 
   for probe in board.probes { parts.push(loose_part(probe, axes)) }

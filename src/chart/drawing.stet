@@ -1,6 +1,7 @@
 // The page's measurements and colors, and the shapes that all its panels use.
 import markup
 import unicode
+import /src/probes { Probe }
 import /src/units { Amount }
 
 pub const page_width = 1200.0
@@ -14,7 +15,9 @@ pub data Panel { body: Html, height: F64 }
 // The style sheet has this many colors for probes.
 const probe_colors = 10
 
-pub fn probe_color(index: Size) -> Text { "probe-{index % probe_colors}" }
+pub fn probe_color(probe: Probe, index: Size) -> Text {
+  if probe.profile is none { "gray" } else { "probe-{index % probe_colors}" }
+}
 
 pub fn px(coordinate: F64) -> Text { coordinate.to_fixed(1).without_trailing_zeros() }
 
@@ -81,6 +84,14 @@ pub fn polyline(points: [Point], class: Str) -> Html {
 // `color` is a class that sets the color for the styles that use `currentColor`.
 pub fn group(color: Str, tooltip: Str, parts: [Html]) -> Html {
   "<g class='{color}'><title>{tooltip}</title>\n{Html.join(parts)}</g>\n"
+}
+
+// A probe's name in the left column, after a sample of its curve.
+pub fn name_tag(probe: Probe, y: F64) -> Html {
+  Html.join([
+    line(margin, y, margin + 16.0, y, if probe.profile is none { "curve loose" } else { "swatch" }),
+    label(margin + 22.0, y + 4.0, "", shorten(probe.name, plot_left - margin - 28.0)),
+  ])
 }
 
 expect Scale { low: 0, high: 340, from: 0.0, to: 1.0 }.ticks(4) == [0, 100, 200, 300]

@@ -5,13 +5,30 @@ test "the chart has the verdict, the zones and a curve for each probe" {
   expect chart.contains(">FAIL</text>")
   expect chart.count("class='tab'") == 9
   expect chart.count("class='curve'") == 2
-  expect chart.count("class='curve loose'") == 1
+  expect chart.count("<polyline") == 3
   expect chart.contains(">J2 came loose</text>")
 }
 
 test "a peak is drawn at its time and temperature" {
   // 340 s take 1,000 pixels from 176, and 270 °C take 390 pixels up from 432.
   expect svg(board_of([("U1", good_run())])).contains("<circle cx='764.2' cy='85.3' r='4.5'")
+}
+
+test "a lane shows each molten spell at its time" {
+  twice = samples.logged([
+    (0, 30),
+    (170, 217),
+    (187, 234),
+    (204, 217),
+    (221, 200),
+    (238, 217),
+    (255, 234),
+    (272, 217),
+    (340, 60),
+  ])
+  chart = svg(board_of([("U1", twice)]))
+  expect chart.contains("<rect x='676' y='5' width='100' height='14' class='molten'/>")
+  expect chart.contains("<rect x='876' y='5' width='100' height='14' class='molten'/>")
 }
 
 test "a name can't add markup" {

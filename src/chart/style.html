@@ -28,6 +28,11 @@ text { font: 12px Inter, "Segoe UI", Helvetica, Arial, sans-serif; fill: #1f2733
 .cross { stroke: #1f2733; stroke-width: 2.2; stroke-linecap: round }
 .mark { fill: currentColor; stroke: #fff; stroke-width: 1.2 }
 .spike { fill: #fff; stroke: currentColor; stroke-width: 1.5 }
+.swatch { stroke: currentColor; stroke-width: 4; stroke-linecap: round }
+.lane { stroke: currentColor; stroke-opacity: .6 }
+.soaking { fill: #f0cd6e }
+.molten { fill: #ec8a55 }
+.steepest { fill: #1f2733 }
 .probe-0 { color: #0b6bcb }
 .probe-1 { color: #e08600 }
 .probe-2 { color: #00917a }
