@@ -77,8 +77,16 @@ pub fn dot(x: F64, y: F64, radius: F64, class: Str) -> Html {
 
 pub data Point { x: F64, y: F64 }
 
+fn point_list(points: [Point]) -> Text {
+  points.map(point => "{px(point.x)},{px(point.y)}").join(" ")
+}
+
 pub fn polyline(points: [Point], class: Str) -> Html {
-  "<polyline points='{points.map(point => "{px(point.x)},{px(point.y)}").join(" ")}' class='{class}'/>\n"
+  "<polyline points='{point_list(points)}' class='{class}'/>\n"
+}
+
+pub fn polygon(points: [Point], class: Str) -> Html {
+  "<polygon points='{point_list(points)}' class='{class}'/>\n"
 }
 
 // `color` is a class that sets the color for the styles that use `currentColor`.

@@ -7,6 +7,7 @@ import /src/units { brief }
 import /src/wording
 import ./curves
 import ./drawing { Panel, box, label, margin, page_width, plot_left, plot_right, px }
+import ./gauges
 import ./phases
 
 const style: Html = embed "style.html"
@@ -74,7 +75,13 @@ fn lowered(panel: Panel, by_pixels: F64) -> Html {
 pub fn svg(board: Board) -> Text {
   notes = paragraphs(board.probes.flat_map(wording.notes))
   var parts = List<Html>(), height = 0.0
-  for panel in [heading(board), curves.panel(board), phases.panel(board), notes] {
+  for panel in [
+    heading(board),
+    curves.panel(board),
+    phases.panel(board),
+    gauges.panel(board),
+    notes,
+  ] {
     parts.push(lowered(panel, height))
     height += panel.height
   }

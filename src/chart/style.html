@@ -31,8 +31,13 @@ text { font: 12px Inter, "Segoe UI", Helvetica, Arial, sans-serif; fill: #1f2733
 .swatch { stroke: currentColor; stroke-width: 4; stroke-linecap: round }
 .lane { stroke: currentColor; stroke-opacity: .6 }
 .soaking { fill: #f0cd6e }
-.molten { fill: #ec8a55 }
+.molten { fill: #f2a57c }
 .steepest { fill: #1f2733 }
+.heading { font-size: 15px; font-weight: 700 }
+.track { stroke: #c3c9d1 }
+.limit { stroke: #1a7f45; stroke-width: 1.5 }
+.ring { fill: none; stroke: #1f2733; stroke-width: 1.5 }
+.ink { fill: #1f2733 }
 .probe-0 { color: #0b6bcb }
 .probe-1 { color: #e08600 }
 .probe-2 { color: #00917a }

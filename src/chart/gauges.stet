@@ -1,0 +1,127 @@
+// Every measurement within its allowed range: a row for each probe, and a column for each kind.
+// All the ranges are drawn equally wide, so the tightest measurement also looks the tightest.
+import markup
+import /src/boards { Board }
+import /src/limits { Kind, Measurement, Range }
+import /src/units { brief }
+import /src/wording
+import ./drawing {
+  Panel, Point, Scale, box, dot, group, label, line, margin, plot_left, plot_right, polygon,
+}
+
+const column_width = (plot_right - plot_left) / 4.0
+const range_width = 140.0
+const overhang = 34.0  // How far a track goes on past each end of its range.
+const top = 74.0
+const row_height = 36.0
+const pointer_height = 38.0
+
+fn scale_for(kind: Kind, allowed: Range) -> Scale {
+  from = plot_left + column_width * F64(Int(kind)) + (column_width - range_width) / 2.0
+  Scale { low: allowed.low(), high: allowed.max, from, to: from + range_width }
+}
+
+// The allowed range as a band behind all the rows, with a line at each limit.
+fn column(kind: Kind, allowed: Range, bottom: F64) -> Html {
+  Scale { from, to, .. } = scale_for(kind, allowed)
+  var parts: List<Html> = [
+    label((from + to) / 2.0, top - 24.0, "middle bold", "{kind.title}, {kind.unit}"),
+    box(from, top, to, bottom, "peak band"),
+    label(
+      from,
+      top - 6.0,
+      "middle quiet",
+      if allowed.min is some(least) { "min {brief(least)}" } else { "0" },
+    ),
+    label(to, top - 6.0, "middle quiet", "max {brief(allowed.max)}"),
+    line(to, top, to, bottom, "limit"),
+  ]
+
+  if allowed.min is not none { parts.push(line(from, top, from, bottom, "limit")) }
+  Html.join(parts)
+}
+
+// Returns where a measurement is drawn. One that's far out of range stops at the end of its track.
+fn position(measurement: Measurement) -> F64 {
+  scale = scale_for(measurement.kind, measurement.allowed)
+  scale.at(measurement.value).clamp(scale.from - overhang, scale.to + overhang)
+}
+
+fn gauge(measurement: Measurement, y: F64) -> Html {
+  scale = scale_for(measurement.kind, measurement.allowed)
+  x = position(measurement)
+  marker = if measurement.is_met() {
+    dot(x, y, 5.5, "mark")
+  } else if x == scale.at(measurement.value) {
+    box(x - 5.0, y - 5.0, x + 5.0, y + 5.0, "failed")
+  } else {
+    // An arrowhead says that the value is further out than the track goes.
+    outward = if x > scale.to { 1.0 } else { -1.0 }
+    arrowhead(Point { x: x + 7.0 * outward, y }, Point { x: -11.0 * outward, y: 0.0 }, "failed")
+  }
+
+  class = if measurement.is_met() { "middle halo" } else { "middle halo bold failed" }
+  Html.join([
+    line(scale.from - overhang, y, scale.to + overhang, y, "track"),
+    marker,
+    label(x, y - 13.0, class, wording.value(measurement)),
+  ])
+}
+
+// A triangle from `tip` to the middle of its base, which is `back` away.
+fn arrowhead(tip: Point, back: Point, class: Str) -> Html {
+  (x, y) = (tip.x + back.x, tip.y + back.y)
+  polygon(
+    [
+      tip,
+      Point { x: x + 0.6 * back.y, y: y + 0.6 * back.x },
+      Point { x: x - 0.6 * back.y, y: y - 0.6 * back.x },
+    ],
+    class,
+  )
+}
+
+// Rings the tightest measurement, and points to it from a caption below.
+fn pointer(measurement: Measurement, y: F64) -> Html {
+  x = position(measurement)
+  class = if measurement.is_met() { "ink" } else { "failed" }
+  words = "Tightest: {wording.margin(measurement)}"
+  half = drawing.text_width(words) / 2.0
+  scale = scale_for(measurement.kind, measurement.allowed)
+  middle = min((scale.from + scale.to) / 2.0, plot_right - half)
+  Html.join([
+    dot(x, y, 9.0, "ring"),
+    arrowhead(Point { x, y: y + 11.0 }, Point { x: 0.0, y: 10.0 }, class),
+    box(middle - half, y + 20.0, middle + half, y + 43.0, class),
+    label(middle, y + 36.0, "middle bold paper", words),
+  ])
+}
+
+// Only usable probes get a row, so this is empty if there are none.
+pub fn panel(board: Board) -> Panel {
+  tightest = board.tightest() else return Panel { body: "", height: 0.0 }
+  var rows = List<Html>(), bottom = top
+  for index, probe in board.probes {
+    profile = probe.profile else continue
+    y = bottom + 28.0
+    shapes = [drawing.name_tag(probe, y)] + profile.measurements.map(each => gauge(each, y))
+    rows.push(group(drawing.probe_color(probe, index), probe.name, shapes))
+    bottom += row_height
+    if index == tightest.probe {
+      rows.push(pointer(tightest.measurement, y))
+      bottom += pointer_height
+    }
+  }
+
+  bottom += 6.0
+  var parts: List<Html> = [
+    line(margin, 0.0, plot_right, 0.0, "track"),
+    label(margin, 25.0, "heading", "Each measurement in its allowed range"),
+  ]
+
+  for kind in Kind.all {
+    parts.push(column(kind, board.setup.solder.allowed(kind), bottom))
+  }
+
+  Panel { body: Html.join(parts + rows), height: bottom + 10.0 }
+}
