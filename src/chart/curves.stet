@@ -145,8 +145,26 @@ fn curve(readings: [Reading], axes: Axes, class: Str) -> Html {
   polyline(thinned(readings.map(reading => axes.point(reading))), class)
 }
 
+data Spot { left: F64, right: F64, baseline: F64 }
+
+// Finds room in the plot for a caption, as near as it can to where it's wanted.
+fn free_spot(x: F64, y: F64, width: F64, taken: [Spot]) -> Spot? {
+  left = min(x, plot_right - width)
+  for lines in [0.0, 1.0, 2.0, 3.0, -2.0, -3.0, -4.0] {
+    spot = Spot { left, right: left + width, baseline: y + 15.0 * lines }
+    is_clear = taken.all(
+      other => other.right < spot.left
+        or other.left > spot.right
+        or (other.baseline - spot.baseline).abs() >= 14.0
+    )
+    if is_clear and top + 12.0 <= spot.baseline <= bottom - 4.0 { return spot }
+  }
+
+  none
+}
+
 // Draws what isn't judged in gray, with a cross where the probe came loose.
-fn loose_part(probe: Probe, axes: Axes) -> Html {
+fn loose_part(probe: Probe, axes: Axes, edit captions: List<Spot>) -> Html {
   fault = probe.fault else return ""
   shown = probe.readings.filter(reading => probe.profile is none or reading.time >= fault.time)
   var parts: List<Html> = [curve(shown, axes, "curve loose")]
@@ -155,14 +173,10 @@ fn loose_part(probe: Probe, axes: Axes) -> Html {
     words = "{drawing.shorten(probe.name, 130.0)} came loose"
     parts.push(line(x - 5.0, y - 5.0, x + 5.0, y + 5.0, "cross"))
     parts.push(line(x - 5.0, y + 5.0, x + 5.0, y - 5.0, "cross"))
-    parts.push(
-      label(
-        min(x + 9.0, plot_right - drawing.text_width(words)),
-        min(y + 19.0, bottom - 4.0),
-        "halo",
-        words,
-      )
-    )
+    if free_spot(x + 9.0, y + 19.0, drawing.text_width(words), captions) is some(spot) {
+      parts.push(label(spot.left, spot.baseline, "halo", words))
+      captions.push(spot)
+    }
   }
 
   group("gray", probe.name, parts)
@@ -189,10 +203,11 @@ pub fn panel(board: Board) -> Panel {
   ]
 
   for index, probe in board.probes {
-    parts.push(usable_part(probe, drawing.probe_color(probe, index), axes))
+    parts.push(usable_part(probe, drawing.probe_color(board.probes, index), axes))
   }
 
-  for probe in board.probes { parts.push(loose_part(probe, axes)) }
+  var captions = List<Spot>()
+  for probe in board.probes { parts.push(loose_part(probe, axes, edit captions)) }
   Panel { body: Html.join(parts), height: bottom + 30.0 }
 }
 
@@ -200,4 +215,10 @@ test "thinning keeps each column's extremes, in order" {
   points =
     [(1.0, 5.0), (1.2, 9.0), (1.4, 6.0), (1.6, 2.0), (2.0, 4.0)].map(((x, y)) => Point { x, y })
   expect thinned(points) == [points[1], points[3], points[4]]
+}
+
+test "a caption moves down to clear another" {
+  taken = [Spot { left: 300.0, right: 400.0, baseline: 200.0 }]
+  expect free_spot(350.0, 200.0, 100.0, taken)?.baseline == 215.0
+  expect free_spot(450.0, 200.0, 100.0, taken)?.baseline == 200.0
 }

@@ -15,8 +15,10 @@ pub data Panel { body: Html, height: F64 }
 // The style sheet has this many colors for probes.
 const probe_colors = 10
 
-pub fn probe_color(probe: Probe, index: Size) -> Text {
-  if probe.profile is none { "gray" } else { "probe-{index % probe_colors}" }
+// Loose probes are all gray, and don't use up a color.
+pub fn probe_color(probes: [Probe], index: Size) -> Text {
+  if probes[index].profile is none { return "gray" }
+  "probe-{probes[..index].count(probe => probe.profile is not none) % probe_colors}"
 }
 
 pub fn px(coordinate: F64) -> Text { coordinate.to_fixed(1).without_trailing_zeros() }
@@ -49,13 +51,32 @@ pub fn Scale.ticks(self, steps: Int) -> List<Amount> {
   }
 }
 
-// The viewer chooses the font, so this is an estimate for ordinary text.
-pub const letter_width = 7.2
+// The viewer chooses the font, so this is a slightly generous estimate.
+fn letter_width(letter: Char) -> F64 {
+  match letter {
+    ' ' | '.' | ',' | 'f' | 'i' | 'j' | 'l' | 'r' | 't' => 4.4
+    'M' | 'W' | 'm' | 'w' | '…' => 11.5
+    'A'..='Z' => 8.6
+    else => 7.0 * F64(unicode.char_width(letter))
+  }
+}
 
-pub fn text_width(words: Str) -> F64 { F64(unicode.display_width(words)) * letter_width }
+pub fn text_width(words: Str) -> F64 {
+  var width = 0.0
+  for letter in words.chars { width += letter_width(letter) }
+  width
+}
 
+// Cuts from the middle, since names often differ only by a number at the end.
 pub fn shorten(words: Str, width: F64) -> Text {
-  unicode.truncate(words, (width / letter_width).to_int_clamped(0, 1000))
+  if text_width(words) <= width { return words }
+  for columns in reverse 1..(width / 4.0).to_int_clamped(1, 1000) {
+    ending = unicode.truncate_start(words, columns / 3, "")
+    short = "{unicode.truncate(words, columns - columns / 3, "")}…{ending}"
+    if text_width(short) <= width { return short }
+  }
+
+  ""
 }
 
 // `class` names styles from the page's style sheet.
@@ -104,3 +125,5 @@ pub fn name_tag(probe: Probe, y: F64) -> Html {
 
 expect Scale { low: 0, high: 340, from: 0.0, to: 1.0 }.ticks(4) == [0, 100, 200, 300]
 expect Scale { low: -25, high: 20, from: 0.0, to: 1.0 }.ticks(3) == [-20, 0, 20]
+expect shorten("U1 BGA", 124.0) == "U1 BGA"
+expect shorten("Thermocouple channel 12", 124.0) == "Thermocoupl…el 12"

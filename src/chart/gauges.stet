@@ -86,7 +86,7 @@ fn pointer(measurement: Measurement, y: F64) -> Html {
   x = position(measurement)
   class = if measurement.is_met() { "ink" } else { "failed" }
   words = "Tightest: {wording.margin(measurement)}"
-  half = drawing.text_width(words) / 2.0
+  half = drawing.text_width(words) / 2.0 + 10.0
   scale = scale_for(measurement.kind, measurement.allowed)
   middle = min((scale.from + scale.to) / 2.0, plot_right - half)
   Html.join([
@@ -105,7 +105,7 @@ pub fn panel(board: Board) -> Panel {
     profile = probe.profile else continue
     y = bottom + 28.0
     shapes = [drawing.name_tag(probe, y)] + profile.measurements.map(each => gauge(each, y))
-    rows.push(group(drawing.probe_color(probe, index), probe.name, shapes))
+    rows.push(group(drawing.probe_color(board.probes, index), probe.name, shapes))
     bottom += row_height
     if index == tightest.probe {
       rows.push(pointer(tightest.measurement, y))

@@ -47,7 +47,7 @@ fn profile_marks(profile: Profile, time: Scale, y: F64) -> List<Html> {
   ]
 }
 
-fn lane(probe: Probe, index: Size, time: Scale, y: F64) -> Html {
+fn lane(probe: Probe, color: Str, time: Scale, y: F64) -> Html {
   var parts: List<Html> = [drawing.name_tag(probe, y)]
   if probe.profile is some(profile) {
     parts.extend(profile_marks(profile, time, y))
@@ -55,7 +55,7 @@ fn lane(probe: Probe, index: Size, time: Scale, y: F64) -> Html {
     parts.push(label(plot_left + 6.0, y + 4.0, "quiet", "loose, not judged"))
   }
 
-  group(drawing.probe_color(probe, index), probe.name, parts)
+  group(color, probe.name, parts)
 }
 
 // Explains the marks here and on the curves.
@@ -92,7 +92,8 @@ pub fn panel(board: Board) -> Panel {
   bottom = lane_height * F64(board.probes.size)
   var parts: List<Html> = [curves.zone_stripes(board, 0.0, bottom), key(board, bottom + 18.0)]
   for index, probe in board.probes {
-    parts.push(lane(probe, index, time, lane_height * (F64(index) + 0.5)))
+    color = drawing.probe_color(board.probes, index)
+    parts.push(lane(probe, color, time, lane_height * (F64(index) + 0.5)))
   }
 
   Panel { body: Html.join(parts), height: bottom + 40.0 }
