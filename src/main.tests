@@ -1,6 +1,7 @@
 // These tests run the real main on a simulated machine.
 import server/scenarios { CommandResult, read_file, run_command, write_file }
 import ./samples { oven_json, solder_json }
+import ./traces
 
 const good_csv: Str = embed "../examples/good.csv"
 const bad_csv: Str = embed "../examples/bad.csv"
@@ -84,4 +85,58 @@ test "the chart never replaces an input" with scenarios {
     expect reflow("good --out ./good") == refusal("--out would overwrite good")
     expect read_file("good") == good_csv
   })
+}
+
+fn expect_a_whole_chart(board: Board) {
+  chart = page.svg(board)
+  expect chart.ends_with("</svg>\n")
+  expect not chart.contains("'NaN")
+    and not chart.contains("'inf")
+    and not chart.contains("width='-")
+  expect report.text(board).starts_with(if board.passes() { "PASS" } else { "FAIL" })
+}
+
+test "a damaged log is refused or charted" (position: u16, new_byte: u8?) {
+  var source =
+    copy "s,\"U1\",C4\n0,25,25\n1,29,OPEN\n2,33,33\n3,37,90\n4,41,41\n5,45,45\n6,49,49\n".bytes
+  index = Int(position) % source.size
+  if new_byte is some(byte) { source[index] = byte } else { source.truncate(index) }
+  log = logs.parse(source, 2) catch logs.BadLog { .. } { return }
+  expect_a_whole_chart(boards.examine(log, samples.example_setup()))
+}
+
+test "any solder, oven and temperatures that are accepted can be charted" (
+  solder: solders.Solder,
+  oven: ovens.Oven,
+  entry: Seconds,
+  leap_rate: Rate,
+  temperatures: List<units.Celsius>,
+) {
+  passage = oven.passage(entry) else return
+  var readings = List<traces.Reading>(), end: Seconds = 0
+  for index, temperature in temperatures {
+    end = Seconds.of(solder.warming.span_s * index) else break
+    readings.push(traces.Reading { time: end, temperature })
+  }
+
+  log = logs.TemperatureLog { end, columns: [logs.Column { name: "U1", readings }] }
+  expect_a_whole_chart(boards.examine(log, Setup { solder, oven, passage, leap_rate }))
+}
+
+test "one noisy sample doesn't get a probe that warms too fast past the verdict" (
+  position: u16,
+  noise: i8,
+) {
+  var too_fast = samples.logged([
+    (0, 30),
+    (10, 70),
+    (60, 150),
+    (160, 200),
+    (200, 240),
+    (223, 240),
+    (246, 217),
+    (340, 60),
+  ])
+  too_fast[Int(position) % 20].temperature += units.Amount(Int(noise))
+  expect not samples.board_of([("U1", samples.good_run()), ("C4", too_fast)]).passes()
 }

@@ -44,7 +44,9 @@ pub fn measure(trace: Trace, setup: Setup) -> Profile? {
   claim if result is some(profile) {
     solder = setup.solder
     [warming, soak, peak, molten] = profile.measurements
-    warming.value == profile.warming.rate
+    [warming.kind, soak.kind, peak.kind, molten.kind] == [:warming, :soak, :peak, :molten]
+      and rates.fastest_warming(trace, solder.warming.span_s) == profile.warming
+      and warming.value == profile.warming.rate
       and soak.value.units == traces.milliseconds_in(profile.soak)
       and trace.any(reading => reading.temperature == peak.value)
       and trace.all(reading => reading.temperature <= peak.value)
