@@ -2,7 +2,7 @@
 
 ## Open questions
 - **What does a loose probe look like?** The spec doesn't say. We take it to be one that leaps faster than a part can, stops reading, or never warms. A probe that's merely odd is still judged, since excusing it could pass a bad board.
-- **Should a board pass with a loose probe?** The spec judges only usable probes, so it can, though nobody knows how that probe's part fared. The verdict names the probe.
+- **Should a board pass with a loose probe?** The spec judges only usable probes, so it can, though nobody knows how that probe's part fared. The verdict names the probe. None of its readings count, even those from before it came loose.
 - **Is the span enough to keep one noisy sample from setting a rate?** No: a sample that's 5 °C off at the end of a 2 s span adds 2.5 °C/s. So a rate also has to hold with any one reading left out. That reads a little low if the steepest part is no longer than the span.
 
 ## Rules that must always hold
@@ -12,3 +12,17 @@
 4. A rate is measured over the stated span, and one noisy sample can't set it.
 5. The measurement that's pointed to is the tightest, so if any is out of range, that one is.
 6. The chart shows every measurement where it lies in its range, and no number is rounded across a limit.
+
+## Other rules
+- A value that's exactly on a limit meets it. A range with no minimum is as wide as from zero to its maximum, but zero isn't a limit. A tie for tightest goes to the earlier probe, and then the earlier column.
+- The warming rate is the steepest rise anywhere on the trace, among spans that start or end at a reading and keep clear of the first and last. Cooling has no limit.
+- The soak is all the time from `from_c` to `to_c` before the solder first melts, or before the peak if it never does.
+- The peak is the highest reading that isn't a spike, so smaller noise does count toward it.
+- A spike is one reading that leaps away from both its neighbors, by more than the leap rate allows in a second (or between rows, if they're further apart). It's left out, and noted.
+- A probe is loose if it moves faster than the leap rate over a second, has three spikes in 10 s, gives no reading for over 5 s and over two spans, peaks less than 10 °C above its lowest reading, or has too few readings for a rate.
+- A probe that comes loose after the oven, with its solder solid, is named but still judged on what came before.
+- A measurement that the log only partly covers is shown with ≥, and fails. That's the soak if the first reading is above `from_c`, and time molten if the last is molten or comes before the end of a zone that's set above the melting point.
+- A cell that's blank, `OPEN`, `NaN`, `N/A`, or a number below absolute zero or above 100,000 is a missing reading. Any other cell that isn't a number is refused.
+- A log may use commas, semicolons, tabs or bars, and decimal commas with the last three. It's read as Latin-1 if it isn't UTF-8.
+- Times count from the log's first row, for up to 10,000,000 s. The log's numbers are rounded to thousandths, and the JSON files' can't have more places than that.
+- `--leap-rate` has to be above the solder's maximum warming rate, and `--out` can't be an input. Without `--out`, only the report is printed.
