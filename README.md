@@ -32,7 +32,7 @@ Try examples/bad.csv for a board that melts twice and fails. Both logs are simul
 The tightest measurement is the one with the least room to a limit, as a share of its allowed range. [NOTES.md](NOTES.md) defines the measurements and a loose probe.
 
 ## What's proved
-These hold for a probe's readings once spikes have been set aside.
+These hold for the readings that a probe is judged by. Picking those out, without spikes or anything after a fault, is only tested.
 - The verdict is a pass exactly when some probe is usable and all the usable ones meet every limit. No probe in the log is dropped, and one that's found to have come loose in the oven isn't measured.
 - A probe can't meet its limits if it went over the peak's maximum, never reached its minimum, or was still molten at its last reading.
 - Time molten is all the time above the melting point, with straight lines between readings and each crossing to the nearest millisecond.
