@@ -2,7 +2,7 @@
 //
 // A span alone doesn't stop noise, since its ends are single readings. So each change is worked out
 // again with each reading at its ends left out, and only what all of those agree on is believed.
-import ./traces { Spell, Trace }
+import ./traces { Reading, Spell, Trace }
 import ./units { Amount, Seconds, nearest }
 
 pub type Span = Seconds where it > 0
@@ -15,11 +15,27 @@ pub data Change { spell: Spell, least: Amount, most: Amount }
 data Place { time: Seconds, index: Size }
 
 fn place_of(trace: Trace, time: Seconds) -> Place {
+  claim result.time == time and result.index < trace.size and trace[result.index].time <= time
+  claim result.index == trace.size - 1 or time < trace[result.index + 1].time
+
   Place { time, index: trace.partition_point(reading => reading.time <= time) - 1 }
 }
 
 // Returns the temperature at `place` as it would be with no reading at position `left_out`.
 fn temperature_without(trace: Trace, place: Place, left_out: Int) -> Amount {
+  // It's on the line between the nearest readings that are left, to the nearest thousandth.
+  claim {
+    from = trace[if left_out == place.index { left_out - 1 } else { place.index }]
+    if from.time == place.time {
+      result == from.temperature
+    } else {
+      to = trace[if left_out == place.index + 1 { left_out + 1 } else { place.index + 1 }]
+      miss = (result.units - from.temperature.units) * (to.time.units - from.time.units)
+        - (to.temperature.units - from.temperature.units) * (place.time.units - from.time.units)
+      2 * miss.abs() <= to.time.units - from.time.units
+    }
+  }
+
   a = trace[if place.index == left_out { place.index - 1 } else { place.index }]
   if a.time == place.time { return a.temperature }
   b = trace[if place.index + 1 == left_out { place.index + 2 } else { place.index + 1 }]
@@ -54,8 +70,43 @@ fn change_between(trace: Trace, from: Place, to: Place) -> Change {
   Change { spell: Spell { start: from.time, end: to.time }, least, most }
 }
 
-// Returns the change over each spell of length `span` that starts or ends at a reading, in order.
-// They keep clear of the first and last readings, which have no neighbor to stand in for them.
+// Whether a rate is taken over the span from `start`, which has to start or end at a reading. It
+// keeps clear of the first and last readings, which have no neighbor to stand in for them.
+spec fn is_span_start(trace: Trace, span: Span, start: Int) -> Bool {
+  trace.size >= 4
+    and trace[1].time.units <= start
+    and start + span.units <= trace[trace.size - 2].time.units
+    and any reading in trace {
+      reading.time.units == start or reading.time.units == start + span.units
+    }
+}
+
+// Whether the trace has room for a span between its second and its second last readings.
+pub spec fn holds_span(trace: [Reading], span: Span) -> Bool {
+  trace.size >= 4 and trace[1].time.units + span.units <= trace[trace.size - 2].time.units
+}
+
+// Returns when each span that's measured starts, in order.
+fn span_starts(trace: Trace, span: Span) -> List<Amount> {
+  claim every start: Amount { result.has(start) == is_span_start(trace, span, start.units) }
+  claim every j in 0..result.size {
+    every i in 0..j { result[i] < result[j] }
+  }
+
+  claim result.is_empty() == not holds_span(trace, span)
+
+  if trace.size < 4 { return [] }
+  earliest = trace[1].time
+  latest = trace[trace.size - 2].time - span
+  var starts: List<Amount> = trace.map(reading => Amount(reading.time))
+  starts.extend(trace.map(reading => reading.time - span))
+  starts.retain(start => earliest <= start <= latest)
+  starts.sort()
+  starts.dedup()
+  starts
+}
+
+// Returns the change over each span, in order.
 pub fn changes(trace: Trace, span: Span) -> List<Change> {
   claim every change in result { change.spell.end - change.spell.start == span }
   claim every change in result {
@@ -66,15 +117,8 @@ pub fn changes(trace: Trace, span: Span) -> List<Change> {
     )
   }
 
-  if trace.size < 4 { return [] }
-  earliest = trace[1].time
-  latest = trace[trace.size - 2].time - span
-  var starts: List<Amount> = trace.map(reading => Amount(reading.time))
-  starts.extend(trace.map(reading => reading.time - span))
-  starts.retain(start => earliest <= start <= latest)
-  starts.sort()
-  starts.dedup()
-  starts.map(start => change_between(trace, place_of(trace, start), place_of(trace, start + span)))
+  span_starts(trace, span)
+    .map(start => change_between(trace, place_of(trace, start), place_of(trace, start + span)))
 }
 
 // The steepest part of a trace, and its rate in degrees a second.
