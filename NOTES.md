@@ -3,19 +3,19 @@
 ## Open questions
 - **What does a loose probe look like?** The spec doesn't say. We take it to be one that leaps faster than a part can, stops reading, or never warms. A probe that's merely odd is still judged, since excusing it could pass a bad board.
 - **Should a board pass with a loose probe?** The spec judges only usable probes, so it can, though nobody knows how that probe's part fared. The verdict names the probe. None of its readings count, even those from before it came loose.
-- **Is the span enough to keep one noisy sample from setting a rate?** No: a sample that's 5 °C off at the end of a 2 s span adds 2.5 °C/s. So a rate also has to hold with any one reading left out. That reads a little low if the steepest part is no longer than the span.
+- **Is the span enough to keep one noisy sample from setting a rate?** No: a sample that's 5 °C off at the end of a 2 s span adds 2.5 °C/s. So a rate also has to hold with any one reading left out. That can read low if the steepest part is no longer than the span, and if it's only one row longer, a noisy sample can lower it. No rule can avoid that, since such a log can look just like a gentler one with one noisy sample. Logging more often narrows the gap.
 
 ## Rules that must always hold
 1. A board passes only if it has a usable probe, and every usable probe meets every limit.
 2. A probe that came loose is named, and counts neither for nor against the board.
 3. Time molten adds up every spell above the melting point.
-4. A rate is measured over the stated span, and one noisy sample can't set it.
+4. A rate is measured over the stated span, and one noisy sample can't set it. It's lower than a span's own rate only by what one nearby reading accounts for.
 5. The measurement that's pointed to is the tightest, so if any is out of range, that one is.
 6. The chart shows every measurement where it lies in its range, and no number is rounded across a limit.
 
 ## Other rules
 - A value that's exactly on a limit meets it. A range with no minimum is as wide as from zero to its maximum, but zero isn't a limit. A tie for tightest goes to the earlier probe, and then the earlier column.
-- The warming rate is the steepest rise anywhere on the trace, among spans that start or end at a reading and keep clear of the first and last. Cooling has no limit.
+- The warming rate is the steepest rise anywhere on the trace, among spans that start or end at a reading and keep clear of the first and last. Spans are weighed in overlapping groups, of those that start from one reading to the second after it, and each group leaves out the one reading that lowers its steepest span the most. The rate is taken to the nearest thousandth before it's judged. Cooling has no limit.
 - The soak is all the time from `from_c` to `to_c` before the solder first melts, or before the peak if it never does.
 - The peak is the highest reading that isn't a spike, so smaller noise does count toward it.
 - A spike is one reading that leaps away from both its neighbors, by more than the leap rate allows in a second (or between rows, if they're further apart). It's left out, and noted.

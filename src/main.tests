@@ -37,9 +37,9 @@ test "a board that melts twice in a faulty oven fails with 1" with scenarios {
 
         probe        warming rate    soak time           peak  time molten
         allowed      up to 3 °C/s  60 to 120 s  235 to 250 °C   45 to 90 s
-        U1 BGA          1.88 °C/s       64.4 s     ! 230.2 °C     ! 39.2 s
+        U1 BGA          1.93 °C/s       64.4 s     ! 230.2 °C     ! 39.2 s
         L2 inductor     2.45 °C/s       72.3 s       237.1 °C       55.1 s
-        C14 0402      ! 3.30 °C/s       81.9 s       246.1 °C       62.1 s
+        C14 0402      ! 3.43 °C/s       81.9 s       246.1 °C       62.1 s
 
         Tightest: U1 BGA, peak 230.2 °C, 4.8 °C under the minimum of 235 °C.
         U1 BGA had a spike of 180.7 °C at 95 s, left out as noise.
@@ -139,4 +139,29 @@ test "one noisy sample doesn't get a probe that warms too fast past the verdict"
   ])
   too_fast[Int(position) % 20].temperature += units.Amount(Int(noise))
   expect not samples.board_of([("U1", samples.good_run()), ("C4", too_fast)]).passes()
+}
+
+test "one noisy sample doesn't get a short burst past the verdict" {
+  burst = samples.logged([
+    (0, 30),
+    (30, 60),
+    (34, 76),
+    (114, 150),
+    (190, 200),
+    (220, 242),
+    (260, 217),
+    (359, 60),
+  ])
+  good = samples.logged([(0, 30), (60, 150), (160, 200), (200, 240), (246, 217), (359, 60)])
+
+  // 8 °C more at 31 s once made this pass, at 2.5 °C/s.
+  var noisy = copy burst
+  noisy[each(28..37)].temperature += units.Amount(each(-40, -8, -2, 0, 2, 8, 40))
+  columns = [
+    logs.Column { name: "U1", readings: good },
+    logs.Column { name: "C4", readings: noisy },
+  ]
+  board = boards.examine(logs.TemperatureLog { end: 359, columns }, samples.example_setup())
+  expect not board.passes()
+  expect board.probes[1].profile?.warming.rate == 4
 }

@@ -1,7 +1,7 @@
 // How fast a trace warms or cools over a span of time.
 //
-// A span alone doesn't stop noise, since its ends are single readings. So each change is worked out
-// again with each reading at its ends left out, and only what all of those agree on is believed.
+// A span alone doesn't stop noise, since its ends are single readings. So each rise is worked out
+// again with each reading at its ends left out.
 import ./traces { Reading, Spell, Trace }
 import ./units { Amount, Seconds, nearest }
 
@@ -21,8 +21,29 @@ fn place_of(trace: Trace, time: Seconds) -> Place {
   Place { time, index: trace.partition_point(reading => reading.time <= time) - 1 }
 }
 
+// The thousandths of a degree at `place` on the line through all the readings but one. It's 0 if
+// that line doesn't reach there.
+spec fn level_without(trace: Trace, place: Place, left_out: Int) -> Int {
+  a = trace.get(if left_out == place.index { left_out - 1 } else { place.index }) else return 0
+  if a.time == place.time { return a.temperature.units }
+  b = trace.get(if left_out == place.index + 1 { left_out + 1 } else { place.index + 1 })
+    else return 0
+  gap = b.time.units - a.time.units
+  a.temperature.units
+    + rounded_share(b.temperature.units - a.temperature.units, place.time.units - a.time.units, gap)
+}
+
+spec fn rounded_share(amount: Int, part: Int, whole: Int) -> Int {
+  opaque
+  if whole <= 0 { return 0 }
+  (amount * part).floor_div(whole)
+    + if 2 * (amount * part).floor_mod(whole) >= whole { 1 } else { 0 }
+}
+
 // Returns the temperature at `place` as it would be with no reading at position `left_out`.
 fn temperature_without(trace: Trace, place: Place, left_out: Int) -> Amount {
+  claim result.units == level_without(trace, place, left_out)
+
   // It's on the line between the nearest readings that are left, to the nearest thousandth.
   claim {
     from = trace[if left_out == place.index { left_out - 1 } else { place.index }]
@@ -121,30 +142,268 @@ pub fn changes(trace: Trace, span: Span) -> List<Change> {
     .map(start => change_between(trace, place_of(trace, start), place_of(trace, start + span)))
 }
 
-// The steepest part of a trace, and its rate in degrees a second.
-pub data Warming { spell: Spell, rate: Amount }
+// The two ends of a span.
+data Ends { from: Place, to: Place }
 
-// Returns none if the trace is too short to hold the span.
-pub fn fastest_warming(trace: Trace, span: Span) -> Warming? {
-  claim if result is some(warming) { warming.spell.end - warming.spell.start == span }
+fn ends_of(trace: Trace, span: Span, start: Amount) -> Ends {
+  Ends { from: place_of(trace, start), to: place_of(trace, start + span) }
+}
 
-  // No one reading sets the rate: without it, the same spell is as steep, to the nearest
-  // thousandth.
-  claim if result is some(warming) {
-    every noisy in 0..trace.size {
-      rise = rise_without(
-        trace,
-        place_of(trace, warming.spell.start),
-        place_of(trace, warming.spell.end),
-        noisy,
-      )
-      2 * warming.rate.units * span.units <= 2000 * rise.units + span.units
+// The thousandths of a degree that the trace gains over a span, with one reading left out.
+spec fn gain(trace: Trace, ends: Ends, left_out: Int) -> Int {
+  opaque
+  level_without(trace, ends.to, left_out) - level_without(trace, ends.from, left_out)
+}
+
+// Only the readings on each side of a span's ends make any difference to it.
+proof fn others_make_no_difference(trace: Trace, ends: Ends) {
+  claim every other in 0..trace.size {
+    ends.from.index <= other <= ends.from.index + 1
+      or ends.to.index <= other <= ends.to.index + 1
+      or gain(trace, ends, other) == gain(trace, ends, -1)
+  }
+}
+
+data Climb { ends: Ends, left_out: Int, rise: Amount }
+
+fn climb_without(trace: Trace, ends: Ends, left_out: Int) -> Climb {
+  claim result.ends == ends and result.left_out == left_out
+  claim result.rise.units == gain(trace, ends, left_out)
+
+  Climb { ends, left_out, rise: rise_without(trace, ends.from, ends.to, left_out) }
+}
+
+// Returns the steepest of `spans` with one reading left out, or the last of them if there's a tie.
+fn steepest_without(trace: Trace, spans: [Ends], left_out: Int) -> Climb {
+  require not spans.is_empty()
+  claim spans.has(result.ends) and result.left_out == left_out
+  claim result.rise.units == gain(trace, result.ends, left_out)
+  claim every ends in spans { gain(trace, ends, left_out) <= result.rise.units }
+
+  var steepest = climb_without(trace, spans[0], left_out)
+  for at in 1..spans.size {
+    invariant spans.has(steepest.ends) and steepest.left_out == left_out
+    invariant steepest.rise.units == gain(trace, steepest.ends, left_out)
+    invariant every i in 0..at { gain(trace, spans[i], left_out) <= steepest.rise.units }
+
+    climb = climb_without(trace, spans[at], left_out)
+    if climb.rise >= steepest.rise { steepest = climb }
+  }
+
+  steepest
+}
+
+// Returns the steepest of `spans`, without the one reading that adds the most to that. They all do
+// without the same one. If each had its own choice, a noisy reading could spoil the one span that's
+// wholly inside a short burst, while the others were let off a good reading at its corners.
+fn believed_climb(trace: Trace, spans: [Ends]) -> Climb {
+  require not spans.is_empty()
+  claim spans.has(result.ends)
+  claim result.rise.units == gain(trace, result.ends, result.left_out)
+  claim every ends in spans { gain(trace, ends, result.left_out) <= result.rise.units }
+  claim survives_noise(trace, spans, result.rise.units)
+
+  whole = steepest_without(trace, spans, -1)  // This leaves nothing out.
+  Ends { from, to } = whole.ends
+  suspects: [Int; 4] = [from.index, from.index + 1, to.index, to.index + 1]
+  var believed = whole
+  for at, left_out in suspects {
+    invariant spans.has(believed.ends) and believed.rise <= whole.rise
+    invariant believed.rise.units == gain(trace, believed.ends, believed.left_out)
+    invariant every ends in spans { gain(trace, ends, believed.left_out) <= believed.rise.units }
+    invariant every i in 0..at {
+      any ends in spans { gain(trace, ends, suspects[i]) >= believed.rise.units }
+    }
+
+    other = steepest_without(trace, spans, left_out)
+    if other.rise < believed.rise { believed = other }
+  }
+
+  proof others_make_no_difference(trace, whole.ends)
+  prove any ends in spans { gain(trace, ends, suspects[0]) >= believed.rise.units }
+  prove any ends in spans { gain(trace, ends, suspects[1]) >= believed.rise.units }
+  prove any ends in spans { gain(trace, ends, suspects[2]) >= believed.rise.units }
+  prove any ends in spans { gain(trace, ends, suspects[3]) >= believed.rise.units }
+  believed
+}
+
+// Whichever reading is left out, one of the spans still gains `rise`.
+spec fn survives_noise(trace: Trace, spans: [Ends], rise: Int) -> Bool {
+  every noisy in 0..trace.size {
+    any ends in spans { gain(trace, ends, noisy) >= rise }
+  }
+}
+
+// With one reading left out, no span in the group that ends at `last` gains more than `rise`.
+spec fn is_capped_without(
+  trace: Trace,
+  spans: [Ends],
+  last: Int,
+  left_out: Int,
+  rise: Int,
+) -> Bool {
+  2 <= last < trace.size and every ends in spans {
+    if trace[last - 2].time <= ends.from.time <= trace[last].time {
+      gain(trace, ends, left_out) <= rise
+    }
+  }
+}
+
+// All that's steeper than `rise` in that group can be put down to a single reading.
+spec fn is_capped(trace: Trace, spans: [Ends], last: Int, rise: Int) -> Bool {
+  any left_out: Int { is_capped_without(trace, spans, last, left_out, rise) }
+}
+
+proof fn stays_capped(trace: Trace, spans: [Ends], last: Int, rise: Int, higher: Int) {
+  require is_capped(trace, spans, last, rise), rise <= higher
+  claim is_capped(trace, spans, last, higher)
+
+  prove every left_out: Int {
+    if is_capped_without(trace, spans, last, left_out, rise) {
+      is_capped_without(trace, spans, last, left_out, higher)
+    }
+  }
+}
+
+// Spans are weighed in overlapping groups: those that start from one reading to the second after
+// it. Each group may leave out one reading, so noisy readings that are apart are all ignored.
+fn steepest_climb(trace: Trace, spans: [Ends]) -> Climb? {
+  proved require every j in 0..spans.size {
+    every i in 0..j { spans[i].from.time < spans[j].from.time }
+  }
+
+  claim if result is some(climb) {
+    spans.has(climb.ends)
+      and climb.rise.units == gain(trace, climb.ends, climb.left_out)
+      and survives_noise(trace, spans, climb.rise.units)
+      and every last in 2..trace.size { is_capped(trace, spans, last, climb.rise.units) }
+  }
+
+  claim if result is none and trace.size > 2 {
+    every ends in spans {
+      not (trace[0].time <= ends.from.time <= trace[trace.size - 1].time)
     }
   }
 
-  steepest = try changes(trace, span).max_by(change => change.least)
-  Warming {
-    spell: steepest.spell,
-    rate: Amount.units(nearest(steepest.least.units * 1000, span.units)),
+  var steepest: Climb? = none, low = 0, high = 0
+  for last in 2..trace.size {
+    invariant 0 <= low <= spans.size and 0 <= high <= spans.size
+    invariant every i in 0..low { last > 2 and spans[i].from.time < trace[last - 3].time }
+    invariant if steepest is some(climb) {
+      spans.has(climb.ends)
+        and climb.rise.units == gain(trace, climb.ends, climb.left_out)
+        and survives_noise(trace, spans, climb.rise.units)
+    }
+
+    invariant if steepest is some(climb) {
+      every done in 2..last { is_capped(trace, spans, done, climb.rise.units) }
+    }
+
+    invariant if steepest is none and last > 2 {
+      every ends in spans {
+        not (trace[0].time <= ends.from.time <= trace[last - 1].time)
+      }
+    }
+
+    while low < spans.size and spans[low].from.time < trace[last - 2].time {
+      invariant every i in 0..low { spans[i].from.time < trace[last - 2].time }
+
+      low += 1
+    }
+
+    while high < spans.size and spans[high].from.time <= trace[last].time { high += 1 }
+    prove every i in 0..spans.size {
+      if trace[last - 2].time <= spans[i].from.time <= trace[last].time { low <= i < high }
+    }
+
+    if low >= high {
+      prove if steepest is some(other) {
+        is_capped_without(trace, spans, last, 0, other.rise.units)
+      }
+
+      continue
+    }
+
+    climb = believed_climb(trace, spans[low..high])
+    prove every i in low..high {
+      spans[low..high][i - low] == spans[i]
+        and gain(trace, spans[i], climb.left_out) <= climb.rise.units
+    }
+
+    prove is_capped_without(trace, spans, last, climb.left_out, climb.rise.units)
+    if steepest is some(other) and climb.rise <= other.rise {
+      proof stays_capped(trace, spans, last, climb.rise.units, other.rise.units)
+      continue
+    }
+
+    prove every done in 2..last { is_capped(trace, spans, done, climb.rise.units) } by {
+      if steepest is some(other) {
+        stays_capped(trace, spans, done, other.rise.units, climb.rise.units)
+      } else {
+        traces.in_order(trace, 0, done - 2)
+        traces.in_order(trace, done, last - 1)
+        prove is_capped_without(trace, spans, done, 0, climb.rise.units)
+      }
+    }
+
+    steepest = climb
   }
+
+  steepest
+}
+
+// Returns every span that's measured, in order.
+fn spans_of(trace: Trace, span: Span) -> List<Ends> {
+  claim every j in 0..result.size {
+    every i in 0..j { result[i].from.time < result[j].from.time }
+  }
+
+  claim result.size == span_starts(trace, span).size
+  claim every i, start in span_starts(trace, span) { result[i].from.time == start }
+  claim every ends in result {
+    ends.to.time - ends.from.time == span
+      and is_span_start(trace, span, ends.from.time.units)
+      and ends.from == place_of(trace, ends.from.time)
+      and ends.to == place_of(trace, ends.to.time)
+  }
+
+  span_starts(trace, span).map(start => ends_of(trace, span, start))
+}
+
+// The steepest part of a trace, and its rate in degrees a second.
+pub data Warming { spell: Spell, rate: Amount }
+
+// Whether `rate` is `rise` over `span`, to the nearest thousandth.
+spec fn is_rate_of(rate: Amount, rise: Amount, span: Span) -> Bool {
+  (2 * rate.units * span.units - 2000 * rise.units).abs() <= span.units
+}
+
+// Returns none if the trace is too short to hold the span.
+pub fn fastest_warming(trace: Trace, span: Span) -> Warming? {
+  claim (result is not none) == holds_span(trace, span)
+  claim if result is some(warming) { warming.spell.end - warming.spell.start == span }
+
+  // No one reading sets the rate: without it, some span is still as steep. Nor is the rate too low:
+  // all that's steeper in a group of spans can be put down to a single reading.
+  claim if result is some(warming) {
+    spans = spans_of(trace, span)
+    any climb: Climb {
+      is_rate_of(warming.rate, climb.rise, span)
+        and spans.has(climb.ends)
+        and climb.ends.from.time == warming.spell.start
+        and climb.rise.units == gain(trace, climb.ends, climb.left_out)
+        and survives_noise(trace, spans, climb.rise.units)
+        and every last in 2..trace.size { is_capped(trace, spans, last, climb.rise.units) }
+    }
+  }
+
+  spans = spans_of(trace, span)
+  prove if holds_span(trace, span) {
+    trace[0].time <= spans[0].from.time <= trace[trace.size - 1].time
+  }
+
+  climb = try steepest_climb(trace, spans)
+  rate = Amount.units(nearest(climb.rise.units * 1000, span.units))
+  prove is_rate_of(rate, climb.rise, span)
+  Warming { spell: Spell { start: climb.ends.from.time, end: climb.ends.to.time }, rate }
 }

@@ -20,15 +20,32 @@ test "nor do several that are apart" {
   expect fastest_warming(ramp, 2)?.rate == 2.5
 }
 
-test "a short burst shows in full over a short span, and is averaged over a long one" {
-  // One degree a second, but five from 10 s to 14 s.
-  burst = List.filled_by(30, i => Reading {
+// One degree a second, but five from 10 s to 14 s.
+fn short_burst() -> List<Reading> {
+  List.filled_by(30, i => Reading {
     time: Amount(i),
     temperature: Amount(i + 4 * (i - 10).clamp(0, 4)),
   })
+}
 
+test "a short burst shows in full over a short span, and is averaged over a long one" {
+  burst = short_burst()
   expect fastest_warming(burst, 2) == Warming { spell: Spell { start: 11, end: 13 }, rate: 5 }
   expect fastest_warming(burst, 8)?.rate == 3
+}
+
+test "one noisy or missing sample, anywhere, neither lowers nor raises a short burst's rate" {
+  for index in 0..30 {
+    for halves in -60..=60 {
+      var noisy = short_burst()
+      noisy[index].temperature += Amount.units(500 * halves)
+      expect fastest_warming(noisy, 2)?.rate == 5
+    }
+
+    var gapped = short_burst()
+    _ = gapped.remove(index)
+    expect fastest_warming(gapped, 2)?.rate == 5
+  }
 }
 
 test "the span is a time, however unevenly the readings come" {
@@ -42,24 +59,28 @@ test "the rate agrees with leaving out every reading in turn" (steps: List<Step>
   trace = trace_of_steps(steps.first_items(12))
   span = Amount.units(150 * step.tenths_of_a_second)
   var best: F64? = none
-  for reading in trace {
-    for start in [Amount(reading.time), reading.time - span] {
-      if trace.size < 4 or start < trace[1].time or start + span > trace[trace.size - 2].time {
-        continue
+  starts = trace
+    .flat_map(reading => [Amount(reading.time), reading.time - span])
+    .filter(
+      start => trace.size >= 4 and trace[1].time <= start <= trace[trace.size - 2].time - span
+    )
+  for last in 2..trace.size {
+    group = starts.filter(start => trace[last - 2].time <= start <= trace[last].time)
+    if group.is_empty() { continue }
+    var rate = F64.infinity()
+    for left_out in 0..trace.size {
+      var rest: List<Reading> = copy trace
+      _ = rest.remove(left_out)
+      var steepest = -F64.infinity()
+      for start in group {
+        rise = degrees_at(rest, F64(start + span)) - degrees_at(rest, F64(start))
+        steepest = max(steepest, rise / F64(span))
       }
 
-      var rate = F64.infinity()
-      for left_out in 0..trace.size {
-        var rest: List<Reading> = copy trace
-        _ = rest.remove(left_out)
-        rate = min(
-          rate,
-          (degrees_at(rest, F64(start + span)) - degrees_at(rest, F64(start))) / F64(span),
-        )
-      }
-
-      best = max(best else rate, rate)
+      rate = min(rate, steepest)
     }
+
+    best = max(best else rate, rate)
   }
 
   warming = fastest_warming(trace, span)

@@ -7,6 +7,13 @@ pub data Reading { time: Seconds, temperature: Celsius }
 pub type Trace = List<Reading>
   where it.size > 0 and every i in 1..it.size { it[i - 1].time < it[i].time }
 
+pub proof fn in_order(trace: Trace, earlier: Int, later: Int) {
+  require 0 <= earlier <= later < trace.size
+  claim trace[earlier].time <= trace[later].time
+
+  if earlier < later { in_order(trace, earlier, later - 1) }
+}
+
 // A stretch of time.
 pub data Spell { start: Seconds, end: Seconds } where start <= end
 
