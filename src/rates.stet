@@ -149,7 +149,8 @@ fn ends_of(trace: Trace, span: Span, start: Amount) -> Ends {
   Ends { from: place_of(trace, start), to: place_of(trace, start + span) }
 }
 
-// The thousandths of a degree that the trace gains over a span, with one reading left out.
+// The thousandths of a degree that the trace gains over a span, with one reading left out, or with
+// none if `left_out` is -1.
 spec fn gain(trace: Trace, ends: Ends, left_out: Int) -> Int {
   opaque
   level_without(trace, ends.to, left_out) - level_without(trace, ends.from, left_out)
@@ -252,6 +253,44 @@ spec fn is_capped_without(
 // All that's steeper than `rise` in that group can be put down to a single reading.
 spec fn is_capped(trace: Trace, spans: [Ends], last: Int, rise: Int) -> Bool {
   any left_out: Int { is_capped_without(trace, spans, last, left_out, rise) }
+}
+
+// Whether a span's rise is worked out from the reading at position `reading`.
+spec fn rests_on(trace: Trace, ends: Ends, reading: Int) -> Bool {
+  reading == ends.from.index
+    or reading == ends.to.index
+    or (reading == ends.from.index + 1 and trace.get(ends.from.index)?.time != ends.from.time)
+    or (reading == ends.to.index + 1 and trace.get(ends.to.index)?.time != ends.to.time)
+}
+
+// Noise can't hide a rise that two spans of a group show from separate readings, whatever the rest
+// of the trace says.
+pub proof fn two_spans_are_believed(
+  trace: Trace,
+  spans: [Ends],
+  last: Int,
+  rise: Int,
+  a: Ends,
+  b: Ends,
+) {
+  require 2 <= last < trace.size, is_capped(trace, spans, last, rise)
+  require spans.has(a), trace[last - 2].time <= a.from.time <= trace[last].time
+  require spans.has(b), trace[last - 2].time <= b.from.time <= trace[last].time
+  require every reading: Int {
+    not (rests_on(trace, a, reading) and rests_on(trace, b, reading))
+  }
+
+  claim rise >= min(gain(trace, a, -1), gain(trace, b, -1))
+
+  prove every left_out: Int {
+    if is_capped_without(trace, spans, last, left_out, rise) {
+      rise >= min(gain(trace, a, -1), gain(trace, b, -1))
+    }
+  } by {
+    prove gain(trace, a, left_out) <= rise and gain(trace, b, left_out) <= rise
+    prove rests_on(trace, a, left_out) or gain(trace, a, left_out) == gain(trace, a, -1)
+    prove rests_on(trace, b, left_out) or gain(trace, b, left_out) == gain(trace, b, -1)
+  }
 }
 
 proof fn stays_capped(trace: Trace, spans: [Ends], last: Int, rise: Int, higher: Int) {
