@@ -27,6 +27,7 @@ pub fn total_time(spells: [Spell]) -> Amount {
 pub fn find_peak(trace: Trace) -> Size {
   claim result < trace.size
   claim every reading in trace { reading.temperature <= trace[result].temperature }
+  claim every i in 0..result { trace[i].temperature < trace[result].temperature }
 
   trace.find_max_by(reading => reading.temperature) else panic("a trace isn't empty")
 }
@@ -63,6 +64,9 @@ fn part_above(a: Reading, b: Reading, level: Celsius) -> Spell? {
 // Returns when the line from `a` to `b` is from `low` to `high`.
 fn part_between(a: Reading, b: Reading, low: Celsius, high: Celsius) -> Spell? {
   require a.time < b.time, low <= high
+  claim step_between(a, b, low, high)
+    == if result is some(part) { part.end.units - part.start.units } else { 0 }
+  claim if result is some(part) { a.time <= part.start and part.end <= b.time }
 
   if max(a.temperature, b.temperature) < low or min(a.temperature, b.temperature) > high {
     return none
@@ -123,6 +127,42 @@ pub fn molten_spells(trace: Trace, melting_point: Celsius) -> List<Spell> {
   spells
 }
 
+// The milliseconds for which the line from `a` to `b` is below `level`.
+spec fn step_below(a: Reading, b: Reading, level: Celsius) -> Int {
+  if a.time >= b.time or min(a.temperature, b.temperature) >= level { return 0 }
+  if max(a.temperature, b.temperature) < level { return b.time.units - a.time.units }
+  crossed = crossing(a, b, level).units
+  if a.temperature < level { crossed - a.time.units } else { b.time.units - crossed }
+}
+
+spec fn step_between(a: Reading, b: Reading, low: Celsius, high: Celsius) -> Int {
+  b.time.units - a.time.units - step_below(a, b, low) - step_above(a, b, high)
+}
+
+// The milliseconds up to the reading at `top` that are neither below `low` nor above `high`.
+pub spec fn milliseconds_between(trace: [Reading], top: Int, low: Celsius, high: Celsius) -> Int {
+  if top < 1 or top >= trace.size { return 0 }
+  milliseconds_between(trace, top - 1, low, high)
+    + step_between(trace[top - 1], trace[top], low, high)
+}
+
+// Whether the way up ends at `top`: at the first molten reading, or if there's none, the first
+// peak.
+spec fn is_top(trace: [Reading], top: Int, melting_point: Celsius) -> Bool {
+  0 <= top < trace.size
+    and (every i in 0..top {
+      trace[i].temperature <= melting_point and trace[i].temperature < trace[top].temperature
+    })
+    and (trace[top].temperature > melting_point
+      or every reading in trace { reading.temperature <= trace[top].temperature })
+}
+
+pub fn find_top(trace: Trace, melting_point: Celsius) -> Size {
+  claim is_top(trace, result, melting_point)
+
+  trace.find_where(reading => reading.temperature > melting_point) else find_peak(trace)
+}
+
 // Returns every spell from `low` to `high` on the way up, which ends when the solder first melts,
 // or at the peak if it never does. Cooling through the same temperatures isn't a soak.
 pub fn soak_spells(
@@ -133,9 +173,22 @@ pub fn soak_spells(
 ) -> List<Spell> {
   require low <= high
 
-  top = trace.find_where(reading => reading.temperature > melting_point) else find_peak(trace)
+  // No time in the soak's range on the way up is left out, and none is counted twice.
+  claim milliseconds_in(result)
+    == milliseconds_between(trace, find_top(trace, melting_point), low, high)
+
+  // A soak that's too short can't be made up for after the solder has melted, or while it cools.
+  claim every spell in result { spell.end <= trace[find_top(trace, melting_point)].time }
+
+  // A part that never got warm enough gets no credit.
+  claim if trace.all(reading => reading.temperature < low) { result.is_empty() }
+
+  top = find_top(trace, melting_point)
   var spells = List<Spell>()
   for i in 0..top {
+    invariant milliseconds_in(spells) == milliseconds_between(trace, i, low, high)
+    invariant every spell in spells { spell.end <= trace[i].time }
+
     if part_between(trace[i], trace[i + 1], low, high) is some(part) {
       add_spell(edit spells, part)
     }
