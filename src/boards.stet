@@ -32,7 +32,8 @@ pub fn Board.findings(self) -> List<Finding> {
   }
 
   claim every finding in result {
-    @probes[finding.probe].profile is some(profile)
+    finding.probe < @probes.size
+      and @probes[finding.probe].profile is some(profile)
       and profile.measurements.has(finding.measurement)
   }
 
@@ -88,4 +89,36 @@ pub fn tightest_of(findings: [Finding]) -> Finding? {
   tightest
 }
 
-pub fn Board.tightest(self) -> Finding? { tightest_of(@findings()) }
+pub fn Board.tightest(self) -> Finding? {
+  claim (result is none) == every probe in @probes { probe.profile is none }
+
+  // It's one of the measurements of the probe that it names.
+  claim if result is some(tightest) {
+    tightest.probe < @probes.size
+      and @probes[tightest.probe].profile is some(profile)
+      and profile.measurements.has(tightest.measurement)
+  }
+
+  // No usable probe has a tighter one, and if any is out of range, this one is.
+  claim if result is some(tightest) {
+    every probe in @probes {
+      if probe.profile is some(profile) {
+        every other in profile.measurements {
+          not other.margin().is_tighter_than(tightest.measurement.margin())
+            and (other.allowed.has(other.value)
+              or not tightest.measurement.allowed.has(tightest.measurement.value))
+        }
+      }
+    }
+  }
+
+  findings = @findings()
+  prove every index, probe in @probes {
+    if probe.profile is some(profile) {
+      findings.has(Finding { probe: index, measurement: profile.measurements[0] })
+    }
+  }
+
+  prove if findings.first() is some(first) { @probes[first.probe].profile is not none }
+  tightest_of(findings)
+}
