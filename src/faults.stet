@@ -25,32 +25,90 @@ pub table Sign     | meaning: Str {
 // `time` is when the probe's readings stop being believed.
 pub data Fault { sign: Sign, time: Seconds }
 
-fn is_leap(rise: Amount, time: Amount, leap_rate: Rate) -> Bool {
+// Whether `to` is above `from` by more than the leap rate allows in a second, or in the time
+// between them if that's longer.
+spec fn is_far_above(to: Reading, from: Reading, leap_rate: Rate) -> Bool {
+  rise = to.temperature.units - from.temperature.units
+  rise > leap_rate.units and 1000 * rise > leap_rate.units * (to.time.units - from.time.units).abs()
+}
+
+// Whether a reading is far above both of its neighbors, or far below both. The first and the last
+// are compared with the two that are nearest.
+pub spec fn stands_out(readings: [Reading], index: Int, leap_rate: Rate) -> Bool {
+  opaque
+  if readings.size < 3 or not (0 <= index < readings.size) { return false }
+  (a, b) = if index == 0 {
+    (readings[1], readings[2])
+  } else if index == readings.size - 1 {
+    (readings[index - 2], readings[index - 1])
+  } else {
+    (readings[index - 1], readings[index + 1])
+  }
+
+  reading = readings[index]
+  (is_far_above(reading, a, leap_rate) and is_far_above(reading, b, leap_rate))
+    or (is_far_above(a, reading, leap_rate) and is_far_above(b, reading, leap_rate))
+}
+
+fn is_leap(a: Reading, b: Reading, leap_rate: Rate) -> Bool {
+  claim result == (is_far_above(a, b, leap_rate) or is_far_above(b, a, leap_rate))
+
+  rise = a.temperature - b.temperature
+  time = a.time - b.time
   i128(rise.units.abs()) * 1000 > i128(leap_rate.units) * i128(max(time.abs(), leap_span).units)
 }
 
 // A spike is one reading that leaps away, in the same direction, from the two that are next to it.
 fn is_spike(readings: [Reading], index: Size, leap_rate: Rate) -> Bool {
+  claim if index < readings.size { result == stands_out(readings, index, leap_rate) }
+
   if readings.size < 3 { return false }
   reading = readings[index]
   a = readings[if index == 0 { 2 } else { index - 1 }]
   b = readings[if index == readings.size - 1 { index - 2 } else { index + 1 }]
   (reading.temperature > a.temperature) == (reading.temperature > b.temperature)
-    and [a, b].all(
-      other => is_leap(
-        reading.temperature - other.temperature,
-        reading.time - other.time,
-        leap_rate,
-      )
-    )
+    and is_leap(reading, a, leap_rate)
+    and is_leap(reading, b, leap_rate)
+}
+
+// However hot two readings in a row are, neither is dropped if they agree with each other.
+pub proof fn agreeing_readings_are_kept(readings: [Reading], index: Int, leap_rate: Rate) {
+  require 1 <= index < readings.size
+  require (readings[index].temperature.units - readings[index - 1].temperature.units).abs()
+    <= leap_rate.units
+  claim not stands_out(readings, index - 1, leap_rate)
+    and not stands_out(readings, index, leap_rate)
 }
 
 pub data Sifted { believed: List<Reading>, spikes: List<Reading> }
 
+// Those of the first `count` readings that stand out, or else those that don't, in order.
+spec fn picked(readings: [Reading], count: Int, leap_rate: Rate, are_spikes: Bool) -> [Reading] {
+  if count < 1 or count > readings.size { return [] }
+  earlier = picked(readings, count - 1, leap_rate, are_spikes)
+  if stands_out(readings, count - 1, leap_rate) == are_spikes {
+    earlier + [readings[count - 1]]
+  } else {
+    earlier
+  }
+}
+
 // Sets spikes aside, so that electrical noise can't be taken for the peak.
 pub fn sift(readings: [Reading], leap_rate: Rate) -> Sifted {
+  claim result.believed == picked(readings, readings.size, leap_rate, are_spikes: false)
+  claim result.spikes == picked(readings, readings.size, leap_rate, are_spikes: true)
+  claim every index, reading in readings {
+    stands_out(readings, index, leap_rate) or result.believed.has(reading)
+  }
+
   var sifted = Sifted { believed: [], spikes: [] }
   for index, reading in readings {
+    invariant sifted.believed == picked(readings, index, leap_rate, are_spikes: false)
+    invariant sifted.spikes == picked(readings, index, leap_rate, are_spikes: true)
+    invariant every i in 0..index {
+      stands_out(readings, i, leap_rate) or sifted.believed.has(readings[i])
+    }
+
     if is_spike(readings, index, leap_rate) {
       sifted.spikes.push(reading)
     } else {

@@ -30,6 +30,17 @@ test "a spike is set aside, and its neighbors aren't" {
   expect sift(readings, default_leap_rate).spikes == [readings[index]]
 }
 
+test "a spike has to be further from both neighbors than the leap rate allows" {
+  // Rows that are under a second apart are still allowed a whole second's change.
+  (pause, allowed) = each((Amount.units(100), 10), (Amount(1), 10), (Amount(2), 20))
+  direction = each(1, -1)
+  var readings = List.filled_by(5, i => Reading { time: pause * i, temperature: 100 })
+  readings[2].temperature += Amount(allowed * direction)
+  expect sift(readings, default_leap_rate).believed == readings
+  readings[2].temperature += Amount.units(direction)
+  expect sift(readings, default_leap_rate).spikes == [readings[2]]
+}
+
 test "three spikes in ten seconds are a rattle" {
   var readings = good_run()
   for index in [100, 104, 111] { readings[index].temperature += 30 }
