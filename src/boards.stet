@@ -11,6 +11,13 @@ pub fn examine(log: TemperatureLog, setup: Setup) -> Board {
   claim result.probes.size == log.columns.size
   claim every index, column in log.columns { result.probes[index].name == column.name }
 
+  // Each probe comes from its own column, and is judged by the setup that was given.
+  claim every index, column in log.columns {
+    result.probes[index] == probes.examine(column, log.end, setup)
+  }
+
+  claim result.setup == setup and result.log_end == log.end
+
   Board {
     setup,
     log_end: log.end,

@@ -41,6 +41,30 @@ fn may_melt_after(last: Reading, setup: Setup) -> Bool {
 
 // Returns none if the trace is too short to have a rate.
 pub fn measure(trace: Trace, setup: Setup) -> Profile? {
+  claim (result is not none) == rates.holds_span(trace, setup.solder.warming.span_s)
+
+  // What's drawn is the whole trace, and the phases that were measured.
+  claim if result is some(profile) {
+    Solder { soak, melting_c, .. } = setup.solder
+    profile.trace == trace
+      and profile.soak == traces.soak_spells(trace, soak.from_c, soak.to_c, melting_c)
+      and profile.peak == trace[traces.find_peak(trace)]
+      and profile.molten == traces.molten_spells(trace, melting_c)
+  }
+
+  // A measurement is partial just when the log began after the soak, or ended too soon.
+  claim if result is some(profile) {
+    [warming, soak, peak, molten] = profile.measurements
+    last = trace[trace.size - 1]
+    not warming.is_partial
+      and not peak.is_partial
+      and soak.is_partial == (trace[0].temperature > setup.solder.soak.from_c)
+      and molten.is_partial
+        != (last.temperature <= setup.solder.melting_c and every visit in setup.passage {
+          visit.zone.set_c <= setup.solder.melting_c or visit.spell.end <= last.time
+        })
+  }
+
   claim if result is some(profile) {
     solder = setup.solder
     [warming, soak, peak, molten] = profile.measurements
@@ -107,6 +131,47 @@ pub fn examine(column: Column, log_end: Seconds, setup: Setup) -> Probe {
   // A probe that came loose in the oven is never measured.
   claim if result.fault is some(fault) and fault.time < ovens.exit_time(setup.passage) {
     result.profile is none
+  }
+
+  claim result.readings == column.readings
+  claim result.spikes == faults.sift(column.readings, setup.leap_rate).spikes
+
+  // A probe with no sign of coming loose is measured on all of its own readings but the spikes,
+  // unless they're too few for a rate.
+  claim if faults.find_fault(column.readings, log_end, setup.solder.warming.span_s, setup.leap_rate)
+      is none {
+    believed = faults.sift(column.readings, setup.leap_rate).believed
+    if rates.holds_span(believed, setup.solder.warming.span_s) {
+      result.fault is none
+        and result.profile is not none
+        and result.profile == measure(believed, setup)
+    } else {
+      result.fault?.sign == :too_few_readings and result.profile is none
+    }
+  }
+
+  // One that came loose after the oven, with its solder solid, is measured on all that came before.
+  claim if faults.find_fault(column.readings, log_end, setup.solder.warming.span_s, setup.leap_rate)
+      is some(fault) {
+    before = faults.sift(column.readings, setup.leap_rate).believed
+      .filter(reading => reading.time <= fault.time)
+    is_solid = before.last() is some(last) and last.temperature <= setup.solder.melting_c
+    result.fault == fault
+      and if is_solid and fault.time >= ovens.exit_time(setup.passage) {
+        result.profile == measure(before, setup)
+      } else {
+        result.profile is none
+      }
+  }
+
+  // A probe that stayed on can't pass with a reading over the peak's maximum, unless it's a spike.
+  claim if result.fault is none
+      and result.profile is some(profile)
+      and profile.measurements.all(each => each.is_met()) {
+    every index, reading in column.readings {
+      reading.temperature <= setup.solder.peak.max_c
+        or faults.stands_out(column.readings, index, setup.leap_rate)
+    }
   }
 
   sifted = faults.sift(column.readings, setup.leap_rate)

@@ -31,6 +31,23 @@ pub data MoltenLimits { min_s: Seconds, max_s: Seconds }
 pub Solder is Json
 
 pub fn Solder.allowed(self, kind: Kind) -> Range {
+  claim if kind == :warming {
+    result.max == @warming.max_c_per_s and (result.min is none) == (@warming.min_c_per_s is none)
+  }
+
+  claim if kind == :warming and @warming.min_c_per_s is some(least) { result.low() == least }
+  claim if kind == :soak {
+    result.min is not none and result.low() == @soak.min_s and result.max == @soak.max_s
+  }
+
+  claim if kind == :peak {
+    result.min is not none and result.low() == @peak.min_c and result.max == @peak.max_c
+  }
+
+  claim if kind == :molten {
+    result.min is not none and result.low() == @molten.min_s and result.max == @molten.max_s
+  }
+
   match kind {
     :warming => Range { min: @warming.min_c_per_s, max: @warming.max_c_per_s }
     :soak => Range { min: @soak.min_s, max: @soak.max_s }
