@@ -75,6 +75,8 @@ fn save_chart(board: Board, out: cli.File, options: Options) {
 
 // Returns whether the board passes.
 fn run(options: Options) -> Bool {
+  claim if succeeds { last read_board returned board and result == board.passes() }
+
   board = read_board(options)
   if options.out is some(out) { save_chart(board, out, options) }
   io.write_stdout(report.text(board))
@@ -82,6 +84,10 @@ fn run(options: Options) -> Bool {
 }
 
 fn main() -> u8 {
+  claim if run returned true { result == 0 }
+  claim if run returned false { result == 1 }
+  claim if run failed _ { result == 2 }
+
   options = cli.read<Options>("reflow") catch e { return cli.report(e) }
   passes = run(options) catch failure {
     return match failure {
