@@ -1,8 +1,8 @@
 // Tells a probe that came loose from one that's on a part. A loose probe isn't judged, so each sign
 // here has to be something that no part could do, however badly the oven is set.
-import ./rates { Span }
+import ./rates { Change, Span }
 import ./solders { Rate }
-import ./traces { Reading, Trace }
+import ./traces { Reading, is_in_order }
 import ./units { Amount, Seconds }
 
 // In degrees a second. Boards warm and cool at up to about 6, and a bare probe is much quicker.
@@ -24,6 +24,10 @@ pub table Sign     | meaning: Str {
 
 // `time` is when the probe's readings stop being believed.
 pub data Fault { sign: Sign, time: Seconds }
+
+spec fn is_found_by(fault: Fault?, time: Seconds) -> Bool {
+  fault is some(found) and found.time <= time
+}
 
 // Whether `to` is above `from` by more than the leap rate allows in a second, or in the time
 // between them if that's longer.
@@ -101,12 +105,19 @@ pub fn sift(readings: [Reading], leap_rate: Rate) -> Sifted {
     stands_out(readings, index, leap_rate) or result.believed.has(reading)
   }
 
+  claim if is_in_order(readings) { is_in_order(result.spikes) }
+
   var sifted = Sifted { believed: [], spikes: [] }
   for index, reading in readings {
     invariant sifted.believed == picked(readings, index, leap_rate, are_spikes: false)
     invariant sifted.spikes == picked(readings, index, leap_rate, are_spikes: true)
     invariant every i in 0..index {
       stands_out(readings, i, leap_rate) or sifted.believed.has(readings[i])
+    }
+
+    invariant if is_in_order(readings) {
+      is_in_order(sifted.spikes)
+        and every spike in sifted.spikes { index > 0 and spike.time <= readings[index - 1].time }
     }
 
     if is_spike(readings, index, leap_rate) {
@@ -119,15 +130,54 @@ pub fn sift(readings: [Reading], leap_rate: Rate) -> Sifted {
   sifted
 }
 
-fn find_leap(trace: Trace, leap_rate: Rate) -> Fault? {
+fn changes_each_second(believed: List<Reading>) -> List<Change> {
+  claim if not believed.is_empty() { result == rates.changes(believed, 1) }
+
+  if believed.is_empty() { [] } else { rates.changes(believed, leap_span) }
+}
+
+// In the second from `time`, it moved by more than the leap rate, whichever reading is left out.
+spec fn leaps_at(changes: [Change], leap_rate: Rate, time: Seconds) -> Bool {
+  any change in changes {
+    change.spell.start == time
+      and (change.least.units > leap_rate.units or change.most.units < -leap_rate.units)
+  }
+}
+
+fn find_leap(changes: [Change], leap_rate: Rate) -> Fault? {
+  proved require every j in 0..changes.size {
+    every i in 0..j { changes[i].spell.start < changes[j].spell.start }
+  }
+
+  claim if result is some(fault) {
+    fault.sign == :leap and leaps_at(changes, leap_rate, fault.time)
+  }
+
+  claim every time: Seconds {
+    if leaps_at(changes, leap_rate, time) { is_found_by(result, time) }
+  }
+
   limit = Amount(leap_rate)  // The span is one second.
-  changes = rates.changes(trace, leap_span)
   change = try changes.first_where(each => each.least > limit or each.most < -limit)
   Fault { sign: :leap, time: change.spell.start }
 }
 
+// Three spikes came in the 10 s from `time`.
+spec fn rattles_at(spikes: [Reading], time: Seconds) -> Bool {
+  any i in 2..spikes.size {
+    spikes[i - 2].time == time and spikes[i].time.units <= time.units + 10_000
+  }
+}
+
 fn find_rattle(spikes: [Reading]) -> Fault? {
+  claim if result is some(fault) { fault.sign == :rattle and rattles_at(spikes, fault.time) }
+  claim every time: Seconds {
+    if is_in_order(spikes) and rattles_at(spikes, time) { is_found_by(result, time) }
+  }
+
   for last in rattle_spikes - 1..spikes.size {
+    invariant every i in 2..last { spikes[i].time.units > spikes[i - 2].time.units + 10_000 }
+
     time = spikes[last + 1 - rattle_spikes].time
     if spikes[last].time - time <= rattle_time { return Fault { sign: :rattle, time } }
   }
@@ -135,31 +185,101 @@ fn find_rattle(spikes: [Reading]) -> Fault? {
   none
 }
 
+// Over 5 s and over two spans went by from `time`, when the probe was last heard, until the reading
+// at position `next`, or until the log's end.
+spec fn is_gap(
+  readings: [Reading],
+  log_end: Seconds,
+  span: Span,
+  time: Seconds,
+  next: Int,
+) -> Bool {
+  wait = (readings.get(next)?.time else log_end).units - time.units
+  time == (readings.get(next - 1)?.time else 0) and wait > 5000 and wait > 2 * span.units
+}
+
+spec fn goes_silent_at(readings: [Reading], log_end: Seconds, span: Span, time: Seconds) -> Bool {
+  any next in 0..=readings.size { is_gap(readings, log_end, span, time, next) }
+}
+
 // Rows are at most a span apart, so one missing reading is never a silence.
 fn find_silence(readings: [Reading], log_end: Seconds, span: Span) -> Fault? {
+  claim if result is some(fault) {
+    fault.sign == :silence and goes_silent_at(readings, log_end, span, fault.time)
+  }
+
+  claim every time: Seconds {
+    if is_in_order(readings) and goes_silent_at(readings, log_end, span, time) {
+      is_found_by(result, time)
+    }
+  }
+
   longest = max(span * 2, min_silence)
   var heard: Seconds = 0
-  for reading in readings {
+  for next, reading in readings {
+    invariant heard == (readings.get(next - 1)?.time else 0)
+    invariant every i in 0..next {
+      readings[i].time.units - (readings.get(i - 1)?.time else 0).units <= longest.units
+    }
+
+    prove is_gap(readings, log_end, span, heard, next) == (reading.time - heard > longest)
     if reading.time - heard > longest { return Fault { sign: :silence, time: heard } }
     heard = reading.time
   }
 
+  prove is_gap(readings, log_end, span, heard, readings.size) == (log_end - heard > longest)
   if log_end - heard > longest { Fault { sign: :silence, time: heard } } else { none }
 }
 
-fn find_flat(trace: Trace) -> Fault? {
-  peak = trace[traces.find_peak(trace)].temperature
-  if trace.any(reading => peak - reading.temperature >= min_swing) { return none }
+// There are readings, and no two are as much as 10 °C apart.
+spec fn is_flat(believed: [Reading]) -> Bool {
+  believed.size > 0 and every a in believed {
+    every b in believed { a.temperature.units - b.temperature.units < 10_000 }
+  }
+}
+
+fn find_flat(believed: List<Reading>) -> Fault? {
+  claim (result is not none) == is_flat(believed)
+  claim if result is some(fault) { fault.sign == :never_warmed and fault.time == 0 }
+
+  if believed.is_empty() { return none }
+  peak = believed[traces.find_peak(believed)].temperature
+  if believed.any(reading => peak - reading.temperature >= min_swing) { return none }
   Fault { sign: :never_warmed, time: 0 }
+}
+
+// Returns `a` if there's a tie.
+fn earlier(a: Fault?, b: Fault?) -> Fault? {
+  first = a else return b
+  if b is some(second) and second.time < first.time { b } else { a }
 }
 
 // Returns the earliest sign that a probe came loose.
 pub fn find_fault(readings: [Reading], log_end: Seconds, span: Span, leap_rate: Rate) -> Fault? {
-  sifted = sift(readings, leap_rate)
-  var found: List<Fault?> = [find_silence(readings, log_end, span), find_rattle(sifted.spikes)]
-  if not sifted.believed.is_empty() {
-    found.extend([find_leap(sifted.believed, leap_rate), find_flat(sifted.believed)])
+  // A probe is only excused for a sign that its readings show, at the time that's given.
+  claim if result is some(fault) {
+    sifted = sift(readings, leap_rate)
+    match fault.sign {
+      :leap => leaps_at(changes_each_second(sifted.believed), leap_rate, fault.time)
+      :rattle => rattles_at(sifted.spikes, fault.time)
+      :silence => goes_silent_at(readings, log_end, span, fault.time)
+      :never_warmed => is_flat(sifted.believed) and fault.time == 0
+      :too_few_readings => false
+    }
   }
 
-  found.filter_map(fault => fault).min_by(fault => fault.time)
+  // No sign is missed, or passed over for a later one.
+  claim every time: Seconds {
+    sifted = sift(readings, leap_rate)
+    has_sign = leaps_at(changes_each_second(sifted.believed), leap_rate, time)
+      or rattles_at(sifted.spikes, time)
+      or goes_silent_at(readings, log_end, span, time)
+      or is_flat(sifted.believed)
+    if is_in_order(readings) and has_sign { is_found_by(result, time) }
+  }
+
+  sifted = sift(readings, leap_rate)
+  silence = find_silence(readings, log_end, span)
+  leap = find_leap(changes_each_second(sifted.believed), leap_rate)
+  earlier(earlier(silence, find_rattle(sifted.spikes)), earlier(leap, find_flat(sifted.believed)))
 }

@@ -61,3 +61,15 @@ test "a few missing readings are bridged, but a silence isn't" {
 test "a probe that stayed outside the oven never warmed" {
   expect fault_of(logged([(0, 24), (340, 27)])) == Fault { sign: :never_warmed, time: 0 }
 }
+
+test "a leap has to be faster than the leap rate" {
+  expect fault_of(logged([(0, 30), (100, 100), (105, 150), (340, 60)])) is none
+  expect fault_of(logged([(0, 30), (100, 100), (105, 151), (340, 60)]))
+    == Fault { sign: :leap, time: 101 }
+}
+
+test "a probe with two signs came loose at the earlier" {
+  leaping = logged([(0, 30), (100, 100), (101, 150), (340, 60)])
+  expect fault_of(leaping[..331]) == Fault { sign: :leap, time: 100 }
+  expect fault_of(leaping[..51] + leaping[60..]) == Fault { sign: :silence, time: 50 }
+}

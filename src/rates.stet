@@ -75,9 +75,18 @@ fn rise_without(trace: Trace, from: Place, to: Place, left_out: Int) -> Amount {
 }
 
 fn change_between(trace: Trace, from: Place, to: Place) -> Change {
+  claim result.spell.start == from.time and result.spell.end == to.time
+
   // Whichever reading is the noisy one, the trace still rises this much without it.
   claim every noisy in 0..trace.size {
     result.least <= rise_without(trace, from, to, noisy) <= result.most
+  }
+
+  // Both bounds are reached, so they hide no change that every reading agrees on.
+  claim {
+    choices: [Int; 5] = [trace.size, from.index, from.index + 1, to.index, to.index + 1]
+    (any left_out in choices { result.least == rise_without(trace, from, to, left_out) })
+      and any left_out in choices { result.most == rise_without(trace, from, to, left_out) }
   }
 
   rise = rise_without(trace, from, to, trace.size)  // This leaves nothing out.
@@ -129,6 +138,12 @@ fn span_starts(trace: Trace, span: Span) -> List<Amount> {
 
 // Returns the change over each span, in order.
 pub fn changes(trace: Trace, span: Span) -> List<Change> {
+  claim result.size == spans_of(trace, span).size
+  claim every i, ends in spans_of(trace, span) { result[i].spell.start == ends.from.time }
+  claim every j in 0..result.size {
+    every i in 0..j { result[i].spell.start < result[j].spell.start }
+  }
+
   claim every change in result { change.spell.end - change.spell.start == span }
   claim every change in result {
     change == change_between(
@@ -138,8 +153,7 @@ pub fn changes(trace: Trace, span: Span) -> List<Change> {
     )
   }
 
-  span_starts(trace, span)
-    .map(start => change_between(trace, place_of(trace, start), place_of(trace, start + span)))
+  spans_of(trace, span).map(ends => change_between(trace, ends.from, ends.to))
 }
 
 // The two ends of a span.

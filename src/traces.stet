@@ -7,6 +7,12 @@ pub data Reading { time: Seconds, temperature: Celsius }
 pub type Trace = List<Reading>
   where it.size > 0 and every i in 1..it.size { it[i - 1].time < it[i].time }
 
+pub spec fn is_in_order(readings: [Reading]) -> Bool {
+  every j in 0..readings.size {
+    every i in 0..j { readings[i].time < readings[j].time }
+  }
+}
+
 pub proof fn in_order(trace: Trace, earlier: Int, later: Int) {
   require 0 <= earlier <= later < trace.size
   claim trace[earlier].time <= trace[later].time
