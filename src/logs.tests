@@ -46,3 +46,31 @@ test "a mistake is refused with its line" {
 
   panic("it was accepted")
 }
+
+type Pause = Amount where 0 < it <= 2
+data Row { pause: Pause, cells: [Celsius?; 3] }
+
+test "every cell reaches its own probe at its own time, whichever others are missing" (
+  rows: List<Row>,
+) {
+  separator = each(",", ";", "\t", "|")
+  var columns = ["U1", "C4", "J2"].map(name => Column { name, readings: [] }), end: Amount = 0
+  var text = "s,U1,C4,J2\n500,,,\n".replace(",", separator)
+  for row in rows {
+    end += row.pause
+    text.add(brief(500 + end))
+    for index, cell in row.cells {
+      text.add(separator)
+      temperature = cell else continue
+      text.add(brief(temperature))
+      columns[index].readings.push(Reading { time: end, temperature })
+    }
+
+    text.add("\n")
+  }
+
+  expect parse(text, 2) == TemperatureLog { end, columns }
+}
+
+// A decimal comma among commas would otherwise give C4 a piece of U1's number.
+expect parse("t,U1,C4\n0,25,5,26\n", 2) fails BadLog { line: 2, .. }

@@ -38,6 +38,10 @@ fn bad_json(file: cli.File, e: json.Error) -> Refusal {
 }
 
 fn read_setup(options: Options) -> Setup {
+  claim if succeeds {
+    result.leap_rate == options.leap_rate and result.leap_rate > result.solder.warming.max_c_per_s
+  }
+
   oven_json = io.read(options.oven.path())
   solder_json = io.read(options.solder.path())
   oven = ovens.parse(oven_json) catch e { fail bad_json(options.oven, e) }
@@ -54,6 +58,13 @@ fn read_setup(options: Options) -> Setup {
 }
 
 fn read_board(options: Options) -> Board {
+  // All that's read is examined.
+  claim if succeeds {
+    last read_setup returned setup
+      and last logs.parse returned log
+      and result == boards.examine(log, setup)
+  }
+
   setup = read_setup(options)
   source = io.read(options.log.path())
   log = logs.parse(source, setup.solder.warming.span_s) catch e {
