@@ -96,6 +96,21 @@ pub fn loose_run() -> List<Reading> {
   logged([(0, 30), (60, 150), (100, 170), (101, 215), (200, 270), (340, 60)])
 }
 
+// A generated probe. Its peak may be in range, outside it, or off the end of its gauge.
+pub type Run = loose | peaking(Peak)
+type Peak = Int where 228 <= it <= 257
+pub type Runs = List<Run> where 1 <= it.size <= 5
+
+// The probes are named P0, P1 and so on.
+pub fn board_of_runs(runs: Runs) -> Board {
+  columns = List.filled_by(runs.size, i => Column {
+    name: "P{i}",
+    readings: if runs[i] is :peaking(peak) { run_with_peak(peak) } else { loose_run() },
+  })
+
+  boards.examine(TemperatureLog { end: 340, columns }, example_setup())
+}
+
 // Each run has to end at 340 s.
 pub fn board_of(runs: [(Str, List<Reading>)]) -> Board {
   columns = runs.map(((name, readings)) => Column { name, readings })

@@ -32,3 +32,54 @@ test "a value that's off its track becomes an arrowhead" {
   expect gauge(peak_of(300), 0.0).text().contains("<polygon points='912,0 ")
   expect gauge(peak_of(100), 0.0).text().contains("<polygon points='690,0 ")
 }
+
+fn attribute(element: Str, name: Str) -> F64 {
+  rest = element.cut_text(" {name}='").1 else panic("the element has that attribute")
+  rest.cut('\'').0.to_float() else panic("it's a number")
+}
+
+// Reads a dot, a square or an arrowhead back from the SVG.
+fn marked_point(element: Str) -> Point {
+  if element.starts_with("<circle") {
+    return Point { x: attribute(element, "cx"), y: attribute(element, "cy") }
+  }
+
+  if element.starts_with("<rect") {
+    return Point { x: attribute(element, "x") + 5.0, y: attribute(element, "y") + 5.0 }
+  }
+
+  tip = element.trim_prefix("<polygon points='").cut(' ').0
+  [x, y] = tip.split(',').filter_map(number => number.to_float()) else panic("it's an arrowhead")
+  Point { x: if x > 871.0 { x - 7.0 } else { x + 7.0 }, y }
+}
+
+test "every mark is where its value lies, and the ring is on the one with the least room" (
+  runs: samples.Runs,
+) {
+  drawn = panel(samples.board_of_runs(runs)).body.into_text()
+  var tightest: Point? = none, least_room = F64.infinity()
+  for index, run in runs {
+    rest = drawn.cut_text("<title>P{index}</title>").1 else ""
+    marks = rest.cut_text("</g>").0
+      .lines()
+      .filter(element => element.contains("class='mark'") or element.contains("class='failed'"))
+    expect marks.size == if run is :loose { 0 } else { 4 }
+    :peaking(peak) = run else continue
+
+    // How far along its range each measurement is. The ranges are 140 wide and 250 apart, from 231.
+    for kind, share in [2.0 / 3.0, 40.0 / 60.0, F64(peak - 235) / 15.0, 24.0 / 45.0] {
+      point = marked_point(marks[kind])
+      along = (140.0 * share).clamp(-34.0, 174.0)  // A track ends 34 past its range.
+      expect (point.x - (231.0 + 250.0 * F64(kind) + along)).abs() <= 0.05
+      expect marks[kind].starts_with("<polygon") == (along != 140.0 * share)
+      expect marks[kind].contains("class='mark'") == (0.0 <= share <= 1.0)
+      room = (min(share, 1.0 - share) * 15.0).round()  // They're all whole fifteenths.
+      if room < least_room { (tightest, least_room) = (point, room) }
+    }
+  }
+
+  rings = drawn.lines()
+    .filter(element => element.contains("class='ring'"))
+    .map(ring => marked_point(ring))
+  expect rings.size <= 1 and rings.first() == tightest
+}

@@ -45,3 +45,10 @@ test "a long sentence is wrapped, and loses no words" {
   expect wrapped(sentence).size == 3
   expect wrapped(sentence).join(" ") == sentence
 }
+
+test "the chart names the loose probes, and no others" (runs: samples.Runs) {
+  chart = svg(samples.board_of_runs(runs))
+  for index, run in runs {
+    expect chart.contains(">P{index} came loose at 100 s") == (run is :loose)
+  }
+}
