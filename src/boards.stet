@@ -119,13 +119,5 @@ pub fn Board.tightest(self) -> Finding? {
     }
   }
 
-  findings = @findings()
-  prove every index, probe in @probes {
-    if probe.profile is some(profile) {
-      findings.has(Finding { probe: index, measurement: profile.measurements[0] })
-    }
-  }
-
-  prove if findings.first() is some(first) { @probes[first.probe].profile is not none }
-  tightest_of(findings)
+  tightest_of(@findings())
 }

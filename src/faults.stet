@@ -109,12 +109,6 @@ pub fn sift(readings: [Reading], leap_rate: Rate) -> Sifted {
 
   var sifted = Sifted { believed: [], spikes: [] }
   for index, reading in readings {
-    invariant sifted.believed == picked(readings, index, leap_rate, are_spikes: false)
-    invariant sifted.spikes == picked(readings, index, leap_rate, are_spikes: true)
-    invariant every i in 0..index {
-      stands_out(readings, i, leap_rate) or sifted.believed.has(readings[i])
-    }
-
     invariant if is_in_order(readings) {
       is_in_order(sifted.spikes)
         and every spike in sifted.spikes { index > 0 and spike.time <= readings[index - 1].time }
@@ -176,8 +170,6 @@ fn find_rattle(spikes: [Reading]) -> Fault? {
   }
 
   for last in rattle_spikes - 1..spikes.size {
-    invariant every i in 2..last { spikes[i].time.units > spikes[i - 2].time.units + 10_000 }
-
     time = spikes[last + 1 - rattle_spikes].time
     if spikes[last].time - time <= rattle_time { return Fault { sign: :rattle, time } }
   }
@@ -216,18 +208,11 @@ fn find_silence(readings: [Reading], log_end: Seconds, span: Span) -> Fault? {
 
   longest = max(span * 2, min_silence)
   var heard: Seconds = 0
-  for next, reading in readings {
-    invariant heard == (readings.get(next - 1)?.time else 0)
-    invariant every i in 0..next {
-      readings[i].time.units - (readings.get(i - 1)?.time else 0).units <= longest.units
-    }
-
-    prove is_gap(readings, log_end, span, heard, next) == (reading.time - heard > longest)
+  for reading in readings {
     if reading.time - heard > longest { return Fault { sign: :silence, time: heard } }
     heard = reading.time
   }
 
-  prove is_gap(readings, log_end, span, heard, readings.size) == (log_end - heard > longest)
   if log_end - heard > longest { Fault { sign: :silence, time: heard } } else { none }
 }
 

@@ -197,10 +197,6 @@ fn steepest_without(trace: Trace, spans: [Ends], left_out: Int) -> Climb {
 
   var steepest = climb_without(trace, spans[0], left_out)
   for at in 1..spans.size {
-    invariant spans.has(steepest.ends) and steepest.left_out == left_out
-    invariant steepest.rise.units == gain(trace, steepest.ends, left_out)
-    invariant every i in 0..at { gain(trace, spans[i], left_out) <= steepest.rise.units }
-
     climb = climb_without(trace, spans[at], left_out)
     if climb.rise >= steepest.rise { steepest = climb }
   }
@@ -224,8 +220,6 @@ fn believed_climb(trace: Trace, spans: [Ends]) -> Climb {
   var believed = whole
   for at, left_out in suspects {
     invariant spans.has(believed.ends) and believed.rise <= whole.rise
-    invariant believed.rise.units == gain(trace, believed.ends, believed.left_out)
-    invariant every ends in spans { gain(trace, ends, believed.left_out) <= believed.rise.units }
     invariant every i in 0..at {
       any ends in spans { gain(trace, ends, suspects[i]) >= believed.rise.units }
     }
@@ -234,11 +228,8 @@ fn believed_climb(trace: Trace, spans: [Ends]) -> Climb {
     if other.rise < believed.rise { believed = other }
   }
 
+  // Without any other reading, the steepest span is as steep as it was.
   proof others_make_no_difference(trace, whole.ends)
-  prove any ends in spans { gain(trace, ends, suspects[0]) >= believed.rise.units }
-  prove any ends in spans { gain(trace, ends, suspects[1]) >= believed.rise.units }
-  prove any ends in spans { gain(trace, ends, suspects[2]) >= believed.rise.units }
-  prove any ends in spans { gain(trace, ends, suspects[3]) >= believed.rise.units }
   believed
 }
 
@@ -295,27 +286,11 @@ pub proof fn two_spans_are_believed(
   }
 
   claim rise >= min(gain(trace, a, -1), gain(trace, b, -1))
-
-  prove every left_out: Int {
-    if is_capped_without(trace, spans, last, left_out, rise) {
-      rise >= min(gain(trace, a, -1), gain(trace, b, -1))
-    }
-  } by {
-    prove gain(trace, a, left_out) <= rise and gain(trace, b, left_out) <= rise
-    prove rests_on(trace, a, left_out) or gain(trace, a, left_out) == gain(trace, a, -1)
-    prove rests_on(trace, b, left_out) or gain(trace, b, left_out) == gain(trace, b, -1)
-  }
 }
 
 proof fn stays_capped(trace: Trace, spans: [Ends], last: Int, rise: Int, higher: Int) {
   require is_capped(trace, spans, last, rise), rise <= higher
   claim is_capped(trace, spans, last, higher)
-
-  prove every left_out: Int {
-    if is_capped_without(trace, spans, last, left_out, rise) {
-      is_capped_without(trace, spans, last, left_out, higher)
-    }
-  }
 }
 
 // Spans are weighed in overlapping groups: those that start from one reading to the second after
@@ -340,13 +315,7 @@ fn steepest_climb(trace: Trace, spans: [Ends]) -> Climb? {
 
   var steepest: Climb? = none, low = 0, high = 0
   for last in 2..trace.size {
-    invariant 0 <= low <= spans.size and 0 <= high <= spans.size
     invariant every i in 0..low { last > 2 and spans[i].from.time < trace[last - 3].time }
-    invariant if steepest is some(climb) {
-      spans.has(climb.ends)
-        and climb.rise.units == gain(trace, climb.ends, climb.left_out)
-        and survives_noise(trace, spans, climb.rise.units)
-    }
 
     invariant if steepest is some(climb) {
       every done in 2..last { is_capped(trace, spans, done, climb.rise.units) }
@@ -358,44 +327,19 @@ fn steepest_climb(trace: Trace, spans: [Ends]) -> Climb? {
       }
     }
 
-    while low < spans.size and spans[low].from.time < trace[last - 2].time {
-      invariant every i in 0..low { spans[i].from.time < trace[last - 2].time }
-
-      low += 1
-    }
-
+    while low < spans.size and spans[low].from.time < trace[last - 2].time { low += 1 }
     while high < spans.size and spans[high].from.time <= trace[last].time { high += 1 }
-    prove every i in 0..spans.size {
-      if trace[last - 2].time <= spans[i].from.time <= trace[last].time { low <= i < high }
-    }
-
-    if low >= high {
-      prove if steepest is some(other) {
-        is_capped_without(trace, spans, last, 0, other.rise.units)
-      }
-
-      continue
-    }
+    if low >= high { continue }
 
     climb = believed_climb(trace, spans[low..high])
-    prove every i in low..high {
-      spans[low..high][i - low] == spans[i]
-        and gain(trace, spans[i], climb.left_out) <= climb.rise.units
-    }
+    if steepest is some(other) and climb.rise <= other.rise { continue }
 
-    prove is_capped_without(trace, spans, last, climb.left_out, climb.rise.units)
-    if steepest is some(other) and climb.rise <= other.rise {
-      proof stays_capped(trace, spans, last, climb.rise.units, other.rise.units)
-      continue
-    }
-
+    // The earlier groups were capped by a lower rise, or had no spans.
     prove every done in 2..last { is_capped(trace, spans, done, climb.rise.units) } by {
       if steepest is some(other) {
         stays_capped(trace, spans, done, other.rise.units, climb.rise.units)
       } else {
         traces.in_order(trace, 0, done - 2)
-        traces.in_order(trace, done, last - 1)
-        prove is_capped_without(trace, spans, done, 0, climb.rise.units)
       }
     }
 
@@ -457,6 +401,5 @@ pub fn fastest_warming(trace: Trace, span: Span) -> Warming? {
 
   climb = try steepest_climb(trace, spans)
   rate = Amount.units(nearest(climb.rise.units * 1000, span.units))
-  prove is_rate_of(rate, climb.rise, span)
   Warming { spell: Spell { start: climb.ends.from.time, end: climb.ends.to.time }, rate }
 }

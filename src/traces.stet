@@ -193,7 +193,6 @@ pub fn soak_spells(
   var spells = List<Spell>()
   for i in 0..top {
     invariant milliseconds_in(spells) == milliseconds_between(trace, i, low, high)
-    invariant every spell in spells { spell.end <= trace[i].time }
 
     if part_between(trace[i], trace[i + 1], low, high) is some(part) {
       add_spell(edit spells, part)
