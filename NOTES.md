@@ -2,8 +2,8 @@
 
 ## Open questions
 - **What does a loose probe look like?** The spec doesn't say. We take it to be one that leaps faster than a part can, stops reading, or never warms. A probe that's merely odd is still judged, since excusing it could pass a bad board.
-- **Should a board pass with a loose probe?** The spec judges only usable probes, so it can, though nobody knows how that probe's part fared. The verdict names the probe. None of its readings count, even those from before it came loose.
-- **Is the span enough to keep one noisy sample from setting a rate?** No: a sample that's 5 °C off at the end of a 2 s span adds 2.5 °C/s. So a rate also has to hold with any one reading left out. That can read low if the steepest part is no longer than the span, and if it's only one row longer, a noisy sample can lower it. No rule can avoid that, since such a log can look just like a gentler one with one noisy sample. Logging more often narrows the gap.
+- **Should a board pass with a loose probe?** The spec judges only usable probes, so it can, though nobody knows how that probe's part fared. The verdict names the probe. None of its readings count, even those from before it came loose. So a part that overheated and then lost its probe in the oven doesn't fail the board.
+- **Is the span enough to keep one noisy sample from setting a rate?** No: a sample that's 5 °C off at the end of a 2 s span adds 2.5 °C/s. So a rate also has to hold with any one reading left out. That can read low if the steepest part is no longer than the span, and if it's only a row or two longer, a noisy sample can lower it, which could pass a board that's over the limit. With a row each second and a 2 s span, 4 °C/s for 4 s always reads as 4, but for 3 s it can read as 3.25. No rule that ignores a noisy sample can wholly avoid that, since such a log can look just like a gentler one with noise. Logging more often narrows the gap.
 
 ## Rules that must always hold
 1. A board passes only if it has a usable probe, and every usable probe meets every limit.
@@ -15,13 +15,14 @@
 
 ## Other rules
 - A value that's exactly on a limit meets it. A range with no minimum is as wide as from zero to its maximum, but zero isn't a limit. A tie for tightest goes to the earlier probe, and then the earlier column.
-- The warming rate is the steepest rise anywhere on the trace, among spans that start or end at a reading and keep clear of the first and last. Spans are weighed in overlapping groups, of those that start from one reading to the second after it, and each group leaves out the one reading that lowers its steepest span the most. The rate is taken to the nearest thousandth before it's judged. Cooling has no limit.
+- The warming rate is the steepest rise anywhere on the trace, among spans that start or end at a reading and keep clear of the first and last. Spans are weighed in overlapping groups, of those that start from one reading to the second after it, and each group leaves out the one reading that lowers its steepest span the most. So two noisy readings in one group can raise the rate. It's taken to the nearest thousandth before it's judged. Cooling has no limit.
 - The soak is all the time from `from_c` to `to_c` before the solder first melts, or before the peak if it never does.
 - The peak is the highest reading that isn't a spike, so smaller noise does count toward it.
 - A spike is one reading that leaps away from both its neighbors, by more than the leap rate allows in a second (or between rows, if they're further apart). It's left out, and noted.
-- A probe is loose if it moves faster than the leap rate over a second, has three spikes in 10 s, gives no reading for over 5 s and over two spans, peaks less than 10 °C above its lowest reading, or has too few readings for a rate.
-- A probe that comes loose after the oven, with its solder solid, is named but still judged on what came before.
+- A probe is loose if it moves faster than the leap rate over a second whichever reading is left out, has three spikes in 10 s, gives no reading for over 5 s and over two spans, peaks less than 10 °C above its lowest reading, or has too few readings for a rate.
+- A probe that comes loose after the oven, with its solder solid, is named but still judged on what came before. If it still reads as molten, it isn't judged.
 - A measurement that the log only partly covers is shown with ≥, and fails. That's the soak if the first reading is above `from_c`, and time molten if the last is molten or comes before the end of a zone that's set above the melting point.
+- A measurement that's too far out of range for its gauge is drawn as an arrowhead at the end.
 - A cell that's blank, `OPEN`, `NaN`, `N/A`, or a number below absolute zero or above 100,000 is a missing reading. Any other cell that isn't a number is refused.
 - A log may use commas, semicolons, tabs or bars, and decimal commas with the last three. It's read as Latin-1 if it isn't UTF-8.
 - Times count from the log's first row, for up to 10,000,000 s. The log's numbers are rounded to thousandths, and the JSON files' can't have more places than that.

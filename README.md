@@ -11,9 +11,9 @@ PASS: All 4 usable probes meet every limit. Loose, and not judged: Q5 DPAK.
 probe         warming rate    soak time           peak  time molten
 allowed       up to 3 °C/s  60 to 120 s  235 to 250 °C   45 to 90 s
 U1 BGA           2.10 °C/s       92.3 s       244.9 °C       64.6 s
-L2 inductor      2.20 °C/s       94.7 s       246.5 °C       65.9 s
+L2 inductor      2.23 °C/s       94.7 s       246.5 °C       65.9 s
 J3 connector     2.43 °C/s       96.5 s       247.5 °C       66.8 s
-C14 0402         2.53 °C/s       98.3 s       248.4 °C       67.6 s
+C14 0402         2.65 °C/s       98.3 s       248.4 °C       67.6 s
 Q5 DPAK              loose        loose          loose        loose
 
 Tightest: C14 0402, peak 248.4 °C, 1.6 °C under the maximum of 250 °C.
@@ -32,13 +32,33 @@ Try examples/bad.csv for a board that melts twice and fails. Both logs are simul
 The tightest measurement is the one with the least room to a limit, as a share of its allowed range. [NOTES.md](NOTES.md) defines the measurements and a loose probe.
 
 ## What's proved
-These hold for the readings that a probe is judged by. Picking those out, without spikes or anything after a fault, is only tested.
-- The verdict is a pass exactly when some probe is usable and all the usable ones meet every limit. No probe in the log is dropped, and one that's found to have come loose in the oven isn't measured.
-- A probe can't meet its limits if it went over the peak's maximum, never reached its minimum, or was still molten at its last reading.
-- Time molten is all the time above the melting point, with straight lines between readings and each crossing to the nearest millisecond.
-- The warming rate is taken over exactly the stated span, and that stretch is at least as steep with any one reading left out.
-- No measurement is tighter than the one that's chosen, so if any is out of range, that one is.
+The proofs start from the log, the limits and the zones' times as they've been read, and stop at the verdict, the exit code and the numbers that the report and the chart are given.
+
+**The verdict**
+- The board passes exactly when some probe is usable and all the usable ones meet every limit. Each measurement is held to the solder's own limits for it. A run that finishes exits with 0 for a pass and 1 for a fail.
+- No probe in the log is dropped. One with no sign of coming loose is measured on all of its own column but the spikes, unless that's too little to hold a span.
+- One that came loose in the oven isn't measured. One that came loose afterward, with its solder solid, is measured on what came before.
+- A probe can't meet its limits if the readings that it's measured on go over the peak's maximum, never reach its minimum, start above the soak's lower end, or end while it's molten or has a melting zone still to finish.
+
+**Spikes and loose probes**
+- A reading is left out as a spike exactly when it leaps away from both its neighbors. Two in a row that are within a second's leap of each other are both kept.
+- A leap, a rattle, a silence or never warming is only reported if the readings show it at that time. If they're in time order, no such sign is missed or passed over for a later one. The signs are those in NOTES.md. That a real loose probe shows one isn't proved, and has only been tried on simulated logs.
+
+**The measurements**
+- Time molten is all the time above the melting point, and the soak is all the time in its range up to the first molten reading, or the peak if there's none. Both take straight lines between readings, with each crossing to the nearest millisecond.
+- The warming rate is the rise over exactly the stated span, with at most one reading left out, to the nearest thousandth.
+- No one reading sets it: whichever is left out, some span is still as steep.
+- It isn't too low: in each group of neighboring spans, leaving out a single reading removes all that's steeper. So if two spans of a group share no reading, it's at least the gentler one's rate. A very short burst can still read low (see NOTES.md).
+- The board's tightest measurement belongs to the probe that's named with it. No usable probe has a tighter one, so if any is out of range, that one is.
 - Rounding a measurement for display never moves it into or out of its range.
 
 ## What's only tested
-Reading the files and giving each measurement its limits, recognizing spikes and loose probes, the soak time, the arithmetic of a rate and that its stretch is the steepest, the zones' times, the report, the chart and the exit codes. The soak and the rate are compared with slow models on generated traces. Overflow and indexes are checked at run time where they aren't proved safe.
+- Reading the files and the options, and working out the zones' times. Generated logs are read back cell by cell.
+- The report and the chart, including that they name each loose probe, where each mark and the pointer are drawn, and where a phase's bars start and end. The names, the marks and the pointer are read back from generated boards.
+- That one noisy sample leaves the rate of a ramp, or of a 4 s burst over a 2 s span, exactly as it was, and that several which are apart don't raise a ramp's.
+- Which measurement wins a tie for tightest, and that `--out` never replaces an input.
+
+The soak, time molten and the rate are also compared with slow models on generated traces.
+
+## What's checked at run time
+That a trace is in time order, and overflow and indexes where they aren't proved safe. The proofs cover runs that finish, and don't rule out a panic.
