@@ -165,3 +165,25 @@ test "one noisy sample doesn't get a short burst past the verdict" {
   expect not board.passes()
   expect board.probes[1].profile?.warming.rate == 4
 }
+
+test "a probe that's plugged in late, but before the oven, still fails an overheated board"
+    with scenarios {
+  with_tool(() => {
+    // Loggers show a probe that isn't plugged in as an open circuit, or as a number.
+    unplugged = each("OPEN", "0")
+    var log = "s,U1,C4\n"
+    for second in 0..30 {
+      log.add("{second},30,{if second < 8 { unplugged } else { "30" }}\n")
+    }
+
+    hot = samples.run_with_peak(262)
+    for index, good in samples.good_run() {
+      log.add("{30 + index},{good.temperature},{hot[index].temperature}\n")
+    }
+
+    write_file("log", log)
+    outcome = reflow("log --entry 30")
+    expect outcome.exit_code == 1
+    expect outcome.stdout.contains("Tightest: C4, peak 262.0 °C")
+  })
+}
