@@ -35,4 +35,6 @@ pub fn Oven.passage(self, entry: Seconds) -> Passage? {
   visits
 }
 
+pub fn entry_time(passage: Passage) -> Seconds { passage[0].spell.start }
+
 pub fn exit_time(passage: Passage) -> Seconds { passage[passage.size - 1].spell.end }

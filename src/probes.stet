@@ -133,6 +133,11 @@ pub fn examine(column: Column, log_end: Seconds, setup: Setup) -> Probe {
     result.profile is none
   }
 
+  // No probe is excused for a leap, a rattle or a silence from before the board went in.
+  claim if result.fault is some(fault) and fault.sign is :leap | :rattle | :silence {
+    fault.time >= ovens.entry_time(setup.passage)
+  }
+
   claim result.readings == column.readings
   claim result.spikes == faults.sift(column.readings, setup.leap_rate).spikes
 

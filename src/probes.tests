@@ -75,3 +75,31 @@ test "a probe that's pulled off after the oven is still judged" {
 }
 
 expect examined(logged([(0, 30), (3, 45)])).fault == Fault { sign: :too_few_readings, time: 0 }
+
+// The board waits for 30 s, in which the probe gives `waiting`, and then goes through the oven.
+fn examined_after(waiting: [Amount?], run: [Reading]) -> Probe {
+  var setup = example_setup(), readings = List<Reading>()
+  setup.passage = setup.oven.passage(30) else panic("it's a short oven")
+  for second, cell in waiting {
+    if cell is some(temperature) { readings.push(Reading { time: Amount(second), temperature }) }
+  }
+
+  readings.extend(run.map(reading => Reading { ..reading, time: reading.time + 30 }))
+  examine(Column { name: "U1", readings }, 370, setup)
+}
+
+// A reading, or none, that's repeated for some seconds.
+data Stretch { degrees: u8?, seconds: StretchTime }
+type StretchTime = Int where 1 <= it <= 8
+
+test "whatever a probe reads before the oven, it's judged on its run" (stretches: List<Stretch>) {
+  var waiting = List<Amount?>()
+  for stretch in stretches {
+    waiting.grow_by(stretch.seconds, stretch.degrees.map(degrees => Amount(Int(degrees))))
+  }
+
+  waiting.grow_to(30, 30)
+  probe = examined_after(waiting[..30], samples.run_with_peak(262))
+  expect probe.fault is none
+  expect probe.profile?.peak == Reading { time: 230, temperature: 262 }
+}
