@@ -38,6 +38,7 @@ The proofs start from the log, the limits and the zones' times as they've been r
 - The board passes exactly when some probe is usable and all the usable ones meet every limit. Each measurement is held to the solder's own limits for it. A run that finishes exits with 0 for a pass and 1 for a fail.
 - No probe in the log is dropped. One with no sign of coming loose is measured on all of its own column but the spikes, unless that's too little to hold a span.
 - One that came loose in the oven isn't measured. One that came loose afterward, with its solder solid, is measured on what came before.
+- A leap, a rattle or a silence from before the oven never excuses a probe. The other rules then apply to its readings from the board's entry on.
 - A probe can't meet its limits if the readings that it's measured on go over the peak's maximum, never reach its minimum, start above the soak's lower end, or end while it's molten or has a melting zone still to finish.
 
 **Spikes and loose probes**

@@ -105,6 +105,8 @@ pub fn sift(readings: [Reading], leap_rate: Rate) -> Sifted {
     stands_out(readings, index, leap_rate) or result.believed.has(reading)
   }
 
+  claim every reading in result.believed { readings.has(reading) }
+  claim every reading in result.spikes { readings.has(reading) }
   claim if is_in_order(readings) { is_in_order(result.spikes) }
 
   var sifted = Sifted { believed: [], spikes: [] }
@@ -178,36 +180,43 @@ fn find_rattle(spikes: [Reading]) -> Fault? {
 }
 
 // Over 5 s and over two spans went by from `time`, when the probe was last heard, until the reading
-// at position `next`, or until the log's end.
+// at position `next`, or until the log's end. The wait for the first reading counts from `since`.
 spec fn is_gap(
   readings: [Reading],
+  since: Seconds,
   log_end: Seconds,
   span: Span,
   time: Seconds,
   next: Int,
 ) -> Bool {
   wait = (readings.get(next)?.time else log_end).units - time.units
-  time == (readings.get(next - 1)?.time else 0) and wait > 5000 and wait > 2 * span.units
+  time == (readings.get(next - 1)?.time else since) and wait > 5000 and wait > 2 * span.units
 }
 
-spec fn goes_silent_at(readings: [Reading], log_end: Seconds, span: Span, time: Seconds) -> Bool {
-  any next in 0..=readings.size { is_gap(readings, log_end, span, time, next) }
+spec fn goes_silent_at(
+  readings: [Reading],
+  since: Seconds,
+  log_end: Seconds,
+  span: Span,
+  time: Seconds,
+) -> Bool {
+  any next in 0..=readings.size { is_gap(readings, since, log_end, span, time, next) }
 }
 
 // Rows are at most a span apart, so one missing reading is never a silence.
-fn find_silence(readings: [Reading], log_end: Seconds, span: Span) -> Fault? {
+fn find_silence(readings: [Reading], since: Seconds, log_end: Seconds, span: Span) -> Fault? {
   claim if result is some(fault) {
-    fault.sign == :silence and goes_silent_at(readings, log_end, span, fault.time)
+    fault.sign == :silence and goes_silent_at(readings, since, log_end, span, fault.time)
   }
 
   claim every time: Seconds {
-    if is_in_order(readings) and goes_silent_at(readings, log_end, span, time) {
+    if is_in_order(readings) and goes_silent_at(readings, since, log_end, span, time) {
       is_found_by(result, time)
     }
   }
 
   longest = max(span * 2, min_silence)
-  var heard: Seconds = 0
+  var heard = since
   for reading in readings {
     if reading.time - heard > longest { return Fault { sign: :silence, time: heard } }
     heard = reading.time
@@ -239,18 +248,28 @@ fn earlier(a: Fault?, b: Fault?) -> Fault? {
   if b is some(second) and second.time < first.time { b } else { a }
 }
 
-// Returns the earliest sign that a probe came loose.
-pub fn find_fault(readings: [Reading], log_end: Seconds, span: Span, leap_rate: Rate) -> Fault? {
+// Returns the earliest sign that a probe came loose, given its readings from `since` on.
+pub fn find_fault(
+  readings: [Reading],
+  since: Seconds,
+  log_end: Seconds,
+  span: Span,
+  leap_rate: Rate,
+) -> Fault? {
   // A probe is only excused for a sign that its readings show, at the time that's given.
   claim if result is some(fault) {
     sifted = sift(readings, leap_rate)
     match fault.sign {
       :leap => leaps_at(changes_each_second(sifted.believed), leap_rate, fault.time)
       :rattle => rattles_at(sifted.spikes, fault.time)
-      :silence => goes_silent_at(readings, log_end, span, fault.time)
+      :silence => goes_silent_at(readings, since, log_end, span, fault.time)
       :never_warmed => is_flat(sifted.believed) and fault.time == 0
       :too_few_readings => false
     }
+  }
+
+  claim if result is some(fault) and readings.all(reading => reading.time >= since) {
+    fault.sign == :never_warmed or fault.time >= since
   }
 
   // No sign is missed, or passed over for a later one.
@@ -258,13 +277,13 @@ pub fn find_fault(readings: [Reading], log_end: Seconds, span: Span, leap_rate: 
     sifted = sift(readings, leap_rate)
     has_sign = leaps_at(changes_each_second(sifted.believed), leap_rate, time)
       or rattles_at(sifted.spikes, time)
-      or goes_silent_at(readings, log_end, span, time)
+      or goes_silent_at(readings, since, log_end, span, time)
       or is_flat(sifted.believed)
     if is_in_order(readings) and has_sign { is_found_by(result, time) }
   }
 
   sifted = sift(readings, leap_rate)
-  silence = find_silence(readings, log_end, span)
+  silence = find_silence(readings, since, log_end, span)
   leap = find_leap(changes_each_second(sifted.believed), leap_rate)
   earlier(earlier(silence, find_rattle(sifted.spikes)), earlier(leap, find_flat(sifted.believed)))
 }

@@ -1,6 +1,6 @@
 import ./samples { good_run, logged }
 
-fn fault_of(readings: [Reading]) -> Fault? { find_fault(readings, 340, 2, default_leap_rate) }
+fn fault_of(readings: [Reading]) -> Fault? { find_fault(readings, 0, 340, 2, default_leap_rate) }
 
 expect fault_of(good_run()) is none
 

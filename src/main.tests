@@ -185,5 +185,6 @@ test "a probe that's plugged in late, but before the oven, still fails an overhe
     outcome = reflow("log --entry 30")
     expect outcome.exit_code == 1
     expect outcome.stdout.contains("Tightest: C4, peak 262.0 °C")
+    expect outcome.stdout.contains("C4 had trouble") and not outcome.stdout.contains("loose")
   })
 }

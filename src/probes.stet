@@ -23,10 +23,12 @@ pub data Profile {
 }
 
 // A probe has a profile if it's usable. It has a fault too if it came loose when its work was done.
+// An `early_fault` came before the oven, and then only the readings from the board's entry count.
 pub data Probe {
   name: Text,
   readings: List<Reading>,
   spikes: List<Reading>,
+  early_fault: Fault? = none,
   fault: Fault?,
   profile: Profile?,
 } where fault is not none or profile is not none
@@ -125,7 +127,8 @@ fn usable_readings(believed: [Reading], fault: Fault?, setup: Setup) -> List<Rea
   if is_done { before } else { [] }
 }
 
-pub fn examine(column: Column, log_end: Seconds, setup: Setup) -> Probe {
+// `column` has the readings from `since` on.
+fn examine_from(column: Column, since: Seconds, log_end: Seconds, setup: Setup) -> Probe {
   claim result.name == column.name
 
   // A probe that came loose in the oven is never measured.
@@ -133,18 +136,14 @@ pub fn examine(column: Column, log_end: Seconds, setup: Setup) -> Probe {
     result.profile is none
   }
 
-  // No probe is excused for a leap, a rattle or a silence from before the board went in.
-  claim if result.fault is some(fault) and fault.sign is :leap | :rattle | :silence {
-    fault.time >= ovens.entry_time(setup.passage)
-  }
-
-  claim result.readings == column.readings
+  claim result.readings == column.readings and result.early_fault is none
   claim result.spikes == faults.sift(column.readings, setup.leap_rate).spikes
 
   // A probe with no sign of coming loose is measured on all of its own readings but the spikes,
   // unless they're too few for a rate.
-  claim if faults.find_fault(column.readings, log_end, setup.solder.warming.span_s, setup.leap_rate)
-      is none {
+  claim if faults.find_fault(
+    column.readings, since, log_end, setup.solder.warming.span_s, setup.leap_rate,
+  ) is none {
     believed = faults.sift(column.readings, setup.leap_rate).believed
     if rates.holds_span(believed, setup.solder.warming.span_s) {
       result.fault is none
@@ -156,8 +155,9 @@ pub fn examine(column: Column, log_end: Seconds, setup: Setup) -> Probe {
   }
 
   // One that came loose after the oven, with its solder solid, is measured on all that came before.
-  claim if faults.find_fault(column.readings, log_end, setup.solder.warming.span_s, setup.leap_rate)
-      is some(fault) {
+  claim if faults.find_fault(
+    column.readings, since, log_end, setup.solder.warming.span_s, setup.leap_rate,
+  ) is some(fault) {
     before = faults.sift(column.readings, setup.leap_rate).believed
       .filter(reading => reading.time <= fault.time)
     is_solid = before.last() is some(last) and last.temperature <= setup.solder.melting_c
@@ -181,9 +181,45 @@ pub fn examine(column: Column, log_end: Seconds, setup: Setup) -> Probe {
 
   sifted = faults.sift(column.readings, setup.leap_rate)
   var fault =
-    faults.find_fault(column.readings, log_end, setup.solder.warming.span_s, setup.leap_rate)
+    faults.find_fault(column.readings, since, log_end, setup.solder.warming.span_s, setup.leap_rate)
   usable = usable_readings(sifted.believed, fault, setup)
   profile = if usable.is_empty() { none } else { measure(usable, setup) }
   if profile is none and fault is none { fault = Fault { sign: :too_few_readings, time: 0 } }
   Probe { name: column.name, readings: column.readings, spikes: sifted.spikes, fault, profile }
+}
+
+// Probes are plugged in and handled while the board waits. That's no reason to excuse one that then
+// follows its part through the oven, so it gets a fresh start when the board goes in.
+pub fn examine(column: Column, log_end: Seconds, setup: Setup) -> Probe {
+  claim result.name == column.name and result.readings == column.readings
+
+  // No probe is excused for a leap, a rattle or a silence from before the board went in.
+  claim if result.fault is some(fault) and fault.sign is :leap | :rattle | :silence {
+    fault.time >= ovens.entry_time(setup.passage)
+  }
+
+  // No reading is set aside unless there was such a sign, and then none from the entry on.
+  claim {
+    entry = ovens.entry_time(setup.passage)
+    whole = examine_from(column, 0, log_end, setup)
+    if result.early_fault is some(early) {
+      readings = column.readings.filter(reading => reading.time >= entry)
+      rest = examine_from(Column { ..column, readings }, entry, log_end, setup)
+      whole.fault == early
+        and early.time < entry
+        and result.spikes == rest.spikes
+        and result.fault == rest.fault
+        and result.profile == rest.profile
+    } else {
+      result == whole
+    }
+  }
+
+  entry = ovens.entry_time(setup.passage)
+  whole = examine_from(column, 0, log_end, setup)
+  early = whole.fault else return whole
+  if early.time >= entry or early.sign is :never_warmed | :too_few_readings { return whole }
+  readings = column.readings.filter(reading => reading.time >= entry)
+  rest = examine_from(Column { ..column, readings }, entry, log_end, setup)
+  Probe { ..rest, readings: column.readings, early_fault: early }
 }

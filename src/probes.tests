@@ -103,3 +103,17 @@ test "whatever a probe reads before the oven, it's judged on its run" (stretches
   expect probe.fault is none
   expect probe.profile?.peak == Reading { time: 230, temperature: 262 }
 }
+
+test "a probe that had trouble before the oven can still pass, or come loose in it" {
+  waiting: List<Amount?> = List.filled(8, none) + List.filled(22, some(Amount(30)))
+  good = examined_after(waiting, good_run())
+  expect good.early_fault == Fault { sign: :silence, time: 0 }
+  expect values(good) == [2, 100, 240, 69] and missed(good).is_empty()
+
+  expect examined_after(waiting, samples.loose_run()).fault == Fault { sign: :leap, time: 130 }
+}
+
+test "a silence that runs on into the oven counts from the entry" {
+  expect examined_after([30, 30], good_run()[5..]).fault is none
+  expect examined_after([30, 30], good_run()[6..]).fault == Fault { sign: :silence, time: 30 }
+}

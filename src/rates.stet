@@ -144,6 +144,7 @@ pub fn changes(trace: Trace, span: Span) -> List<Change> {
     every i in 0..j { result[i].spell.start < result[j].spell.start }
   }
 
+  claim every change in result { change.spell.start >= trace[1].time }
   claim every change in result { change.spell.end - change.spell.start == span }
   claim every change in result {
     change == change_between(

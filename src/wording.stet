@@ -1,5 +1,6 @@
 // The numbers and sentences that the report and the chart share.
 import ./boards { Board, Finding }
+import ./faults { Fault }
 import ./limits { Kind, Measurement, Range }
 import ./probes { Probe }
 import ./units { Amount, brief }
@@ -88,18 +89,27 @@ pub fn loose_names(board: Board) -> Text? {
   if names.is_empty() { none } else { "Loose, and not judged: {names.join(", ")}." }
 }
 
+fn when_and_why(fault: Fault) -> Text {
+  "{if fault.time > 0 { " at {brief(fault.time)} s" } else { "" }}: {fault.sign.meaning}"
+}
+
 // Returns a sentence for each thing about a probe that its numbers don't show.
 pub fn notes(probe: Probe) -> List<Text> {
   var sentences = List<Text>()
+  if probe.early_fault is some(fault) {
+    sentences.push(
+      "{probe.name} had trouble{when_and_why(fault)}. That was before the oven, so its readings count from when the board went in."
+    )
+  }
+
   if probe.fault is some(fault) {
-    when = if fault.time > 0 { " at {brief(fault.time)} s" } else { "" }
     outcome = if probe.profile is none {
       "It isn't judged."
     } else {
       "That was after the oven, so it's still judged."
     }
 
-    sentences.push("{probe.name} came loose{when}: {fault.sign.meaning}. {outcome}")
+    sentences.push("{probe.name} came loose{when_and_why(fault)}. {outcome}")
   }
 
   profile = probe.profile else return sentences
