@@ -188,3 +188,21 @@ test "a probe that's plugged in late, but before the oven, still fails an overhe
     expect outcome.stdout.contains("C4 had trouble") and not outcome.stdout.contains("loose")
   })
 }
+
+test "a gap in a probe's readings that could hide a fast rise is pointed out" with scenarios {
+  with_tool(() => {
+    // It warms at 3.5 °C/s from 30 s to 34 s, just when it gives no readings.
+    burst =
+      samples.logged([(0, 30), (30, 60), (34, 74), (75, 156), (76, 158)]) + samples.good_run()[77..]
+    var log = "s,U1\n"
+    for reading in burst {
+      cell = if 30 <= reading.time < 34 { "" } else { "{reading.temperature}" }
+      log.add("{reading.time},{cell}\n")
+    }
+
+    write_file("log", log)
+    warning = "U1 had a gap in its readings from 29 to 34 s"
+    expect reflow("log --out chart.svg").stdout.contains(warning)
+    expect (read_file("chart.svg") else "").contains(warning)
+  })
+}
