@@ -44,3 +44,26 @@ test "spikes and a log that ends early are noted" {
     "The log doesn't cover all of the time molten of U1, so that can't pass.",
   ]
 }
+
+// Seconds in which a probe gives no reading. They're too few to be a silence.
+type Dropout = Int where 0 <= it <= 4
+
+test "a probe is only free of notes if it was read in every span" (dropouts: List<Dropout>) {
+  var readings = good_run(), gaps = 0, longest = (0, 0)
+  for index, dropout in dropouts.first_items(30) {
+    (first, end) = (10 * index, 10 * index + dropout)
+    readings.retain(reading => not (Amount(first) <= reading.time < Amount(end)))
+    heard = max(first - 1, 0)
+    if end - heard > 2 {
+      gaps += 1
+      if end - heard > longest.1 - longest.0 { longest = (heard, end) }
+    }
+  }
+
+  sentences = notes(board_of([("U1", readings)]).probes[0])
+  expect sentences.size == min(gaps, 1)
+  if sentences.first() is some(note) {
+    expect note.starts_with(if gaps == 1 { "U1 had a gap" } else { "U1 had {gaps} gaps" })
+    expect note.contains("from {longest.0} to {longest.1} s")
+  }
+}
