@@ -20,6 +20,7 @@
 - The peak is the highest reading that isn't a spike, so smaller noise does count toward it.
 - A spike is one reading that leaps away from both its neighbors, by more than the leap rate allows in a second (or between rows, if they're further apart). It's left out, and noted.
 - A probe is loose if it moves faster than the leap rate over a second whichever reading is left out, has three spikes in 10 s, gives no reading for over 5 s and over two spans, peaks less than 10 °C above its lowest reading, or has too few readings for a rate.
+- A shorter wait for a probe's reading is bridged with a straight line. If it's longer than the span, counting from the board's entry and with spikes left out, the report and the chart note it.
 - A leap, a rattle or a silence that starts before the board goes in is noted, and the probe is then examined on its readings from the entry on.
 - A probe that comes loose after the oven, with its solder solid, is named but still judged on what came before. If it still reads as molten, it isn't judged.
 - A measurement that the log only partly covers is shown with ≥, and fails. That's the soak if the first reading is above `from_c`, and time molten if the last is molten or comes before the end of a zone that's set above the melting point.

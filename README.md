@@ -50,6 +50,7 @@ The proofs start from the log, the limits and the zones' times as they've been r
 - The warming rate is the rise over exactly the stated span, with at most one reading left out, to the nearest thousandth.
 - No one reading sets it: whichever is left out, some span is still as steep.
 - It isn't too low: in each group of neighboring spans, leaving out a single reading removes all that's steeper. So if two spans of a group share no reading, it's at least the gentler one's rate. A very short burst can still read low (see NOTES.md).
+- From the board's entry to the last reading that's measured, every gap in a probe's readings that's longer than the span is found. It's bridged and noted, and doesn't fail the board.
 - The board's tightest measurement belongs to the probe that's named with it. No usable probe has a tighter one, so if any is out of range, that one is.
 - Rounding a measurement for display never moves it into or out of its range.
 

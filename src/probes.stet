@@ -15,6 +15,7 @@ pub data Setup { solder: Solder, oven: Oven, passage: Passage, leap_rate: Rate }
 // Kind, in order.
 pub data Profile {
   trace: Trace,
+  gaps: List<Spell>,  // These are longer than the span, so they could hide a faster rise.
   warming: Warming,
   soak: List<Spell>,
   peak: Reading,
@@ -52,6 +53,11 @@ pub fn measure(trace: Trace, setup: Setup) -> Profile? {
       and profile.soak == traces.soak_spells(trace, soak.from_c, soak.to_c, melting_c)
       and profile.peak == trace[traces.find_peak(trace)]
       and profile.molten == traces.molten_spells(trace, melting_c)
+  }
+
+  claim if result is some(profile) {
+    profile.gaps
+      == traces.find_gaps(trace, ovens.entry_time(setup.passage), setup.solder.warming.span_s)
   }
 
   // A measurement is partial just when the log began after the soak, or ended too soon.
@@ -109,7 +115,8 @@ pub fn measure(trace: Trace, setup: Setup) -> Profile? {
     ),
   ]
 
-  Profile { trace, warming, soak, peak, molten, measurements }
+  gaps = traces.find_gaps(trace, ovens.entry_time(setup.passage), solder.warming.span_s)
+  Profile { trace, gaps, warming, soak, peak, molten, measurements }
 }
 
 fn measurement(solder: Solder, kind: Kind, value: Amount, is_partial: Bool = false) -> Measurement {

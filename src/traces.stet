@@ -29,6 +29,40 @@ pub fn total_time(spells: [Spell]) -> Amount {
   Amount.units(spells.sum(spell => spell.end.units - spell.start.units))
 }
 
+// From `since` to `until`, each stretch that's over `longest` has a reading inside it or is in a
+// gap.
+spec fn has_every_gap(
+  gaps: [Spell],
+  trace: Trace,
+  since: Seconds,
+  until: Seconds,
+  longest: Seconds,
+) -> Bool {
+  every stretch: Spell {
+    if since <= stretch.start and stretch.end <= until and stretch.end - stretch.start > longest {
+      trace.any(reading => stretch.start < reading.time < stretch.end)
+        or gaps.any(gap => gap.start <= stretch.start and stretch.end <= gap.end)
+    }
+  }
+}
+
+// Returns each wait for a reading that's longer than `longest`. Time before `since` doesn't count.
+pub fn find_gaps(trace: Trace, since: Seconds, longest: Seconds) -> List<Spell> {
+  claim has_every_gap(result, trace, since, trace[trace.size - 1].time, longest)
+  claim every gap in result { gap.end - gap.start > longest }
+
+  var gaps = List<Spell>(), heard = since
+  for index, reading in trace {
+    invariant heard == if index == 0 { since } else { max(since, trace[index - 1].time) }
+    invariant has_every_gap(gaps, trace, since, heard, longest)
+
+    if reading.time - heard > longest { gaps.push(Spell { start: heard, end: reading.time }) }
+    heard = max(heard, reading.time)
+  }
+
+  gaps
+}
+
 // Returns the position of the highest reading, or of the first one if there's a tie.
 pub fn find_peak(trace: Trace) -> Size {
   claim result < trace.size

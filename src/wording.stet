@@ -125,6 +125,18 @@ pub fn notes(probe: Probe) -> List<Text> {
     )
   }
 
+  if profile.gaps.max_by(gap => gap.end - gap.start) is some(gap) {
+    which = if profile.gaps.size == 1 {
+      "a gap in its readings"
+    } else {
+      "{profile.gaps.size} gaps in its readings, the longest"
+    }
+
+    sentences.push(
+      "{probe.name} had {which} from {brief(gap.start)} to {brief(gap.end)} s. That's longer than the span, so it could hide a faster rise."
+    )
+  }
+
   for measurement in profile.measurements {
     if measurement.is_partial {
       sentences.push(
