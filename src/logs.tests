@@ -74,3 +74,11 @@ test "every cell reaches its own probe at its own time, whichever others are mis
 
 // A decimal comma among commas would otherwise give C4 a piece of U1's number.
 expect parse("t,U1,C4\n0,25,5,26\n", 2) fails BadLog { line: 2, .. }
+
+test "commas in the names aren't taken for the separator" {
+  log = parse("Time, s;U1, °C;C4, °C\n0,0;25,5;26,5\n0,5;26,0;27,0\n", 2)
+  expect log.columns == [
+    Column { name: "U1, °C", readings: trace_of([(0, 25.5), (0.5, 26)]) },
+    Column { name: "C4, °C", readings: trace_of([(0, 26.5), (0.5, 27)]) },
+  ]
+}
