@@ -82,3 +82,36 @@ test "commas in the names aren't taken for the separator" {
     Column { name: "C4, °C", readings: trace_of([(0, 26.5), (0.5, 27)]) },
   ]
 }
+
+table Mark  | text: Str {
+  comma     | ","
+  semicolon | ";"
+  tab       | "\t"
+  bar       | "|"
+}
+
+// A column's name has these marks in it.
+type Marks = List<Mark> where it.size <= 3
+data Heading { marks: Marks }
+
+test "a log is read by its own separator, whichever others are in its names and numbers" (
+  separator: Mark,
+  has_decimal_commas: Bool,
+  headings: [Heading; 3],
+  tenths: [u8; 2],
+) {
+  var header = List<Text>(), names = List<Text>()
+  for index, heading in headings {
+    name = "P{index}{heading.marks.map(mark => "{mark.text} x").join("")}"
+    header.push(if name.contains(separator.text) { "\"{name}\"" } else { name })
+    names.push(printf.replace_control_chars(name))
+  }
+
+  [a, b] = tenths.map(count => Amount.units(100 * Int(count))) else panic("there are two")
+  var rows = [[0, a, b], [0.5, b, a]].map(row => row.map(brief).join(separator.text)).join("\n")
+  if has_decimal_commas and separator != :comma { rows = rows.replace(".", ",") }
+  expect parse("{header.join(separator.text)}\n{rows}\n", 2).columns == [
+    Column { name: names[1], readings: trace_of([(0, a), (0.5, b)]) },
+    Column { name: names[2], readings: trace_of([(0, b), (0.5, a)]) },
+  ]
+}
