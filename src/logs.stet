@@ -13,6 +13,8 @@ pub data TemperatureLog { end: Seconds, columns: List<Column> }
 
 pub data BadLog { line: Int, reason: Text }
 
+const separators: List<csv.Separator> = [',', ';', '\t', '|']
+
 // What loggers write when a thermocouple's circuit is open.
 const no_reading: List<Text> = ["", "open", "nan", "n/a"]
 
@@ -62,8 +64,7 @@ fn pause_problem(pause: Amount, span: Span) -> Text? {
   none
 }
 
-fn parse_rows(text: Str, span: Span) -> TemperatureLog {
-  separator = csv.guess_separator(text)
+fn parse_rows(text: Str, separator: csv.Separator, span: Span) -> TemperatureLog {
   var rows = csv.named_reader(text, separator)
   var columns = parse_header(rows.names, separator), first: Amount? = none, end: Seconds = 0
   while rows.next() {
@@ -91,11 +92,27 @@ fn parse_rows(text: Str, span: Span) -> TemperatureLog {
   TemperatureLog { end, columns }
 }
 
+fn parse_text(text: Str, separator: csv.Separator, span: Span) -> TemperatureLog {
+  parse_rows(text, separator, span) catch csv.ParseError(e) {
+    fail BadLog { line: e.line, reason: "{e.kind.message()}" }
+  }
+}
+
 // `span` is the time that rates will be measured over.
 pub fn parse(source: [u8], span: Span) -> TemperatureLog {
   // A degree sign in a header is often in Latin-1.
   text = if source.utf8() is some(valid) { Text(valid) } else { Text.from_latin1(source) }
-  parse_rows(text, span) catch csv.ParseError(e) {
-    fail BadLog { line: e.line, reason: "{e.kind.message()}" }
+
+  // Commas in both the names and the numbers can mislead the guess, so the others are tried too.
+  guess = csv.guess_separator(text)
+  var problem: BadLog? = none
+  for separator in [guess] + separators.filter(other => other != guess) {
+    return parse_text(text, separator, span) catch e {
+      // A wrong separator doesn't get past the first row, so a later mistake is the real one.
+      if problem is not some(earlier) or e.line > max(earlier.line, 2) { problem = e }
+      continue
+    }
   }
+
+  fail problem else panic("a separator was tried")
 }

@@ -115,3 +115,8 @@ test "a log is read by its own separator, whichever others are in its names and 
     Column { name: names[2], readings: trace_of([(0, b), (0.5, a)]) },
   ]
 }
+
+test "a mistake is reported as it's seen with the log's own separator" {
+  expect parse("Time, s;U1, °C\n0,0;25,5\n0,5;26,0\n1,0;hot\n", 2) fails BadLog { line: 4, .. }
+  expect parse("s;U1, top; U1, top\n0;25;25\n", 2) fails BadLog { line: 1, .. }
+}
