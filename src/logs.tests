@@ -120,3 +120,8 @@ test "a mistake is reported as it's seen with the log's own separator" {
   expect parse("Time, s;U1, °C\n0,0;25,5\n0,5;26,0\n1,0;hot\n", 2) fails BadLog { line: 4, .. }
   expect parse("s;U1, top; U1, top\n0;25;25\n", 2) fails BadLog { line: 1, .. }
 }
+
+test "a bench meter's overload is a missing reading" {
+  log = parse("t,U1\n0,25\n1,{each("+9.90000000E+37", "-9.9E37")}\n2,27\n", 2)
+  expect log.columns[0].readings == trace_of([(0, 25), (2, 27)])
+}
