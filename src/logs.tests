@@ -125,3 +125,15 @@ test "a bench meter's overload is a missing reading" {
   log = parse("t,U1\n0,25\n1,{each("+9.90000000E+37", "-9.9E37")}\n2,27\n", 2)
   expect log.columns[0].readings == trace_of([(0, 25), (2, 27)])
 }
+
+type Exponent = Int where -40 <= it <= 300
+
+test "a number of any size is a reading if it could be a temperature, and is otherwise missing" (
+  digits: i8,
+  exponent: Exponent,
+) {
+  number = F64(digits) * 10.0.powi(exponent)
+  readings = parse("t,U1\n0,{digits}e{exponent}\n", 2).columns[0].readings
+  expect readings.size == if -273.15 <= number <= 100_000.0 { 1 } else { 0 }
+  expect readings.all(reading => (F64(reading.temperature) - number).abs() < 0.001)
+}
