@@ -18,20 +18,24 @@ const separators: List<csv.Separator> = [',', ';', '\t', '|']
 // What loggers write when a thermocouple's circuit is open.
 const no_reading: List<Text> = ["", "open", "nan", "n/a"]
 
-// Rounds to a thousandth, since loggers often print floats in full. A comma is a decimal point
-// unless it's what separates the cells.
-fn parse_number(cell: Str, separator: csv.Separator) -> Amount? {
+// A comma is a decimal point unless it's what separates the cells.
+fn parse_number(cell: Str, separator: csv.Separator) -> F64? {
   text = if separator == ',' { Text(cell.trim()) } else { cell.trim().replace(",", ".") }
-  Amount.from_float(try text.to_float(), :half_up)
+  number = try text.to_float()
+  if number.is_finite() { number } else { none }
 }
+
+// Rounds to a thousandth, since loggers often print floats in full. Returns none if it's too large.
+fn to_amount(number: F64) -> Amount? { Amount.from_float(number, :half_up) }
 
 fn parse_temperature(cell: Str, separator: csv.Separator, line: Int) -> Celsius? {
   if no_reading.has(cell.trim().lower_ascii()) { return none }
   number = parse_number(cell, separator)
     else fail BadLog { line, reason: "\"{cell}\" isn't a temperature" }
 
-  // Other loggers mark an open circuit with a number that can't be a temperature, such as -9999.
-  Celsius.of(number)
+  // Other loggers mark an open circuit with a number that can't be a temperature, such as -9999
+  // or 9.9E+37.
+  Celsius.of(try to_amount(number))
 }
 
 fn parse_header(cells: [Text], separator: csv.Separator) -> List<Column> {
@@ -69,8 +73,9 @@ fn parse_rows(text: Str, separator: csv.Separator, span: Span) -> TemperatureLog
   var columns = parse_header(rows.names, separator), first: Amount? = none, end: Seconds = 0
   while rows.next() {
     line = rows.line
-    clock = parse_number(rows.row[0], separator)
+    seconds = parse_number(rows.row[0], separator)
       else fail BadLog { line, reason: "\"{rows.row[0]}\" isn't a number of seconds" }
+    clock = to_amount(seconds) else fail BadLog { line, reason: "the time is out of range" }
     elapsed = clock.checked_sub(first else clock)
       else fail BadLog { line, reason: "the time is out of range" }
     if first is none {
