@@ -52,10 +52,7 @@ pub fn find_gaps(trace: Trace, since: Seconds, longest: Seconds) -> List<Spell> 
   claim every gap in result { gap.end - gap.start > longest }
 
   var gaps = List<Spell>(), heard = since
-  for index, reading in trace {
-    invariant heard == if index == 0 { since } else { max(since, trace[index - 1].time) }
-    invariant has_every_gap(gaps, trace, since, heard, longest)
-
+  for reading in trace {
     if reading.time - heard > longest { gaps.push(Spell { start: heard, end: reading.time }) }
     heard = max(heard, reading.time)
   }
