@@ -26,7 +26,7 @@ Try examples/bad.csv for a board that melts twice and fails. Both logs are simul
 - **The log** is CSV with a header. The first column is seconds, and each other is a probe in °C. Rows can't be further apart than the span that rates are measured over.
 - **`--oven`** gives the belt's speed and the zones in order, as in [examples/oven.json](examples/oven.json). Names are optional.
 - **`--solder`** gives the melting point, the span and the limits, as in [examples/sac305.json](examples/sac305.json). `warming` may also have `min_c_per_s`.
-- **`--entry SECONDS`** is how long after the first row the board entered the oven, 0 by default.
+- **`--entry SECONDS`** is how long after the first row the board entered the oven, 0 by default. Trouble with a probe before then is noted, and doesn't make it loose.
 - **`--leap-rate RATE`** is the °C/s above which a probe is taken to be loose, 10 by default.
 
 The tightest measurement is the one with the least room to a limit, as a share of its allowed range. [NOTES.md](NOTES.md) defines the measurements and a loose probe.
@@ -38,25 +38,25 @@ The proofs start from the log, the limits and the zones' times as they've been r
 - The board passes exactly when some probe is usable and all the usable ones meet every limit. Each measurement is held to the solder's own limits for it. A run that finishes exits with 0 for a pass and 1 for a fail.
 - No probe in the log is dropped. One with no sign of coming loose is measured on all of its own column but the spikes, unless that's too little to hold a span.
 - One that came loose in the oven isn't measured. One that came loose afterward, with its solder solid, is measured on what came before.
-- A leap, a rattle or a silence from before the oven never excuses a probe. The other rules then apply to its readings from the board's entry on.
+- A leap, a rattle or a silence only excuses a probe from the board's entry on. If there's one before that, all the rules here apply to the probe's readings from the entry, in place of its whole column.
 - A probe can't meet its limits if the readings that it's measured on go over the peak's maximum, never reach its minimum, start above the soak's lower end, or end while it's molten or has a melting zone still to finish.
 
 **Spikes and loose probes**
-- A reading is left out as a spike exactly when it leaps away from both its neighbors. Two in a row that are within a second's leap of each other are both kept.
+- A reading is left out as a spike exactly when it leaps away from both its neighbors. Two in a row that are within a second's leap of each other are both kept. Smaller noise is kept too, and can set the peak.
 - A leap, a rattle, a silence or never warming is only reported if the readings show it at that time. If they're in time order, no such sign is missed or passed over for a later one. The signs are those in NOTES.md. That a real loose probe shows one isn't proved, and has only been tried on simulated logs.
 
 **The measurements**
 - Time molten is all the time above the melting point, and the soak is all the time in its range up to the first molten reading, or the peak if there's none. Both take straight lines between readings, with each crossing to the nearest millisecond.
-- The warming rate is the rise over exactly the stated span, with at most one reading left out, to the nearest thousandth.
+- The warming rate is the rise over exactly the stated span, to the nearest thousandth, with the spikes and at most one other reading left out. Spans keep clear of the first and last readings.
 - No one reading sets it: whichever is left out, some span is still as steep.
 - It isn't too low: in each group of neighboring spans, leaving out a single reading removes all that's steeper. So if two spans of a group share no reading, it's at least the gentler one's rate. A very short burst can still read low (see NOTES.md).
-- From the board's entry to the last reading that's measured, every gap in a probe's readings that's longer than the span is found. It's bridged and noted, and doesn't fail the board.
+- From the board's entry to the last reading that's measured, every gap in a probe's readings that's longer than the span is found. It's bridged with a straight line, which can hide a faster rise.
 - The board's tightest measurement belongs to the probe that's named with it. No usable probe has a tighter one, so if any is out of range, that one is.
 - Rounding a measurement for display never moves it into or out of its range.
 
 ## What's only tested
 - Reading the files and the options, and working out the zones' times. Generated logs are read back cell by cell.
-- The report and the chart, including that they name each loose probe, where each mark and the pointer are drawn, and where a phase's bars start and end. The names, the marks and the pointer are read back from generated boards.
+- The report and the chart, including that they name each loose probe and note each probe with a gap, where each mark and the pointer are drawn, and where a phase's bars start and end. The names, the marks and the pointer are read back from generated boards.
 - That one noisy sample leaves the rate of a ramp, or of a 4 s burst over a 2 s span, exactly as it was, and that several which are apart don't raise a ramp's.
 - Which measurement wins a tie for tightest, and that `--out` never replaces an input.
 
