@@ -206,3 +206,115 @@ test "a gap in a probe's readings that could hide a fast rise is pointed out" wi
     expect (read_file("chart.svg") else "").contains(warning)
   })
 }
+
+// The logs below have a row every 5 s. A probe's cells are written as words, with _ for a blank.
+const warm_up: Str = """
+  30 40 50 60 70 80 90 100 110 120 130 140 150 152.5 155 157.5 160 162.5 165 167.5 170 172.5 175
+  177.5 180 182.5 185 187.5 190 192.5 195 197.5 200
+  """
+const good_reflow: Str = "205 210 215 220 225 230 235 240 240 240 236.2 232.3 228.5 224.7 220.8 217"
+const cool_down: Str = "207 197 187 177 167 157 147 137 127 117 107 97"
+const good_cells: Text = "{warm_up} {good_reflow} {cool_down}"
+
+// The log ends at 300 s, and a probe that runs out of cells is blank from then on.
+fn log_of(columns: [(Str, Text)]) -> Text {
+  var log = "s,{columns.map(column => column.0).join(",")}\n"
+  for row in 0..=60 {
+    log.add("{5 * row}")
+    for (_, cells) in columns {
+      log.add(",{(cells.words().get(row) else "").replace("_", "")}")
+    }
+
+    log.add("\n")
+  }
+
+  log
+}
+
+// Runs a log through a 300 s oven, with rates measured over 10 s.
+fn expect_report(log: Str, exit_code: u8, stdout: Str) {
+  write_file("log", log)
+  write_file("solder", solder_json.replace(`"span_s": 2`, `"span_s": 10`))
+  write_file(
+    "oven",
+    """
+      \{"belt_cm_per_min": 60, "zones": [
+        \{"length_cm": 160, "set_c": 190},
+        \{"length_cm": 60, "set_c": 260},
+        \{"length_cm": 80, "set_c": 60}
+      ]}
+      """,
+  )
+  expect reflow("log") == CommandResult { exit_code, stdout: "{stdout}\n" }
+}
+
+test "a part that overheated fails the board, though its probe then drops out" with scenarios {
+  with_tool(() => {
+    hot = """
+      {warm_up} 207.8 215.5 223.2 231 238.8 246.5 254.2 262 256.4 250.8 245.1 239.5 233.9 228.2
+      222.6 217 207 197 187 177 167 157 147
+      """
+    expect_report(log_of([("U1", good_cells), ("Q5", hot)]), 1, """
+      FAIL: 1 of 5 measurements misses its limit.
+
+      probe    warming rate    soak time           peak  time molten
+      allowed  up to 3 °C/s  60 to 120 s  235 to 250 °C   45 to 90 s
+      U1          2.00 °C/s      100.0 s       240.0 °C       63.0 s
+      Q5              loose        loose   ! ≥ 262.0 °C        loose
+
+      Tightest: Q5, peak ≥ 262.0 °C, 12.0 °C over the maximum of 250 °C.
+      Q5 came loose at 275 s: it stopped giving readings. It had already read over a maximum, so that counts.
+      """)
+  })
+}
+
+test "a loose probe's time molten counts, but not a peak on the maximum or a molten start"
+    with scenarios {
+  with_tool(() => {
+    slow = """
+      {warm_up} 205 210 215 220 225 230 235 240 239 238 237 236 235 234 233 232 231 230 229 228 227
+      226
+      """
+    on_maximum = "{warm_up} 206.2 212.5 218.8 225 231.2 237.5 243.8 250 245.9 241.8 237.6"
+    log = log_of([
+      ("U1", good_cells),
+      ("Q5", slow),
+      ("J3", on_maximum),
+      ("C14", "1372 ".repeat(61)),
+    ])
+    expect_report(log, 1, """
+      FAIL: 1 of 5 measurements misses its limit. Loose, and not judged: J3, C14.
+
+      probe    warming rate    soak time           peak  time molten
+      allowed  up to 3 °C/s  60 to 120 s  235 to 250 °C   45 to 90 s
+      U1          2.00 °C/s      100.0 s       240.0 °C       63.0 s
+      Q5              loose        loose          loose   ! ≥ 93.0 s
+      J3              loose        loose          loose        loose
+      C14             loose        loose          loose        loose
+
+      Tightest: Q5, time molten ≥ 93.0 s, 3.0 s over the maximum of 90 s.
+      Q5 came loose at 270 s: it stopped giving readings. It had already read over a maximum, so that counts.
+      J3 came loose at 215 s: it stopped giving readings. It isn't judged.
+      C14 came loose: it never warmed up. It isn't judged.
+      """)
+  })
+}
+
+test "a loose probe that counts against the board still isn't usable" with scenarios {
+  with_tool(() => {
+    hot = """
+      {warm_up} 208.5 217 225.5 234 242.5 251 259.5 268 265.5 263 260.5 258 255.5 253 250.5 248
+      245.5 243 240.5 238 235.5 233
+      """
+    expect_report(log_of([("Q5", hot)]), 1, """
+      FAIL: No probe is usable.
+
+      probe    warming rate    soak time           peak  time molten
+      allowed  up to 3 °C/s  60 to 120 s  235 to 250 °C   45 to 90 s
+      Q5              loose        loose   ! ≥ 268.0 °C  ! ≥ 100.0 s
+
+      Tightest: Q5, peak ≥ 268.0 °C, 18.0 °C over the maximum of 250 °C.
+      Q5 came loose at 270 s: it stopped giving readings. It had already read over a maximum, so that counts.
+      """)
+  })
+}
