@@ -2,6 +2,7 @@
 import ./limits { Measurement }
 import ./logs { TemperatureLog }
 import ./probes { Probe, Setup }
+import ./traces
 import ./units { Seconds }
 
 pub data Board { setup: Setup, log_end: Seconds, probes: List<Probe> }
@@ -17,6 +18,20 @@ pub fn examine(log: TemperatureLog, setup: Setup) -> Board {
   }
 
   claim result.setup == setup and result.log_end == log.end
+
+  // Losing its probe never excuses a part that had already been too hot, or molten for too long.
+  claim if result.passes() {
+    every probe in result.probes {
+      if probe.fault is some(fault) {
+        before = probes.read_until(probe, fault.time, setup)
+        if before.first() is some(first) and first.temperature <= setup.solder.melting_c {
+          before.all(reading => reading.temperature <= setup.solder.peak.max_c)
+            and traces.milliseconds_above(before, before.size, setup.solder.melting_c)
+              <= setup.solder.molten.max_s.units
+        }
+      }
+    }
+  }
 
   Board {
     setup,

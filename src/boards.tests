@@ -1,4 +1,5 @@
 import ./samples { board_of, good_run, loose_run, run_with_peak }
+import ./units { Amount }
 
 fn tightest_place(board: Board) -> Text {
   tightest = board.tightest() else return "none"
@@ -27,4 +28,40 @@ test "the tightest is the one that's furthest out, and the first in a tie" {
     == "C4 peak"
   expect tightest_place(board_of([("U1", run_with_peak(236)), ("C4", run_with_peak(249))]))
     == "U1 peak"
+}
+
+type Loss = silence | leap | rattle
+type LossTime = Int where 170 <= it <= 300
+type Peak = Int where 245 <= it <= 260
+type TimeMolten = Int where 80 <= it <= 100
+
+test "however a probe comes loose, the board fails just if it had read over a maximum by then" (
+  loss: Loss,
+  second: LossTime,
+  peak: Peak,
+  molten: TimeMolten,
+) {
+  var readings = samples.logged([
+    (0, 30),
+    (60, 150),
+    (160, 200),
+    (177, 217),
+    (200, peak),
+    (177 + molten, 217),
+    (340, 60),
+  ])
+
+  // What it reads afterward is far too hot, and mustn't count.
+  match loss {
+    :silence => readings.truncate(second + 1)
+    :leap => for edit reading in readings[second + 1..] { reading.temperature += 200 }
+    :rattle => for later in [0, 3, 6] { readings[second + later].temperature += 200 }
+  }
+
+  believed = readings[..if loss == :rattle { second } else { second + 1 }]
+  is_over =
+    believed.any(reading => reading.temperature > 250) or min(believed.size - 1 - 177, molten) > 90
+  board = board_of([("U1", good_run()), ("Q5", readings)])
+  expect board.probes[1].fault?.time == Amount(second)
+  expect board.passes() != is_over
 }

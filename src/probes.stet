@@ -34,6 +34,18 @@ pub data Probe {
   profile: Profile?,
 } where fault is not none or profile is not none
 
+// A probe's readings up to and including `time`, without spikes. If it had trouble before the oven,
+// they start at the board's entry.
+pub spec fn read_until(probe: Probe, time: Seconds, setup: Setup) -> [Reading] {
+  readings = if probe.early_fault is none {
+    probe.readings
+  } else {
+    probe.readings.filter(reading => reading.time >= ovens.entry_time(setup.passage))
+  }
+
+  faults.sift(readings, setup.leap_rate).believed.filter(reading => reading.time <= time)
+}
+
 // Whether the solder may have been molten at some time after `last`.
 fn may_melt_after(last: Reading, setup: Setup) -> Bool {
   last.temperature > setup.solder.melting_c
