@@ -2,14 +2,13 @@
 
 ## Open questions
 - **What does a loose probe look like?** The spec doesn't say. We take it to be one that leaps faster than a part can, stops reading, or never warms. A probe that's merely odd is still judged, since excusing it could pass a bad board. These signs can be wrong both ways. Two noisy samples in a row, or with one good one between them, excuse a probe, and so does a part that really warms at over the leap rate. With rows 2 s apart, the loose probe in examples/good.csv isn't named and fails the board, unless `--leap-rate` is lowered to about 6.
-- **Should a board pass with a loose probe?** The spec judges only usable probes, so it can, though nobody knows how that probe's part fared. The verdict names the probe. None of its readings count, even those from before it came loose. So a part that overheated and then lost its probe in the oven doesn't fail the board, even if that was in the last cooling zone. The alternative is to fail a board for a maximum that was broken before the probe came loose.
 - **Is the span enough to keep one noisy sample from setting a rate?** No: a sample that's 5 °C off at the end of a 2 s span adds 2.5 °C/s. So a rate also has to hold with any one reading left out. That can read low if the steepest part is no longer than the span, so that a clean 3.6 °C/s for 2 s can pass as 2.95. If it's only a row or two longer, a noisy sample can lower it, which could pass a board that's over the limit. With a row each second and a 2 s span, 4 °C/s for 4 s always reads as 4, but for 3 s it can read as 3.25. No rule that ignores a noisy sample can wholly avoid that, since such a log can look just like a gentler one with noise. Logging more often narrows the gap.
 - **Should a board fail if some of its warming wasn't seen?** Today it doesn't. A gap in a probe's readings that's too short to be a silence is only noted, though 3.5 °C/s inside a 5 s gap can read as 2.67. A log that starts partway up the ramp, but below the soak, gets no note at all. Failing these would also fail a brief dropout, or a logger that starts at a trigger temperature, so it needs a limit from the owner.
 - **Should one noisy sample be able to set the peak?** The spec only protects rates, so it can if it's too small to be a spike: 8 °C of noise passes a part that only reached 229 °C. With rows 2 s apart, that's up to 20 °C. The alternative is a peak that two readings have to reach, which would read a sharp peak low.
 
 ## Rules that must always hold
 1. A board passes only if it has a usable probe, and every usable probe meets every limit.
-2. A probe that came loose is named, and counts neither for nor against the board.
+2. A loose probe is always named, and never helps a board pass. It counts against one only for a peak or a time molten that it had already read over the maximum.
 3. Time molten adds up every spell above the melting point.
 4. A rate is measured over the stated span, and one noisy sample can't set it. It's lower than a span's own rate only by what one nearby reading accounts for.
 5. The measurement that's pointed to is the tightest, so if any is out of range, that one is.
@@ -24,7 +23,9 @@
 - A probe is loose if it moves faster than the leap rate over a second whichever reading is left out, has three spikes in 10 s, gives no reading for over 5 s and over two spans, peaks less than 10 °C above its lowest reading, or has too few readings for a rate.
 - A wait for a probe's reading that's too short to make it loose is bridged with a straight line. If it's longer than the span, counting from the board's entry and with spikes left out, the report and the chart note it.
 - A leap, a rattle or a silence that starts before the board goes in is noted. The probe is then examined from the entry on, and is only loose if those readings show a sign.
-- A probe that comes loose after the oven, with its solder solid, is named but still judged on what came before. If it still reads as molten, it isn't judged.
+- A probe that comes loose after the oven, with its solder solid, is named but is still usable, and is judged in full on what came before. Rule 2 is about the other loose probes, including one that still reads as molten after the oven.
+- What a loose probe had already read is its readings up to and including the time it came loose, without spikes, and from the entry if it had trouble before the oven. Nothing counts if the first of them is molten. A probe that never warmed, or has too few readings, came loose at 0 s.
+- A loose probe's peak or time molten that counts is shown with ≥, and the rest of its row as `loose`. It's in the verdict's totals and on the gauges, and can be the tightest. The probe's note says that it counts, and it isn't listed as "Loose, and not judged". It still isn't usable.
 - A measurement that the log only partly covers is shown with ≥, and fails. That's the soak if the first reading is above `from_c`, and time molten if the last is molten or comes before the end of a zone that's set above the melting point.
 - A measurement that's too far out of range for its gauge is drawn as an arrowhead at the end.
 - A cell that's blank, `OPEN`, `NaN`, `N/A`, or a number below absolute zero or above 100,000 is a missing reading. Any other cell that isn't a number is refused.

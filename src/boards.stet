@@ -43,26 +43,19 @@ pub fn examine(log: TemperatureLog, setup: Setup) -> Board {
 // A measurement, and the position of the probe that it's from.
 pub data Finding { probe: Size, measurement: Measurement }
 
-// Returns every measurement of every usable probe.
+// Returns every measurement that counts toward the verdict.
 pub fn Board.findings(self) -> List<Finding> {
   claim every index, probe in @probes {
-    if probe.profile is some(profile) {
-      every measurement in profile.measurements {
-        result.has(Finding { probe: index, measurement })
-      }
-    }
+    every measurement in probe.measurements() { result.has(Finding { probe: index, measurement }) }
   }
 
   claim every finding in result {
-    finding.probe < @probes.size
-      and @probes[finding.probe].profile is some(profile)
-      and profile.measurements.has(finding.measurement)
+    finding.probe < @probes.size and @probes[finding.probe].measurements().has(finding.measurement)
   }
 
   var findings = List<Finding>()
   for index, probe in @probes {
-    profile = probe.profile else continue
-    for measurement in profile.measurements { findings.push(Finding { probe: index, measurement }) }
+    for measurement in probe.measurements() { findings.push(Finding { probe: index, measurement }) }
   }
 
   findings
@@ -77,13 +70,17 @@ pub fn Board.passes(self) -> Bool {
             and each.value <= each.allowed.max
             and each.value >= (each.allowed.min else each.value)
         }
+      } else {
+        probe.overruns.is_empty()
       }
     })
 
   @probes.any(probe => probe.profile is not none)
-    and @probes.all(
-      probe => probe.profile is not some(profile) or profile.measurements.all(each => each.is_met())
-    )
+    and @probes.all(probe => if probe.profile is some(profile) {
+      profile.measurements.all(each => each.is_met())
+    } else {
+      probe.overruns.is_empty()
+    })
 }
 
 // Returns the measurement with the least margin, or the first of them if there's a tie.
@@ -112,24 +109,22 @@ pub fn tightest_of(findings: [Finding]) -> Finding? {
 }
 
 pub fn Board.tightest(self) -> Finding? {
-  claim (result is none) == every probe in @probes { probe.profile is none }
+  claim (result is none)
+    == every probe in @probes { probe.profile is none and probe.overruns.is_empty() }
 
   // It's one of the measurements of the probe that it names.
   claim if result is some(tightest) {
     tightest.probe < @probes.size
-      and @probes[tightest.probe].profile is some(profile)
-      and profile.measurements.has(tightest.measurement)
+      and @probes[tightest.probe].measurements().has(tightest.measurement)
   }
 
-  // No usable probe has a tighter one, and if any is out of range, this one is.
+  // No probe has a tighter one, and if any is out of range, this one is.
   claim if result is some(tightest) {
     every probe in @probes {
-      if probe.profile is some(profile) {
-        every other in profile.measurements {
-          not other.margin().is_tighter_than(tightest.measurement.margin())
-            and (other.allowed.has(other.value)
-              or not tightest.measurement.allowed.has(tightest.measurement.value))
-        }
+      every other in probe.measurements() {
+        not other.margin().is_tighter_than(tightest.measurement.margin())
+          and (other.allowed.has(other.value)
+            or not tightest.measurement.allowed.has(tightest.measurement.value))
       }
     }
   }

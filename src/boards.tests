@@ -11,7 +11,7 @@ test "one probe that misses one limit fails the board" {
   expect not board_of([("U1", good_run()), ("C4", run_with_peak(each(234, 251)))]).passes()
 }
 
-test "a loose probe counts neither for nor against the board" {
+test "a loose probe that hadn't read over a maximum counts neither for nor against the board" {
   board = board_of([("J2", loose_run()), ("U1", run_with_peak(236))])
   expect board.passes()
   expect board.findings().map(finding => finding.probe) == [1, 1, 1, 1]

@@ -1,4 +1,4 @@
-// Decides whether a probe is usable, and takes its four measurements if it is.
+// Decides whether a probe is usable, and takes the measurements that it's judged by.
 import ./faults { Fault }
 import ./limits { Kind, Measurement }
 import ./logs { Column }
@@ -25,6 +25,7 @@ pub data Profile {
 
 // A probe has a profile if it's usable. It has a fault too if it came loose when its work was done.
 // An `early_fault` came before the oven, and then only the readings from the board's entry count.
+// If it isn't usable, `overruns` has what was already over a maximum when it came loose.
 pub data Probe {
   name: Text,
   readings: List<Reading>,
@@ -32,7 +33,25 @@ pub data Probe {
   early_fault: Fault? = none,
   fault: Fault?,
   profile: Profile?,
+  overruns: List<Measurement>,
 } where fault is not none or profile is not none
+
+// Returns all that counts toward the verdict.
+pub fn Probe.measurements(self) -> List<Measurement> {
+  claim if @profile is some(profile) {
+    result == profile.measurements[..]
+  } else {
+    result == @overruns
+  }
+
+  if @profile is some(profile) { copy profile.measurements[..] } else { @overruns }
+}
+
+pub fn Probe.measurement_of(self, kind: Kind) -> Measurement? {
+  @measurements().first_where(each => each.kind == kind)
+}
+
+pub fn Probe.is_judged(self) -> Bool { @profile is not none or not @overruns.is_empty() }
 
 // A probe's readings up to and including `time`, without spikes. If it had trouble before the oven,
 // they start at the board's entry.
@@ -135,7 +154,41 @@ fn measurement(solder: Solder, kind: Kind, value: Amount, is_partial: Bool = fal
   Measurement { kind, value, allowed: solder.allowed(kind), is_partial }
 }
 
-// Returns the readings to judge a probe by, which are none at all if it came loose. One that was
+// Returns the peak and the time molten of a loose probe's readings, if they're over their maximums.
+// Both are partial, since the part may have gone further. A probe that read as molten from the
+// start wasn't following a part.
+fn find_overruns(before: List<Reading>, solder: Solder) -> List<Measurement> {
+  // Nothing else counts, and neither of these can be met.
+  claim every each in result {
+    each.is_partial and each.allowed == solder.allowed(each.kind) and match each.kind {
+      :peak => each.value > solder.peak.max_c
+        and before.any(reading => reading.temperature == each.value)
+        and before.all(reading => reading.temperature <= each.value)
+      :molten => each.value > solder.molten.max_s
+        and each.value.units == milliseconds_above(before, before.size, solder.melting_c)
+      :warming | :soak => false
+    }
+  }
+
+  claim if before.first() is some(first) and first.temperature <= solder.melting_c {
+    result.any(each => each.kind == :peak)
+        == before.any(reading => reading.temperature > solder.peak.max_c)
+      and result.any(each => each.kind == :molten)
+        == (milliseconds_above(before, before.size, solder.melting_c) > solder.molten.max_s.units)
+  } else {
+    result.is_empty()
+  }
+
+  if before.is_empty() or before[0].temperature > solder.melting_c { return [] }
+  peak = before[traces.find_peak(before)].temperature
+  molten = total_time(traces.molten_spells(before, solder.melting_c))
+  [
+    measurement(solder, :peak, peak, is_partial: true),
+    measurement(solder, :molten, molten, is_partial: true),
+  ].filter(each => each.value > each.allowed.max)
+}
+
+// Returns the readings for a probe's profile, which are none at all if it came loose. One that was
 // pulled off after the run is judged on what came before, or that would hide its failures.
 fn usable_readings(believed: [Reading], fault: Fault?, setup: Setup) -> List<Reading> {
   some(found) = fault else return copy believed
@@ -150,7 +203,7 @@ fn usable_readings(believed: [Reading], fault: Fault?, setup: Setup) -> List<Rea
 fn examine_from(column: Column, since: Seconds, log_end: Seconds, setup: Setup) -> Probe {
   claim result.name == column.name
 
-  // A probe that came loose in the oven is never measured.
+  // A probe that came loose in the oven is never usable.
   claim if result.fault is some(fault) and fault.time < ovens.exit_time(setup.passage) {
     result.profile is none
   }
@@ -188,6 +241,15 @@ fn examine_from(column: Column, since: Seconds, log_end: Seconds, setup: Setup) 
       }
   }
 
+  // One that isn't usable only counts for what it had read by the time it came loose.
+  claim if result.profile is none and result.fault is some(fault) {
+    before = faults.sift(column.readings, setup.leap_rate).believed
+      .filter(reading => reading.time <= fault.time)
+    result.overruns == find_overruns(before, setup.solder)
+  } else {
+    result.overruns.is_empty()
+  }
+
   // A probe that stayed on can't pass with a reading over the peak's maximum, unless it's a spike.
   claim if result.fault is none
       and result.profile is some(profile)
@@ -204,7 +266,20 @@ fn examine_from(column: Column, since: Seconds, log_end: Seconds, setup: Setup) 
   usable = usable_readings(sifted.believed, fault, setup)
   profile = if usable.is_empty() { none } else { measure(usable, setup) }
   if profile is none and fault is none { fault = Fault { sign: :too_few_readings, time: 0 } }
-  Probe { name: column.name, readings: column.readings, spikes: sifted.spikes, fault, profile }
+  overruns = if profile is none and fault is some(found) {
+    find_overruns(sifted.believed.filter(reading => reading.time <= found.time), setup.solder)
+  } else {
+    List<Measurement>()
+  }
+
+  Probe {
+    name: column.name,
+    readings: column.readings,
+    spikes: sifted.spikes,
+    fault,
+    profile,
+    overruns,
+  }
 }
 
 // Probes are plugged in and handled while the board waits. That's no reason to excuse one that then
@@ -229,6 +304,7 @@ pub fn examine(column: Column, log_end: Seconds, setup: Setup) -> Probe {
         and result.spikes == rest.spikes
         and result.fault == rest.fault
         and result.profile == rest.profile
+        and result.overruns == rest.overruns
     } else {
       result == whole
     }

@@ -60,7 +60,7 @@ test "a log that misses part of a phase can't meet that limit" {
     == [:soak]
 }
 
-test "a probe that comes loose in the oven isn't measured" {
+test "a probe that comes loose in the oven isn't usable" {
   var readings = good_run()
   for edit reading in readings[281..] { reading.temperature = 60 }
   expect examined(readings).fault == Fault { sign: :leap, time: 280 }
@@ -72,6 +72,22 @@ test "a probe that's pulled off after the oven is still judged" {
   for edit reading in readings[326..] { reading.temperature = 25 }
   expect examined(readings).fault == Fault { sign: :leap, time: 325 }
   expect values(examined(readings)) == [2, 100, 240, 69]
+}
+
+test "a spike isn't an overrun, and nor is anything after a molten start" {
+  var readings = samples.dropped_run(240)
+  readings[210].temperature = 300
+  expect examine(Column { name: "U1", readings }, 340, example_setup()).overruns.is_empty()
+
+  (start, overruns) = each((217, 2), (218, 0))
+  readings = logged([(0, start), (100, 262)])
+  expect examine(Column { name: "U1", readings }, 340, example_setup()).overruns.size == overruns
+}
+
+test "a probe that's still molten when it comes loose after the oven has overruns" {
+  var readings = logged([(0, 30), (60, 150), (160, 200), (177, 217), (200, 240), (340, 220)])
+  for edit reading in readings[326..] { reading.temperature = 25 }
+  expect examined(readings).overruns.map(each => (each.kind, each.value)) == [(:molten, 148)]
 }
 
 expect examined(logged([(0, 30), (3, 45)])).fault == Fault { sign: :too_few_readings, time: 0 }
@@ -111,6 +127,12 @@ test "a probe that had trouble before the oven can still pass, or come loose in 
   expect values(good) == [2, 100, 240, 69] and missed(good).is_empty()
 
   expect examined_after(waiting, samples.loose_run()).fault == Fault { sign: :leap, time: 130 }
+}
+
+test "a loose probe's overruns count from the entry if it had trouble before the oven" {
+  waiting = List.filled(8, some(Amount(1372))) + List.filled(22, some(Amount(30)))
+  expect examined_after(waiting, samples.dropped_run(240)).overruns.is_empty()
+  expect examined_after(waiting, samples.dropped_run(262)).overruns.map(each => each.value) == [262]
 }
 
 test "a silence that runs on into the oven counts from the entry" {

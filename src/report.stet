@@ -18,13 +18,12 @@ fn measurement_table(board: Board) -> Text {
 
   for probe in board.probes {
     var row: List<Text> = [probe.name]
-    row.extend(
-      if probe.profile is some(profile) {
-        profile.measurements.map(cell)
-      } else {
-        List.filled(Kind.all.size, Text("loose"))
-      }
-    )
+    for kind in Kind.all {
+      row.push(
+        if probe.measurement_of(kind) is some(measurement) { cell(measurement) } else { "loose" }
+      )
+    }
+
     rows.push(row)
   }
 

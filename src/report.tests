@@ -19,13 +19,16 @@ test "the report marks what failed, and names the tightest and the loose" {
 
 test "each probe's row has its own peak, and every loose one is named" (runs: samples.Runs) {
   lines = text(samples.board_of_runs(runs)).lines().map(line => line.words().list().join(" "))
-  var loose = List<Text>(), passes = runs.any(run => run is not :loose)
+  var loose = List<Text>(), passes = runs.any(run => run is :peaking(_))
   for index, run in runs {
     if run is :peaking(peak) {
       is_met = 235 <= peak <= 250
       passes = passes and is_met
       mark = if is_met { "" } else { "! " }
       expect lines[4 + index] == "P{index} 2.00 °C/s 100.0 s {mark}{peak}.0 °C 69.0 s"
+    } else if run is :dropped(peak) and peak > 250 {
+      passes = false
+      expect lines[4 + index] == "P{index} loose loose ! ≥ {peak}.0 °C loose"
     } else {
       loose.push("P{index}")
       expect lines[4 + index] == "P{index} loose loose loose loose"
@@ -35,4 +38,7 @@ test "each probe's row has its own peak, and every loose one is named" (runs: sa
   expect lines[0].starts_with(if passes { "PASS: " } else { "FAIL: " })
   named = lines[0].cut_text(" Loose, and not judged: ").1 else "."
   expect named == "{loose.join(", ")}."
+  for index, run in runs {
+    expect lines.any(line => line.starts_with("P{index} came loose")) == (run is not :peaking(_))
+  }
 }

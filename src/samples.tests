@@ -96,8 +96,11 @@ pub fn loose_run() -> List<Reading> {
   logged([(0, 30), (60, 150), (100, 170), (101, 215), (200, 270), (340, 60)])
 }
 
+// Like `run_with_peak`, but its probe drops out at 280 s, in the last cooling zone.
+pub fn dropped_run(peak: Int) -> List<Reading> { copy run_with_peak(peak)[..281] }
+
 // A generated probe. Its peak may be in range, outside it, or off the end of its gauge.
-pub type Run = loose | peaking(Peak)
+pub type Run = loose | peaking(Peak) | dropped(Peak)
 type Peak = Int where 228 <= it <= 257
 pub type Runs = List<Run> where 1 <= it.size <= 5
 
@@ -105,7 +108,11 @@ pub type Runs = List<Run> where 1 <= it.size <= 5
 pub fn board_of_runs(runs: Runs) -> Board {
   columns = List.filled_by(runs.size, i => Column {
     name: "P{i}",
-    readings: if runs[i] is :peaking(peak) { run_with_peak(peak) } else { loose_run() },
+    readings: match runs[i] {
+      :loose => loose_run()
+      :peaking(peak) => run_with_peak(peak)
+      :dropped(peak) => dropped_run(peak)
+    },
   })
 
   boards.examine(TemperatureLog { end: 340, columns }, example_setup())

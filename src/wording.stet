@@ -85,7 +85,7 @@ pub fn reason(board: Board) -> Text {
 
 // Names the probes that weren't judged, if there are any.
 pub fn loose_names(board: Board) -> Text? {
-  names = board.probes.filter(probe => probe.profile is none).map(probe => probe.name)
+  names = board.probes.filter(probe => not probe.is_judged()).map(probe => probe.name)
   if names.is_empty() { none } else { "Loose, and not judged: {names.join(", ")}." }
 }
 
@@ -103,10 +103,12 @@ pub fn notes(probe: Probe) -> List<Text> {
   }
 
   if probe.fault is some(fault) {
-    outcome = if probe.profile is none {
-      "It isn't judged."
-    } else {
+    outcome = if probe.profile is not none {
       "That was after the oven, so it's still judged."
+    } else if probe.is_judged() {
+      "It had already read over a maximum, so that counts."
+    } else {
+      "It isn't judged."
     }
 
     sentences.push("{probe.name} came loose{when_and_why(fault)}. {outcome}")

@@ -163,7 +163,7 @@ fn free_spot(x: F64, y: F64, width: F64, taken: [Spot]) -> Spot? {
   none
 }
 
-// Draws what isn't judged in gray, with a cross where the probe came loose.
+// Draws what has no profile in gray, with a cross where the probe came loose.
 fn loose_part(probe: Probe, axes: Axes, edit captions: List<Spot>) -> Html {
   fault = probe.fault else return ""
   shown = probe.readings.filter(reading => probe.profile is none or reading.time >= fault.time)

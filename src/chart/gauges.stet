@@ -3,6 +3,7 @@
 import markup
 import /src/boards { Board }
 import /src/limits { Kind, Measurement, Range }
+import /src/probes { Probe }
 import /src/units { brief }
 import /src/wording
 import ./drawing {
@@ -97,14 +98,19 @@ fn pointer(measurement: Measurement, y: F64) -> Html {
   ])
 }
 
-// Only usable probes get a row, so this is empty if there are none.
+fn cell(probe: Probe, kind: Kind, y: F64) -> Html {
+  if probe.measurement_of(kind) is some(measurement) { return gauge(measurement, y) }
+  label(plot_left + column_width * (F64(Int(kind)) + 0.5), y + 4.0, "middle quiet", "loose")
+}
+
+// Only the probes that are judged get a row, so this is empty if there are none.
 pub fn panel(board: Board) -> Panel {
   tightest = board.tightest() else return Panel { body: "", height: 0.0 }
   var rows = List<Html>(), bottom = top
   for index, probe in board.probes {
-    profile = probe.profile else continue
+    if not probe.is_judged() { continue }
     y = bottom + 28.0
-    shapes = [drawing.name_tag(probe, y)] + profile.measurements.map(each => gauge(each, y))
+    shapes = [drawing.name_tag(probe, y)] + Kind.all.map(kind => cell(probe, kind, y))
     rows.push(group(drawing.probe_color(board.probes, index), probe.name, shapes))
     bottom += row_height
     if index == tightest.probe {

@@ -63,16 +63,28 @@ test "every mark is where its value lies, and the ring is on the one with the le
     marks = rest.cut_text("</g>").0
       .lines()
       .filter(element => element.contains("class='mark'") or element.contains("class='failed'"))
-    expect marks.size == if run is :loose { 0 } else { 4 }
-    :peaking(peak) = run else continue
 
-    // How far along its range each measurement is. The ranges are 140 wide and 250 apart, from 231.
-    for kind, share in [2.0 / 3.0, 40.0 / 60.0, F64(peak - 235) / 15.0, 24.0 / 45.0] {
-      point = marked_point(marks[kind])
+    // Each measurement's column, and how far along its range it is.
+    shares: List<(Int, F64)> = match run {
+      :peaking(peak) => [
+        (0, 2.0 / 3.0),
+        (1, 40.0 / 60.0),
+        (2, F64(peak - 235) / 15.0),
+        (3, 24.0 / 45.0),
+      ]
+      :dropped(peak) if peak > 250 => [(2, F64(peak - 235) / 15.0)]
+      else => []
+    }
+
+    // The ranges are 140 wide and 250 apart, from 231.
+    expect marks.size == shares.size
+    for place, mark in marks {
+      (kind, share) = shares[place]
+      point = marked_point(mark)
       along = (140.0 * share).clamp(-34.0, 174.0)  // A track ends 34 past its range.
       expect (point.x - (231.0 + 250.0 * F64(kind) + along)).abs() <= 0.05
-      expect marks[kind].starts_with("<polygon") == (along != 140.0 * share)
-      expect marks[kind].contains("class='mark'") == (0.0 <= share <= 1.0)
+      expect mark.starts_with("<polygon") == (along != 140.0 * share)
+      expect mark.contains("class='mark'") == (0.0 <= share <= 1.0)
       room = (min(share, 1.0 - share) * 15.0).round()  // They're all whole fifteenths.
       if room < least_room { (tightest, least_room) = (point, room) }
     }

@@ -50,5 +50,13 @@ test "the chart names the loose probes, and no others" (runs: samples.Runs) {
   chart = svg(samples.board_of_runs(runs))
   for index, run in runs {
     expect chart.contains(">P{index} came loose at 100 s") == (run is :loose)
+    expect chart.contains(">P{index} came loose at 280 s") == (run is :dropped(_))
   }
+}
+
+test "the chart doesn't say that a loose probe which counts isn't judged" {
+  chart = svg(board_of([("U1", good_run()), ("Q5", samples.dropped_run(262))]))
+  expect chart.contains(">Q5 came loose</text>") and chart.contains(">≥ 262.0</text>")
+  expect chart.count(">loose</text>") == 3
+  expect not chart.contains("not judged")
 }

@@ -52,7 +52,8 @@ fn lane(probe: Probe, color: Str, time: Scale, y: F64) -> Html {
   if probe.profile is some(profile) {
     parts.extend(profile_marks(profile, time, y))
   } else {
-    parts.push(label(plot_left + 6.0, y + 4.0, "quiet", "loose, not judged"))
+    words = if probe.is_judged() { "loose, already over a maximum" } else { "loose, not judged" }
+    parts.push(label(plot_left + 6.0, y + 4.0, "quiet", words))
   }
 
   group(color, probe.name, parts)
