@@ -318,3 +318,38 @@ test "a loose probe that counts against the board still isn't usable" with scena
       """)
   })
 }
+
+// A joint that levels off at 229 °C, with `noise` for its readings at 205 and 210 s.
+fn cold_cells(noise: Str) -> Text {
+  "{warm_up} 205.8 211.6 217.4 223.2 229 229 229 229 {noise} 229 229 229 225 221 217 {cool_down}"
+}
+
+test "one noisy sample doesn't pass a cold joint" with scenarios {
+  with_tool(() => {
+    expect_report(log_of([("U1", cold_cells("237 229"))]), 1, """
+      FAIL: 1 of 4 measurements misses its limit.
+
+      probe    warming rate    soak time           peak  time molten
+      allowed  up to 3 °C/s  60 to 120 s  235 to 250 °C   45 to 90 s
+      U1          2.00 °C/s      100.0 s     ! 229.0 °C       65.3 s
+
+      Tightest: U1, peak 229.0 °C, 6.0 °C under the minimum of 235 °C.
+      U1 read 237 °C at 205 s, but one reading alone can't meet the peak's minimum.
+      """)
+  })
+}
+
+test "two readings can meet the peak's minimum, and one can break its maximum" with scenarios {
+  with_tool(() => {
+    expect_report(log_of([("U1", cold_cells("237 235")), ("Q5", cold_cells("251 229"))]), 1, """
+      FAIL: 1 of 8 measurements misses its limit.
+
+      probe    warming rate    soak time           peak  time molten
+      allowed  up to 3 °C/s  60 to 120 s  235 to 250 °C   45 to 90 s
+      U1          2.00 °C/s      100.0 s       237.0 °C       65.3 s
+      Q5          2.00 °C/s      100.0 s     ! 251.0 °C       65.3 s
+
+      Tightest: Q5, peak 251.0 °C, 1.0 °C over the maximum of 250 °C.
+      """)
+  })
+}
