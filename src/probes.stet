@@ -124,6 +124,15 @@ pub fn measure(trace: Trace, setup: Setup) -> Profile? {
       and trace[trace.size - 1].temperature <= setup.solder.melting_c
   }
 
+  // No one reading passes a cold joint: whichever is left out, another reaches the minimum.
+  claim if result is some(profile) and profile.measurements.all(each => each.is_met()) {
+    every left_out in 0..trace.size {
+      any i in 0..trace.size {
+        i != left_out and trace[i].temperature >= setup.solder.peak.min_c
+      }
+    }
+  }
+
   solder = setup.solder
   warming = try rates.fastest_warming(trace, solder.warming.span_s)
   soak = traces.soak_spells(trace, solder.soak.from_c, solder.soak.to_c, solder.melting_c)

@@ -48,6 +48,20 @@ test "a spike doesn't lift a cold peak into range" {
   expect examined(readings).spikes == [readings[210]]
 }
 
+type ColdPeak = Int where 225 <= it <= 234
+type NoiseTime = Int where 195 <= it <= 228
+type Noise = Int where -12 <= it <= 30
+
+test "no one noisy sample gets a cold joint's peak into range" (
+  peak: ColdPeak,
+  second: NoiseTime,
+  noise: Noise,
+) {
+  var readings = samples.run_with_peak(peak)
+  readings[second].temperature += Amount(noise)
+  expect missed(examined(readings)).has(:peak)
+}
+
 test "a log that misses part of a phase can't meet that limit" {
   expect missed(examined(good_run()[..244])) == [:molten]
 
