@@ -4,7 +4,6 @@
 - **What does a loose probe look like?** The spec doesn't say. We take it to be one that leaps faster than a part can, stops reading, or never warms. A probe that's merely odd is still judged, since excusing it could pass a bad board. These signs can be wrong both ways. Two noisy samples in a row, or with one good one between them, excuse a probe, and so does a part that really warms at over the leap rate. With rows 2 s apart, the loose probe in examples/good.csv isn't named and fails the board, unless `--leap-rate` is lowered to about 6.
 - **Is the span enough to keep one noisy sample from setting a rate?** No: a sample that's 5 °C off at the end of a 2 s span adds 2.5 °C/s. So a rate also has to hold with any one reading left out. That can read low if the steepest part is no longer than the span, so that a clean 3.6 °C/s for 2 s can pass as 2.95. If it's only a row or two longer, a noisy sample can lower it, which could pass a board that's over the limit. With a row each second and a 2 s span, 4 °C/s for 4 s always reads as 4, but for 3 s it can read as 3.25. No rule that ignores a noisy sample can wholly avoid that, since such a log can look just like a gentler one with noise. Logging more often narrows the gap.
 - **Should a board fail if some of its warming wasn't seen?** Today it doesn't. A gap in a probe's readings that's too short to be a silence is only noted, though 3.5 °C/s inside a 5 s gap can read as 2.67. A log that starts partway up the ramp, but below the soak, gets no note at all. Failing these would also fail a brief dropout, or a logger that starts at a trigger temperature, so it needs a limit from the owner.
-- **Should one noisy sample be able to set the peak?** The spec only protects rates, so it can if it's too small to be a spike: 8 °C of noise passes a part that only reached 229 °C. With rows 2 s apart, that's up to 20 °C. The alternative is a peak that two readings have to reach, which would read a sharp peak low.
 
 ## Rules that must always hold
 1. A board passes only if it has a usable probe, and every usable probe meets every limit.
@@ -13,12 +12,14 @@
 4. A rate is measured over the stated span, and one noisy sample can't set it. It's lower than a span's own rate only by what one nearby reading accounts for.
 5. The measurement that's pointed to is the tightest, so if any is out of range, that one is.
 6. The chart shows every measurement where it lies in its range, and no number is rounded across a limit.
+7. A board passes only if each usable probe has two measured readings at or above the peak's minimum, and none over its maximum.
 
 ## Other rules
+- A usable probe's measured readings are all but its spikes, any from before the entry if it had trouble then, and any from after it came loose.
 - A value that's exactly on a limit meets it. A range with no minimum is as wide as from zero to its maximum, but zero isn't a limit. A tie for tightest goes to the earlier probe, and then the earlier column.
 - The warming rate is the steepest rise anywhere on the trace, among spans that start or end at a reading and keep clear of the first and last. Spans are weighed in overlapping groups, of those that start from one reading to the second after it, and each group leaves out the one reading that lowers its steepest span the most. So two noisy readings in one group can raise the rate. It's taken to the nearest thousandth before it's judged. Cooling has no limit.
 - The soak is all the time from `from_c` to `to_c` before the solder first melts, or before the peak if it never does.
-- The peak is the highest reading that isn't a spike.
+- The peak is the highest measured reading. If that's the only one at or above the peak's minimum, and it isn't over the maximum, the peak is the next highest, on the chart too. The probe's last note says so, and the other measurements still use that reading.
 - A spike is one reading that leaps away from both its neighbors, by more than the leap rate allows in a second (or between rows, if they're further apart). It's left out, and noted.
 - A probe is loose if it moves faster than the leap rate over a second whichever reading is left out, has three spikes in 10 s, gives no reading for over 5 s and over two spans, peaks less than 10 °C above its lowest reading, or has too few readings for a rate.
 - A wait for a probe's reading that's too short to make it loose is bridged with a straight line. If it's longer than the span, counting from the board's entry and with spikes left out, the report and the chart note it.

@@ -4,7 +4,7 @@ import ./limits { Kind, Measurement }
 import ./logs { Column }
 import ./ovens { Oven, Passage }
 import ./rates { Warming }
-import ./solders { Rate, Solder }
+import ./solders { PeakLimits, Rate, Solder }
 import ./traces { Reading, Spell, Trace, milliseconds_above, total_time }
 import ./units { Amount, Seconds }
 
@@ -19,6 +19,7 @@ pub data Profile {
   warming: Warming,
   soak: List<Spell>,
   peak: Reading,
+  lone_high: Reading?,  // This is above the peak, but no other reading reached the minimum.
   molten: List<Spell>,
   measurements: [Measurement; 4],
 }
@@ -73,6 +74,31 @@ fn may_melt_after(last: Reading, setup: Setup) -> Bool {
     )
 }
 
+// Returns the reading that's the peak, and a higher one if that had to be passed over. One reading
+// could be noise, so it can't meet the minimum alone, though it can break the maximum.
+fn choose_peak(trace: Trace, allowed: PeakLimits) -> (Reading, Reading?) {
+  require trace.size > 1
+  claim {
+    (peak, lone_high) = result
+    highest = trace[traces.find_peak(trace)]
+    if trace.count(reading => reading.temperature >= allowed.min_c) == 1
+        and highest.temperature <= allowed.max_c {
+      lone_high == highest
+        and trace.has(peak)
+        and peak.temperature < allowed.min_c
+        and trace.all(reading => reading == highest or reading.temperature <= peak.temperature)
+    } else {
+      peak == highest and lone_high is none
+    }
+  }
+
+  highest = trace[traces.find_peak(trace)]
+  is_alone = trace.count(reading => reading.temperature >= allowed.min_c) == 1
+  if not is_alone or highest.temperature > allowed.max_c { return (highest, none) }
+  others = trace.filter(reading => reading.temperature < allowed.min_c)
+  (others[traces.find_peak(others)], highest)
+}
+
 // Returns none if the trace is too short to have a rate.
 pub fn measure(trace: Trace, setup: Setup) -> Profile? {
   claim (result is not none) == rates.holds_span(trace, setup.solder.warming.span_s)
@@ -82,7 +108,7 @@ pub fn measure(trace: Trace, setup: Setup) -> Profile? {
     Solder { soak, melting_c, .. } = setup.solder
     profile.trace == trace
       and profile.soak == traces.soak_spells(trace, soak.from_c, soak.to_c, melting_c)
-      and profile.peak == trace[traces.find_peak(trace)]
+      and (profile.peak, profile.lone_high) == choose_peak(trace, setup.solder.peak)
       and profile.molten == traces.molten_spells(trace, melting_c)
   }
 
@@ -111,8 +137,9 @@ pub fn measure(trace: Trace, setup: Setup) -> Profile? {
       and rates.fastest_warming(trace, solder.warming.span_s) == profile.warming
       and warming.value == profile.warming.rate
       and soak.value.units == traces.milliseconds_in(profile.soak)
+      and peak.value == profile.peak.temperature
       and trace.any(reading => reading.temperature == peak.value)
-      and trace.all(reading => reading.temperature <= peak.value)
+      and trace.all(reading => reading.temperature <= peak.value or profile.lone_high == reading)
       and molten.value.units == milliseconds_above(trace, trace.size, solder.melting_c)
       and profile.measurements.all(each => each.allowed == solder.allowed(each.kind))
   }
@@ -136,7 +163,7 @@ pub fn measure(trace: Trace, setup: Setup) -> Profile? {
   solder = setup.solder
   warming = try rates.fastest_warming(trace, solder.warming.span_s)
   soak = traces.soak_spells(trace, solder.soak.from_c, solder.soak.to_c, solder.melting_c)
-  peak = trace[traces.find_peak(trace)]
+  (peak, lone_high) = choose_peak(trace, solder.peak)
   molten = traces.molten_spells(trace, solder.melting_c)
   measurements = [
     measurement(solder, :warming, warming.rate),
@@ -156,7 +183,7 @@ pub fn measure(trace: Trace, setup: Setup) -> Profile? {
   ]
 
   gaps = traces.find_gaps(trace, ovens.entry_time(setup.passage), solder.warming.span_s)
-  Profile { trace, gaps, warming, soak, peak, molten, measurements }
+  Profile { trace, gaps, warming, soak, peak, lone_high, molten, measurements }
 }
 
 fn measurement(solder: Solder, kind: Kind, value: Amount, is_partial: Bool = false) -> Measurement {

@@ -48,6 +48,13 @@ test "a spike doesn't lift a cold peak into range" {
   expect examined(readings).spikes == [readings[210]]
 }
 
+test "a lone reading from the peak's minimum to its maximum gives way to the next highest" {
+  (lone, peak) = each((234, 234), (235, 230), (250, 230), (251, 251))
+  trace = samples.trace_of([(0, 30), (1, 230), (2, Amount(lone)), (3, 230), (4, 30)])
+  expect choose_peak(trace, example_setup().solder.peak).0
+    == Reading { time: if lone == peak { 2 } else { 1 }, temperature: Amount(peak) }
+}
+
 type ColdPeak = Int where 225 <= it <= 234
 type NoiseTime = Int where 195 <= it <= 228
 type Noise = Int where -12 <= it <= 30

@@ -147,5 +147,11 @@ pub fn notes(probe: Probe) -> List<Text> {
     }
   }
 
+  if profile.lone_high is some(high) {
+    sentences.push(
+      "{probe.name} read {brief(high.temperature)} °C at {brief(high.time)} s, but one reading alone can't meet the peak's minimum."
+    )
+  }
+
   sentences
 }

@@ -45,6 +45,16 @@ test "spikes and a log that ends early are noted" {
   ]
 }
 
+test "a lone reading in the peak's range gets the last note" {
+  var readings = copy samples.run_with_peak(229)[..244]
+  readings[210].temperature = 235.25
+  probe = probes.examine(logs.Column { name: "U1", readings }, 243, samples.example_setup())
+  expect notes(probe) == [
+    "The log doesn't cover all of the time molten of U1, so that can't pass.",
+    "U1 read 235.25 °C at 210 s, but one reading alone can't meet the peak's minimum.",
+  ]
+}
+
 // Seconds in which a probe gives no reading. They're too few to be a silence.
 type Dropout = Int where 0 <= it <= 4
 

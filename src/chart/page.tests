@@ -14,6 +14,16 @@ test "a peak is drawn at its time and temperature" {
   expect svg(board_of([("U1", good_run())])).contains("<circle cx='764.2' cy='85.3' r='4.5'")
 }
 
+test "a lone reading in the peak's range isn't drawn as the peak" {
+  var readings = run_with_peak(229)
+  readings[210].temperature = 237
+  chart = svg(board_of([("U1", readings)]))
+
+  // These are at 200 s, on the curve at 229 °C and in the lane.
+  expect chart.contains("<circle cx='764.2' cy='101.2' r='4.5'")
+  expect chart.count("<circle cx='764.2'") == 2 and chart.count("r='4.5'") == 2
+}
+
 test "a lane shows each molten spell at its time" {
   twice = samples.logged([
     (0, 30),
