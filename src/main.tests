@@ -353,3 +353,74 @@ test "two readings can meet the peak's minimum, and one can break its maximum" w
       """)
   })
 }
+
+test "blank cells can't hide a fast rise from the verdict" with scenarios {
+  with_tool(() => {
+    cells = """
+      30 35 40 45 50 _ _ 90 95 100 105 110 115 120 125 130 135 140 145 150 153.6 157.1 160.7 164.3
+      167.9 171.4 175 178.6 182.1 185.7 189.3 192.9 196.4 200 205.7 211.4 217.1 222.9 228.6 234.3
+      240 240 240 236.2 232.3 228.5 224.7 220.8 217 {cool_down}
+      """
+    expect_report(log_of([("U1", cells)]), 1, """
+      FAIL: 1 of 4 measurements misses its limit.
+
+      probe     warming rate    soak time           peak  time molten
+      allowed   up to 3 °C/s  60 to 120 s  235 to 250 °C   45 to 90 s
+      U1       ! ≥ 2.25 °C/s       70.0 s       240.0 °C       60.1 s
+
+      Tightest: U1, soak time 70.0 s, 10.0 s over the minimum of 60 s.
+      U1 had a gap in its readings from 20 to 35 s. That's longer than the span, so it could hide a faster rise.
+      The log doesn't cover all of the warming rate of U1, so that can't pass.
+      """)
+  })
+}
+
+test "a gap with a rise on the limit, a gap of one row and a start at 50 °C all pass"
+    with scenarios {
+  with_tool(() => {
+    warm_start = """
+      50 60 70 80 90 100 110 _ 130 _ 150 152.3 154.5 156.8 159.1 161.4 163.6 165.9 168.2 170.5 172.7
+      175 177.3 179.5 181.8 184.1 186.4 188.6 190.9 193.2 195.5 197.7 200 {good_reflow} {cool_down}
+      """
+    log = log_of([
+      ("U1", good_cells.replace("50 60 70 80", "50 _ _ 80")),
+      ("Q5", good_cells.replace("100 110 120", "100 _ 120")),
+      ("J3", warm_start),
+    ])
+    rows = log.lines().filter(row => not row.starts_with("35,") and not row.starts_with("45,"))
+    expect_report(rows.join("\n"), 0, """
+      PASS: All 3 usable probes meet every limit.
+
+      probe    warming rate    soak time           peak  time molten
+      allowed  up to 3 °C/s  60 to 120 s  235 to 250 °C   45 to 90 s
+      U1          2.00 °C/s      100.0 s       240.0 °C       63.0 s
+      Q5          2.00 °C/s      100.0 s       240.0 °C       63.0 s
+      J3          2.00 °C/s      110.0 s       240.0 °C       63.0 s
+
+      Tightest: J3, soak time 110.0 s, 10.0 s under the maximum of 120 s.
+      U1 had a gap in its readings from 10 to 25 s. That's longer than the span, so it could hide a faster rise.
+      Q5 had a gap in its readings from 30 to 50 s. That's longer than the span, so it could hide a faster rise.
+      """)
+  })
+}
+
+test "a log that starts partway up the ramp can't pass" with scenarios {
+  with_tool(() => {
+    cells = """
+      131 135.8 140.5 145.2 150 152.4 154.8 157.1 159.5 161.9 164.3 166.7 169 171.4 173.8 176.2
+      178.6 181 183.3 185.7 188.1 190.5 192.9 195.2 197.6 200 200.7 201.4 202.1 202.9 203.6 204.3
+      205 209.4 213.8 218.1 222.5 226.9 231.2 235.6 240 240 240 236.2 232.3 228.5 224.7 220.8 217
+      {cool_down}
+      """
+    expect_report(log_of([("U1", cells)]), 1, """
+      FAIL: 1 of 4 measurements misses its limit.
+
+      probe     warming rate    soak time           peak  time molten
+      allowed   up to 3 °C/s  60 to 120 s  235 to 250 °C   45 to 90 s
+      U1       ! ≥ 0.94 °C/s      105.0 s       240.0 °C       66.3 s
+
+      Tightest: U1, soak time 105.0 s, 15.0 s under the maximum of 120 s.
+      The log doesn't cover all of the warming rate of U1, so that can't pass.
+      """)
+  })
+}
