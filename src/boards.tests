@@ -1,3 +1,4 @@
+import ./logs
 import ./samples { board_of, good_run, loose_run, run_with_peak }
 import ./units { Amount }
 
@@ -64,4 +65,36 @@ test "however a probe comes loose, the board fails just if it had read over a ma
   board = board_of([("U1", good_run()), ("Q5", readings)])
   expect board.probes[1].fault?.time == Amount(second)
   expect board.passes() != is_over
+}
+
+// What becomes of the row for one second.
+type Row = kept | blank | absent
+type Start = Int where 48 <= it <= 52
+type Step = Int where -1 <= it <= 4
+
+test "warming is partial just when the log starts warm, or a part rose too far out of sight" (
+  start: Start,
+  hidden: [Row; 4],
+  step: Step,
+) {
+  // The part gains 1 °C each second, and `step` more in the one up to 13 s. Rows from 11 to 14 s
+  // may be hidden, so long as they stay within the span of each other.
+  var text = "s,U1\n", last_row = 0, heard = (0, start), blanks = 0, is_unseen = start > 50
+  for second in 0..=340 {
+    degrees = min(start + second + if second >= 13 { step } else { 0 }, 200)
+    row = hidden.get(second - 11) else :kept
+    if row == :absent and second - last_row < 2 { continue }
+    last_row = second
+    if row == :kept {
+      text.add("{second},{degrees}\n")
+      if blanks >= 2 and second - heard.0 > 2 and degrees - heard.1 > 6 { is_unseen = true }
+      (heard, blanks) = ((second, degrees), 0)
+    } else {
+      text.add("{second},\n")
+      blanks += 1
+    }
+  }
+
+  board = examine(logs.parse(text, 2), samples.example_setup())
+  expect board.probes[0].measurement_of(:warming)?.is_partial == is_unseen
 }

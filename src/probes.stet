@@ -160,6 +160,11 @@ pub fn measure(trace: Trace, setup: Setup) -> Profile? {
     }
   }
 
+  // A part that was already warm when it was first read can't pass.
+  claim if result is some(profile) and profile.measurements.all(each => each.is_met()) {
+    trace[0].temperature <= 50
+  }
+
   solder = setup.solder
   warming = try rates.fastest_warming(trace, solder.warming.span_s)
   soak = traces.soak_spells(trace, solder.soak.from_c, solder.soak.to_c, solder.melting_c)
