@@ -14,10 +14,10 @@ pub fn examine(log: TemperatureLog, setup: Setup) -> Board {
 
   // Each probe comes from its own column, and is judged by the setup that was given.
   claim every index, column in log.columns {
-    result.probes[index] == probes.examine(column, log.end, setup)
+    result.probes[index] == probes.examine(column, log.rows, setup)
   }
 
-  claim result.setup == setup and result.log_end == log.end
+  claim result.setup == setup and result.log_end == logs.end_time(log.rows)
 
   // Losing its probe never excuses a part that had already been too hot, or molten for too long.
   claim if result.passes() {
@@ -35,8 +35,8 @@ pub fn examine(log: TemperatureLog, setup: Setup) -> Board {
 
   Board {
     setup,
-    log_end: log.end,
-    probes: log.columns.map(column => probes.examine(column, log.end, setup)),
+    log_end: logs.end_time(log.rows),
+    probes: log.columns.map(column => probes.examine(column, log.rows, setup)),
   }
 }
 

@@ -8,8 +8,13 @@ import ./units { Amount, Celsius, Seconds, brief }
 // A probe's readings, without the rows in which it had none.
 pub data Column { name: Text, readings: List<Reading> }
 
-// Times count from the first row, and `end` is the last row's.
-pub data TemperatureLog { end: Seconds, columns: List<Column> }
+// The time of each row, even one whose cells are all blank.
+pub type RowTimes = List<Seconds> where it.size > 0 and it.is_sorted()
+
+pub fn end_time(rows: RowTimes) -> Seconds { rows[rows.size - 1] }
+
+// Times count from the first row.
+pub data TemperatureLog { rows: RowTimes, columns: List<Column> }
 
 pub data BadLog { line: Int, reason: Text }
 
@@ -71,6 +76,7 @@ fn pause_problem(pause: Amount, span: Span) -> Text? {
 fn parse_rows(text: Str, separator: csv.Separator, span: Span) -> TemperatureLog {
   var rows = csv.named_reader(text, separator)
   var columns = parse_header(rows.names, separator), first: Amount? = none, end: Seconds = 0
+  var times = List<Seconds>()
   while rows.next() {
     line = rows.line
     seconds = parse_number(rows.row[0], separator)
@@ -86,6 +92,7 @@ fn parse_rows(text: Str, separator: csv.Separator, span: Span) -> TemperatureLog
     }
 
     end = Seconds.of(elapsed) else fail BadLog { line, reason: "the time is out of range" }
+    times.push(end)
     for index, edit column in columns {
       if parse_temperature(rows.row[index + 1], separator, line) is some(temperature) {
         column.readings.push(Reading { time: end, temperature })
@@ -94,7 +101,7 @@ fn parse_rows(text: Str, separator: csv.Separator, span: Span) -> TemperatureLog
   }
 
   if first is none { fail BadLog { line: 2, reason: "there are no readings" } }
-  TemperatureLog { end, columns }
+  TemperatureLog { rows: times, columns }
 }
 
 fn parse_text(text: Str, separator: csv.Separator, span: Span) -> TemperatureLog {

@@ -3,7 +3,7 @@ import ./samples { trace_of }
 test "each column is a probe, and times count from the first row" {
   expect parse("t, U1 ,C4\r\n1800000000,25,26.5\r\n1800000000.5, 25.25 ,27.00000000002\r\n", 2)
     == TemperatureLog {
-      end: 0.5,
+      rows: [0, 0.5],
       columns: [
         Column { name: "U1", readings: trace_of([(0, 25), (0.5, 25.25)]) },
         Column { name: "C4", readings: trace_of([(0, 26.5), (0.5, 27)]) },
@@ -55,9 +55,11 @@ test "every cell reaches its own probe at its own time, whichever others are mis
 ) {
   separator = each(",", ";", "\t", "|")
   var columns = ["U1", "C4", "J2"].map(name => Column { name, readings: [] }), end: Amount = 0
+  var times: List<Seconds> = [0]
   var text = "s,U1,C4,J2\n500,,,\n".replace(",", separator)
   for row in rows {
     end += row.pause
+    times.push(end)
     text.add(brief(500 + end))
     for index, cell in row.cells {
       text.add(separator)
@@ -69,7 +71,7 @@ test "every cell reaches its own probe at its own time, whichever others are mis
     text.add("\n")
   }
 
-  expect parse(text, 2) == TemperatureLog { end, columns }
+  expect parse(text, 2) == TemperatureLog { rows: times, columns }
 }
 
 // A decimal comma among commas would otherwise give C4 a piece of U1's number.

@@ -113,13 +113,19 @@ test "any solder, oven and temperatures that are accepted can be charted" (
   temperatures: List<units.Celsius>,
 ) {
   passage = oven.passage(entry) else return
-  var readings = List<traces.Reading>(), end: Seconds = 0
+  var readings = List<traces.Reading>()
   for index, temperature in temperatures {
-    end = Seconds.of(solder.warming.span_s * index) else break
-    readings.push(traces.Reading { time: end, temperature })
+    time = Seconds.of(solder.warming.span_s * index) else break
+    readings.push(traces.Reading { time, temperature })
   }
 
-  log = logs.TemperatureLog { end, columns: [logs.Column { name: "U1", readings }] }
+  rows: List<Seconds> = if readings.is_empty() {
+    [0]
+  } else {
+    readings.map(reading => reading.time)
+  }
+
+  log = logs.TemperatureLog { rows, columns: [logs.Column { name: "U1", readings }] }
   expect_a_whole_chart(boards.examine(log, Setup { solder, oven, passage, leap_rate }))
 }
 
@@ -161,7 +167,10 @@ test "one noisy sample doesn't get a short burst past the verdict" {
     logs.Column { name: "U1", readings: good },
     logs.Column { name: "C4", readings: noisy },
   ]
-  board = boards.examine(logs.TemperatureLog { end: 359, columns }, samples.example_setup())
+  board = boards.examine(
+    logs.TemperatureLog { rows: samples.rows_until(359), columns },
+    samples.example_setup(),
+  )
   expect not board.passes()
   expect board.probes[1].profile?.warming.rate == 4
 }

@@ -1,12 +1,15 @@
 // Decides whether a probe is usable, and takes the measurements that it's judged by.
 import ./faults { Fault }
 import ./limits { Kind, Measurement }
-import ./logs { Column }
+import ./logs { Column, RowTimes, end_time }
 import ./ovens { Oven, Passage }
 import ./rates { Warming }
-import ./solders { PeakLimits, Rate, Solder }
+import ./solders { PeakLimits, Rate, Solder, WarmingLimits }
 import ./traces { Reading, Spell, Trace, milliseconds_above, total_time }
 import ./units { Amount, Seconds }
+
+// A probe that's first read above this has missed some of its warming.
+const warmest_start: Amount = 50
 
 // All that's known about a run, apart from its temperatures.
 pub data Setup { solder: Solder, oven: Oven, passage: Passage, leap_rate: Rate }
@@ -74,6 +77,39 @@ fn may_melt_after(last: Reading, setup: Setup) -> Bool {
     )
 }
 
+// Whether two or more rows lie between two readings, and the probe rose from one to the other by
+// more than a span allows.
+fn hides_rise(from: Reading, to: Reading, rows: RowTimes, allowed: WarmingLimits) -> Bool {
+  claim result
+    == (1000 * (to.temperature.units - from.temperature.units)
+        > allowed.max_c_per_s.units * allowed.span_s.units
+      and any j in 0..rows.size {
+        any i in 0..j { from.time < rows[i] and rows[j] < to.time }
+      })
+
+  first_hidden = rows.partition_point(time => time <= from.time)
+  rise = to.temperature - from.temperature
+  rows.get(first_hidden + 1) is some(second_hidden)
+    and second_hidden < to.time
+    and rise.units * 1000 > allowed.max_c_per_s.units * allowed.span_s.units
+}
+
+// Whether the part warmed before its first reading, or may have warmed too fast in one of `gaps`.
+fn has_unseen_warming(trace: Trace, gaps: [Spell], rows: RowTimes, allowed: WarmingLimits) -> Bool {
+  proved require every gap in gaps { trace.any(reading => reading.time == gap.end) }
+  claim result
+    == (trace[0].temperature > 50 or any i in 1..trace.size {
+      gaps.any(gap => gap.end == trace[i].time)
+        and hides_rise(trace[i - 1], trace[i], rows, allowed)
+    })
+
+  trace[0].temperature > warmest_start or gaps.any(gap => {
+    // A gap ends on a reading, but may start at the board's entry.
+    next = trace.partition_point(reading => reading.time < gap.end)
+    next > 0 and hides_rise(trace[next - 1], trace[next], rows, allowed)
+  })
+}
+
 // Returns the reading that's the peak, and a higher one if that had to be passed over. One reading
 // could be noise, so it can't meet the minimum alone, though it can break the maximum.
 fn choose_peak(trace: Trace, allowed: PeakLimits) -> (Reading, Reading?) {
@@ -100,7 +136,7 @@ fn choose_peak(trace: Trace, allowed: PeakLimits) -> (Reading, Reading?) {
 }
 
 // Returns none if the trace is too short to have a rate.
-pub fn measure(trace: Trace, setup: Setup) -> Profile? {
+pub fn measure(trace: Trace, rows: RowTimes, setup: Setup) -> Profile? {
   claim (result is not none) == rates.holds_span(trace, setup.solder.warming.span_s)
 
   // What's drawn is the whole trace, and the phases that were measured.
@@ -117,12 +153,21 @@ pub fn measure(trace: Trace, setup: Setup) -> Profile? {
       == traces.find_gaps(trace, ovens.entry_time(setup.passage), setup.solder.warming.span_s)
   }
 
-  // A measurement is partial just when the log began after the soak, or ended too soon.
+  // The rate is partial just when the probe started warm, or a gap since the entry hides a rise.
   claim if result is some(profile) {
-    [warming, soak, peak, molten] = profile.measurements
+    allowed = setup.solder.warming
+    profile.measurements[0].is_partial
+      == (trace[0].temperature > 50 or any i in 1..trace.size {
+        trace[i].time - max(trace[i - 1].time, ovens.entry_time(setup.passage)) > allowed.span_s
+          and hides_rise(trace[i - 1], trace[i], rows, allowed)
+      })
+  }
+
+  // Another measurement is partial just when the log began after the soak, or ended too soon.
+  claim if result is some(profile) {
+    [_, soak, peak, molten] = profile.measurements
     last = trace[trace.size - 1]
-    not warming.is_partial
-      and not peak.is_partial
+    not peak.is_partial
       and soak.is_partial == (trace[0].temperature > setup.solder.soak.from_c)
       and molten.is_partial
         != (last.temperature <= setup.solder.melting_c and every visit in setup.passage {
@@ -170,8 +215,14 @@ pub fn measure(trace: Trace, setup: Setup) -> Profile? {
   soak = traces.soak_spells(trace, solder.soak.from_c, solder.soak.to_c, solder.melting_c)
   (peak, lone_high) = choose_peak(trace, solder.peak)
   molten = traces.molten_spells(trace, solder.melting_c)
+  gaps = traces.find_gaps(trace, ovens.entry_time(setup.passage), solder.warming.span_s)
   measurements = [
-    measurement(solder, :warming, warming.rate),
+    measurement(
+      solder,
+      :warming,
+      warming.rate,
+      is_partial: has_unseen_warming(trace, gaps, rows, solder.warming),
+    ),
     measurement(
       solder,
       :soak,
@@ -187,7 +238,6 @@ pub fn measure(trace: Trace, setup: Setup) -> Profile? {
     ),
   ]
 
-  gaps = traces.find_gaps(trace, ovens.entry_time(setup.passage), solder.warming.span_s)
   Profile { trace, gaps, warming, soak, peak, lone_high, molten, measurements }
 }
 
@@ -241,7 +291,7 @@ fn usable_readings(believed: [Reading], fault: Fault?, setup: Setup) -> List<Rea
 }
 
 // `column` has the readings from `since` on.
-fn examine_from(column: Column, since: Seconds, log_end: Seconds, setup: Setup) -> Probe {
+fn examine_from(column: Column, since: Seconds, rows: RowTimes, setup: Setup) -> Probe {
   claim result.name == column.name
 
   // A probe that came loose in the oven is never usable.
@@ -255,13 +305,17 @@ fn examine_from(column: Column, since: Seconds, log_end: Seconds, setup: Setup) 
   // A probe with no sign of coming loose is measured on all of its own readings but the spikes,
   // unless they're too few for a rate.
   claim if faults.find_fault(
-    column.readings, since, log_end, setup.solder.warming.span_s, setup.leap_rate,
+    column.readings,
+    since,
+    end_time(rows),
+    setup.solder.warming.span_s,
+    setup.leap_rate,
   ) is none {
     believed = faults.sift(column.readings, setup.leap_rate).believed
     if rates.holds_span(believed, setup.solder.warming.span_s) {
       result.fault is none
         and result.profile is not none
-        and result.profile == measure(believed, setup)
+        and result.profile == measure(believed, rows, setup)
     } else {
       result.fault?.sign == :too_few_readings and result.profile is none
     }
@@ -269,14 +323,18 @@ fn examine_from(column: Column, since: Seconds, log_end: Seconds, setup: Setup) 
 
   // One that came loose after the oven, with its solder solid, is measured on all that came before.
   claim if faults.find_fault(
-    column.readings, since, log_end, setup.solder.warming.span_s, setup.leap_rate,
+    column.readings,
+    since,
+    end_time(rows),
+    setup.solder.warming.span_s,
+    setup.leap_rate,
   ) is some(fault) {
     before = faults.sift(column.readings, setup.leap_rate).believed
       .filter(reading => reading.time <= fault.time)
     is_solid = before.last() is some(last) and last.temperature <= setup.solder.melting_c
     result.fault == fault
       and if is_solid and fault.time >= ovens.exit_time(setup.passage) {
-        result.profile == measure(before, setup)
+        result.profile == measure(before, rows, setup)
       } else {
         result.profile is none
       }
@@ -302,10 +360,15 @@ fn examine_from(column: Column, since: Seconds, log_end: Seconds, setup: Setup) 
   }
 
   sifted = faults.sift(column.readings, setup.leap_rate)
-  var fault =
-    faults.find_fault(column.readings, since, log_end, setup.solder.warming.span_s, setup.leap_rate)
+  var fault = faults.find_fault(
+    column.readings,
+    since,
+    end_time(rows),
+    setup.solder.warming.span_s,
+    setup.leap_rate,
+  )
   usable = usable_readings(sifted.believed, fault, setup)
-  profile = if usable.is_empty() { none } else { measure(usable, setup) }
+  profile = if usable.is_empty() { none } else { measure(usable, rows, setup) }
   if profile is none and fault is none { fault = Fault { sign: :too_few_readings, time: 0 } }
   overruns = if profile is none and fault is some(found) {
     find_overruns(sifted.believed.filter(reading => reading.time <= found.time), setup.solder)
@@ -325,7 +388,7 @@ fn examine_from(column: Column, since: Seconds, log_end: Seconds, setup: Setup) 
 
 // Probes are plugged in and handled while the board waits. That's no reason to excuse one that then
 // follows its part through the oven, so it gets a fresh start when the board goes in.
-pub fn examine(column: Column, log_end: Seconds, setup: Setup) -> Probe {
+pub fn examine(column: Column, rows: RowTimes, setup: Setup) -> Probe {
   claim result.name == column.name and result.readings == column.readings
 
   // No probe is excused for a leap, a rattle or a silence from before the board went in.
@@ -336,10 +399,10 @@ pub fn examine(column: Column, log_end: Seconds, setup: Setup) -> Probe {
   // No reading is set aside unless there was such a sign, and then none from the entry on.
   claim {
     entry = ovens.entry_time(setup.passage)
-    whole = examine_from(column, 0, log_end, setup)
+    whole = examine_from(column, 0, rows, setup)
     if result.early_fault is some(early) {
       readings = column.readings.filter(reading => reading.time >= entry)
-      rest = examine_from(Column { ..column, readings }, entry, log_end, setup)
+      rest = examine_from(Column { ..column, readings }, entry, rows, setup)
       whole.fault == early
         and early.time < entry
         and result.spikes == rest.spikes
@@ -352,10 +415,10 @@ pub fn examine(column: Column, log_end: Seconds, setup: Setup) -> Probe {
   }
 
   entry = ovens.entry_time(setup.passage)
-  whole = examine_from(column, 0, log_end, setup)
+  whole = examine_from(column, 0, rows, setup)
   early = whole.fault else return whole
   if early.time >= entry or early.sign is :never_warmed | :too_few_readings { return whole }
   readings = column.readings.filter(reading => reading.time >= entry)
-  rest = examine_from(Column { ..column, readings }, entry, log_end, setup)
+  rest = examine_from(Column { ..column, readings }, entry, rows, setup)
   Probe { ..rest, readings: column.readings, early_fault: early }
 }

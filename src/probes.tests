@@ -1,9 +1,9 @@
-import ./samples { example_setup, good_run, logged }
+import ./samples { example_setup, good_run, logged, rows_until }
 
 fn examined(readings: [Reading]) -> Probe {
   examine(
     Column { name: "U1", readings: copy readings },
-    readings[readings.size - 1].time,
+    readings.map(reading => reading.time),
     example_setup(),
   )
 }
@@ -78,7 +78,17 @@ test "a log that misses part of a phase can't meet that limit" {
 
   // It's already soaking at the start.
   expect missed(examined(logged([(0, 160), (80, 200), (120, 240), (166, 217), (340, 60)])))
-    == [:soak]
+    == [:warming, :soak]
+}
+
+test "a spike hides a row as a blank does" {
+  var readings = logged([(0, 30), (10, 50), (13, 57), (60, 150)]) + good_run()[61..]
+  _ = readings.remove(11)
+  expect not missed(examine(Column { name: "U1", readings }, rows_until(340), example_setup()))
+    .has(:warming)
+  readings[11].temperature = 400
+  expect missed(examine(Column { name: "U1", readings }, rows_until(340), example_setup()))
+    == [:warming]
 }
 
 test "a probe that comes loose in the oven isn't usable" {
@@ -98,11 +108,13 @@ test "a probe that's pulled off after the oven is still judged" {
 test "a spike isn't an overrun, and nor is anything after a molten start" {
   var readings = samples.dropped_run(240)
   readings[210].temperature = 300
-  expect examine(Column { name: "U1", readings }, 340, example_setup()).overruns.is_empty()
+  expect examine(Column { name: "U1", readings }, rows_until(340), example_setup()).overruns
+    .is_empty()
 
   (start, overruns) = each((217, 2), (218, 0))
   readings = logged([(0, start), (100, 262)])
-  expect examine(Column { name: "U1", readings }, 340, example_setup()).overruns.size == overruns
+  expect examine(Column { name: "U1", readings }, rows_until(340), example_setup()).overruns.size
+    == overruns
 }
 
 test "a probe that's still molten when it comes loose after the oven has overruns" {
@@ -122,7 +134,7 @@ fn examined_after(waiting: [Amount?], run: [Reading]) -> Probe {
   }
 
   readings.extend(run.map(reading => Reading { ..reading, time: reading.time + 30 }))
-  examine(Column { name: "U1", readings }, 370, setup)
+  examine(Column { name: "U1", readings }, rows_until(370), setup)
 }
 
 // A reading, or none, that's repeated for some seconds.
@@ -148,6 +160,16 @@ test "a probe that had trouble before the oven can still pass, or come loose in 
   expect values(good) == [2, 100, 240, 69] and missed(good).is_empty()
 
   expect examined_after(waiting, samples.loose_run()).fault == Fault { sign: :leap, time: 130 }
+}
+
+test "a gap hides warming only if it's longer than the span from the entry on" {
+  // The part warms by 10 °C after 28 s, unseen until the first reading of its run.
+  waiting = List.filled(29, some(Amount(20)))
+  expect missed(examined_after(waiting, good_run()[2..])).is_empty()
+  expect missed(examined_after(waiting, good_run()[3..])) == [:warming]
+
+  // With no reading before the gap, only the first one's temperature matters.
+  expect missed(examined_after([], good_run()[5..])).is_empty()
 }
 
 test "a loose probe's overruns count from the entry if it had trouble before the oven" {

@@ -1,7 +1,7 @@
 // Inputs that several modules' tests share.
 import ./boards { Board }
 import ./faults
-import ./logs { Column, TemperatureLog }
+import ./logs { Column, RowTimes, TemperatureLog }
 import ./ovens
 import ./probes { Setup }
 import ./solders
@@ -61,6 +61,9 @@ pub fn logged(corners: [(Int, Int)]) -> List<Reading> {
   readings
 }
 
+// A log's rows, one each second from 0 to `end`.
+pub fn rows_until(end: Int) -> RowTimes { List.filled_by(end + 1, second => Amount(second)) }
+
 // Warms at 2 °C/s, soaks for 100 s, peaks at 240 °C, is molten for 69 s, and ends at 340 s.
 pub fn good_run() -> List<Reading> {
   logged([(0, 30), (60, 150), (160, 200), (200, 240), (223, 240), (246, 217), (340, 60)])
@@ -115,11 +118,11 @@ pub fn board_of_runs(runs: Runs) -> Board {
     },
   })
 
-  boards.examine(TemperatureLog { end: 340, columns }, example_setup())
+  boards.examine(TemperatureLog { rows: rows_until(340), columns }, example_setup())
 }
 
 // Each run has to end at 340 s.
 pub fn board_of(runs: [(Str, List<Reading>)]) -> Board {
   columns = runs.map(((name, readings)) => Column { name, readings })
-  boards.examine(TemperatureLog { end: 340, columns }, example_setup())
+  boards.examine(TemperatureLog { rows: rows_until(340), columns }, example_setup())
 }

@@ -51,8 +51,24 @@ pub fn find_gaps(trace: Trace, since: Seconds, longest: Seconds) -> List<Spell> 
   claim has_every_gap(result, trace, since, trace[trace.size - 1].time, longest)
   claim every gap in result { gap.end - gap.start > longest }
 
+  // Each gap ends on a reading, and a reading ends one just if it was waited for too long.
+  claim every gap in result { trace.any(reading => reading.time == gap.end) }
+  claim every i in 1..trace.size {
+    result.any(gap => gap.end == trace[i].time)
+      == (trace[i].time - max(trace[i - 1].time, since) > longest)
+  }
+
   var gaps = List<Spell>(), heard = since
-  for reading in trace {
+  for at, reading in trace {
+    invariant heard == if at == 0 { since } else { max(trace[at - 1].time, since) }
+    invariant every gap in gaps { at > 0 and gap.end <= trace[at - 1].time }
+    invariant has_every_gap(gaps, trace, since, heard, longest)
+    invariant every i in 1..at {
+      gaps.any(gap => gap.end == trace[i].time)
+        == (trace[i].time - max(trace[i - 1].time, since) > longest)
+    }
+
+    prove every i in 0..at { trace[i].time < reading.time } by { in_order(trace, i, at - 1) }
     if reading.time - heard > longest { gaps.push(Spell { start: heard, end: reading.time }) }
     heard = max(heard, reading.time)
   }

@@ -38,7 +38,11 @@ test "a loose probe is named" {
 test "spikes and a log that ends early are noted" {
   var readings = copy good_run()[..244]
   readings[30].temperature = 400
-  probe = probes.examine(logs.Column { name: "U1", readings }, 243, samples.example_setup())
+  probe = probes.examine(
+    logs.Column { name: "U1", readings },
+    samples.rows_until(243),
+    samples.example_setup(),
+  )
   expect notes(probe) == [
     "U1 had a spike of 400 °C at 30 s, left out as noise.",
     "The log doesn't cover all of the time molten of U1, so that can't pass.",
@@ -48,7 +52,11 @@ test "spikes and a log that ends early are noted" {
 test "a lone reading in the peak's range gets the last note" {
   var readings = copy samples.run_with_peak(229)[..244]
   readings[210].temperature = 235.25
-  probe = probes.examine(logs.Column { name: "U1", readings }, 243, samples.example_setup())
+  probe = probes.examine(
+    logs.Column { name: "U1", readings },
+    samples.rows_until(243),
+    samples.example_setup(),
+  )
   expect notes(probe) == [
     "The log doesn't cover all of the time molten of U1, so that can't pass.",
     "U1 read 235.25 °C at 210 s, but one reading alone can't meet the peak's minimum.",
@@ -59,19 +67,27 @@ test "a lone reading in the peak's range gets the last note" {
 type Dropout = Int where 0 <= it <= 4
 
 test "a probe is only free of notes if it was read in every span" (dropouts: List<Dropout>) {
-  var readings = good_run(), gaps = 0, longest = (0, 0)
+  var readings = good_run(), gaps = 0, longest = (0, 0), is_unseen = false
   for index, dropout in dropouts.first_items(30) {
     (first, end) = (10 * index, 10 * index + dropout)
     readings.retain(reading => not (Amount(first) <= reading.time < Amount(end)))
     heard = max(first - 1, 0)
     if end - heard > 2 {
       gaps += 1
+      if first > 0 and good_run()[end].temperature - good_run()[heard].temperature > 6 {
+        is_unseen = true
+      }
+
       if end - heard > longest.1 - longest.0 { longest = (heard, end) }
     }
   }
 
   sentences = notes(board_of([("U1", readings)]).probes[0])
-  expect sentences.size == min(gaps, 1)
+  expect sentences.size == min(gaps, 1) + if is_unseen { 1 } else { 0 }
+  if is_unseen {
+    expect sentences[1].contains("doesn't cover all of the warming rate")
+  }
+
   if sentences.first() is some(note) {
     expect note.starts_with(if gaps == 1 { "U1 had a gap" } else { "U1 had {gaps} gaps" })
     expect note.contains("from {longest.0} to {longest.1} s")
