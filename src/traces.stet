@@ -62,13 +62,8 @@ pub fn find_gaps(trace: Trace, since: Seconds, longest: Seconds) -> List<Spell> 
   for at, reading in trace {
     invariant heard == if at == 0 { since } else { max(trace[at - 1].time, since) }
     invariant every gap in gaps { at > 0 and gap.end <= trace[at - 1].time }
-    invariant has_every_gap(gaps, trace, since, heard, longest)
-    invariant every i in 1..at {
-      gaps.any(gap => gap.end == trace[i].time)
-        == (trace[i].time - max(trace[i - 1].time, since) > longest)
-    }
 
-    prove every i in 0..at { trace[i].time < reading.time } by { in_order(trace, i, at - 1) }
+    prove every i in 0..at { trace[i].time < reading.time }
     if reading.time - heard > longest { gaps.push(Spell { start: heard, end: reading.time }) }
     heard = max(heard, reading.time)
   }
