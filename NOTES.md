@@ -1,8 +1,7 @@
 # Notes
 
 ## Open questions
-- **What does a loose probe look like?** The spec doesn't say. We take it to be one that leaps faster than a part can, stops reading, or never warms. A probe that's merely odd is still judged, since excusing it could pass a bad board. These signs can be wrong both ways. Two noisy samples in a row, or with one good one between them, excuse a probe, and so does a part that really warms at over the leap rate. With rows 2 s apart, the loose probe in examples/good.csv isn't named and fails the board, unless `--leap-rate` is lowered to about 6.
-- **Is the span enough to keep one noisy sample from setting a rate?** No: a sample that's 5 °C off at the end of a 2 s span adds 2.5 °C/s. So a rate also has to hold with any one reading left out. That can read low if the steepest part is no longer than the span, so that a clean 3.6 °C/s for 2 s can pass as 2.95. If it's only a row or two longer, a noisy sample can lower it, which could pass a board that's over the limit. With a row each second and a 2 s span, 4 °C/s for 4 s always reads as 4, but for 3 s it can read as 3.25. No rule that ignores a noisy sample can wholly avoid that, since such a log can look just like a gentler one with noise. Logging more often narrows the gap.
+None.
 
 ## Rules that must always hold
 1. A board passes only if it has a usable probe, and every usable probe meets every limit.
@@ -18,7 +17,7 @@
 - A usable probe's measured readings are all but its spikes, any from before the entry if it had trouble then, and any from after it came loose.
 - A value that's exactly on a limit meets it. A range with no minimum is as wide as from zero to its maximum, but zero isn't a limit. A tie for tightest goes to the earlier probe, and then the earlier column.
 - The warming rate is the steepest rise anywhere on the trace, among spans that start or end at a reading and keep clear of the first and last. Spans are weighed in overlapping groups, of those that start from one reading to the second after it, and each group leaves out the one reading that lowers its steepest span the most. So two noisy readings in one group can raise the rate. It's taken to the nearest thousandth before it's judged. Cooling has no limit.
-- The soak is all the time from `from_c` to `to_c` before the solder first melts, or before the peak if it never does.
+- The soak is all the time from `from_c` to `to_c` before the solder first melts, or before the highest reading if it never does.
 - The peak is the highest measured reading. If that's the only one at or above the peak's minimum, and it isn't over the maximum, the peak is the next highest, on the chart too. The probe's last note says so, and the other measurements still use that reading.
 - A spike is one reading that leaps away from both its neighbors, by more than the leap rate allows in a second (or between rows, if they're further apart). It's left out, and noted.
 - A probe is loose if it moves faster than the leap rate over a second whichever reading is left out, has three spikes in 10 s, gives no reading for over 5 s and over two spans, peaks less than 10 °C above its lowest reading, or has too few readings for a rate.
@@ -28,7 +27,7 @@
 - A probe that comes loose after the oven, with its solder solid, is named but is still usable, and is judged in full on what came before. Rule 2 is about the other loose probes, including one that still reads as molten after the oven.
 - What a loose probe had already read is its readings up to and including the time it came loose, without spikes, and from the entry if it had trouble before the oven. Nothing counts if the first of them is molten. A probe that never warmed, or has too few readings, came loose at 0 s.
 - A loose probe's peak or time molten that counts is shown with ≥, and the rest of its row as `loose`. It's in the verdict's totals and on the gauges, and can be the tightest. The probe's note says that it counts, and it isn't listed as "Loose, and not judged". It still isn't usable.
-- A measurement that the log only partly covers is shown with ≥, and fails. That's the warming rate under rule 8, the soak if the first reading is above `from_c`, and time molten if the last is molten or comes before the end of a zone that's set above the melting point.
+- A measurement that the log only partly covers is shown with ≥, and fails. That's the warming rate under rule 8, the soak if the first measured reading is above `from_c`, and time molten if the last is molten or comes before the end of a zone that's set above the melting point.
 - A measurement that's too far out of range for its gauge is drawn as an arrowhead at the end.
 - A cell that's blank, `OPEN`, `NaN`, `N/A`, or a number below absolute zero or above 100,000 is a missing reading. Any other cell that isn't a number is refused.
 - A log may use commas, semicolons, tabs or bars, and decimal commas with the last three. It's read as Latin-1 if it isn't UTF-8.

@@ -31,36 +31,45 @@ Try examples/bad.csv for a board that melts twice and fails. Both logs are simul
 
 The tightest measurement is the one with the least room to a limit, as a share of its allowed range. [NOTES.md](NOTES.md) defines the measurements and a loose probe.
 
+## What it can get wrong
+- **The signs of a loose probe can be wrong both ways.** Two noisy samples close together can get a good probe called loose, and so can a part that really warms faster than the leap rate. A loose probe can also go unnoticed, and is then judged like any other. With rows 2 s apart, the one in examples/good.csv fails the board, unless `--leap-rate` is lowered to about 6.
+- **A board can pass with a loose probe.** The probe is named, but nobody knows how its part fared. It only counts against the board for a peak or a time molten that it had already read over the maximum.
+- **A lifted probe can fail a good board.** If it reads hot air before it shows a sign of being loose, that counts as the part's temperature.
+- **A very short burst of warming can read low,** since it looks like noise. With a row each second and a 2 s span, 3.6 °C/s for 2 s can pass as 2.95. With one noisy sample, 4 °C/s for 3 s can read as 3.25. Logging more often helps.
+
 ## What's proved
 The proofs start from the log, the limits and the zones' times as they've been read, and stop at the verdict, the exit code and the numbers that the report and the chart are given.
 
 **The verdict**
-- The board passes exactly when some probe is usable and all the usable ones meet every limit. Each measurement is held to the solder's own limits for it. A run that finishes exits with 0 for a pass and 1 for a fail.
+- The board passes exactly when some probe is usable, all the usable ones meet every limit, and no other had read over a maximum when it came loose. Each measurement is held to the solder's own limits for it. A run that finishes exits with 0 for a pass and 1 for a fail.
 - No probe in the log is dropped. One with no sign of coming loose is measured on all of its own column but the spikes, unless that's too little to hold a span.
-- One that came loose in the oven isn't measured. One that came loose afterward, with its solder solid, is measured on what came before.
+- One that came loose in the oven isn't usable. One that came loose afterward, with its solder solid, is usable, and is measured on what came before.
+- A probe that isn't usable counts against the board exactly when its peak or its time molten was over the maximum by the time it came loose, spikes aside, and the first of those readings wasn't molten. Nothing else of its counts.
 - A leap, a rattle or a silence only excuses a probe from the board's entry on. If there's one before that, all the rules here apply to the probe's readings from the entry, in place of its whole column.
-- A probe can't meet its limits if the readings that it's measured on go over the peak's maximum, never reach its minimum, start above the soak's lower end, or end while it's molten or has a melting zone still to finish.
+- A probe can't meet its limits if the readings that it's measured on go over the peak's maximum, reach its minimum fewer than two times, start above 50 °C or the soak's lower end, or end while it's molten or has a melting zone still to finish.
 
 **Spikes and loose probes**
-- A reading is left out as a spike exactly when it leaps away from both its neighbors. Two in a row that are within a second's leap of each other are both kept. Smaller noise is kept too, and can set the peak.
+- A reading is left out as a spike exactly when it leaps away from both its neighbors. Two in a row that are within a second's leap of each other are both kept. Smaller noise is kept too.
 - A leap, a rattle, a silence or never warming is only reported if the readings show it at that time. If they're in time order, no such sign is missed or passed over for a later one. The signs are those in NOTES.md. That a real loose probe shows one isn't proved, and has only been tried on simulated logs.
 
 **The measurements**
-- Time molten is all the time above the melting point, and the soak is all the time in its range up to the first molten reading, or the peak if there's none. Both take straight lines between readings, with each crossing to the nearest millisecond.
+- Time molten is all the time above the melting point, and the soak is all the time in its range up to the first molten reading, or the highest if there's none. Both take straight lines between readings, with each crossing to the nearest millisecond.
+- A usable probe's peak is its highest reading. If that alone reaches the minimum, and isn't over the maximum, the peak is the next highest. So one noisy sample can't pass a cold joint, but two can, and one can still break the maximum.
 - The warming rate is the rise over exactly the stated span, to the nearest thousandth, with the spikes and at most one other reading left out. Spans keep clear of the first and last readings.
 - No one reading sets it: whichever is left out, some span is still as steep.
-- It isn't too low: in each group of neighboring spans, leaving out a single reading removes all that's steeper. So if two spans of a group share no reading, it's at least the gentler one's rate. A very short burst can still read low (see NOTES.md).
+- It isn't too low: in each group of neighboring spans, leaving out a single reading removes all that's steeper. So if two spans of a group share no reading, it's at least the gentler one's rate. A very short burst can still read low.
 - From the board's entry to the last reading that's measured, every gap in a probe's readings that's longer than the span is found. It's bridged with a straight line, which can hide a faster rise.
-- The board's tightest measurement belongs to the probe that's named with it. No usable probe has a tighter one, so if any is out of range, that one is.
+- The warming rate is partial, and fails, exactly when the first measured reading is above 50 °C, or such a gap lies between two measured readings, with two or more rows between them and a rise of more than the maximum rate times the span.
+- The board's tightest measurement belongs to the probe that's named with it. No measurement that counts is tighter, so if any is out of range, that one is.
 - Rounding a measurement for display never moves it into or out of its range.
 
 ## What's only tested
-- Reading the files and the options, and working out the zones' times. Generated logs are read back cell by cell.
-- The report and the chart, including that they name each loose probe and note each probe with a gap, where each mark and the pointer are drawn, and where a phase's bars start and end. The names, the marks and the pointer are read back from generated boards.
+- Reading the files and the options, and working out the zones' times. Generated logs are read back cell by cell, with each row's time.
+- The report and the chart, including that they name each loose probe, show what it had read over a maximum, and note each probe with a gap, a partial measurement or a lone high reading, where each mark and the pointer are drawn, and where a phase's bars start and end. The names, the marks and the pointer are read back from generated boards.
 - That one noisy sample leaves the rate of a ramp, or of a 4 s burst over a 2 s span, exactly as it was, and that several which are apart don't raise a ramp's.
 - Which measurement wins a tie for tightest, and that `--out` never replaces an input.
 
 The soak, time molten and the rate are also compared with slow models on generated traces.
 
 ## What's checked at run time
-That a trace is in time order, and overflow and indexes where they aren't proved safe. The proofs cover runs that finish, and don't rule out a panic.
+That a trace and the log's rows are in time order, and overflow and indexes where they aren't proved safe. The proofs cover runs that finish, and don't rule out a panic.
