@@ -1,7 +1,8 @@
 # Notes
 
 ## Open questions
-None.
+1. What should be printed if a predicted run can't be measured? A faster belt can leave a very short trace with no room for a span, and an absurd oven can take a time or a temperature beyond what a log can hold. For now `--try` prints a fourth "No prediction" line, and `--suggest` passes over that oven.
+2. Should a lag's mean difference be rounded to thousandths, as times and temperatures are? For now it's exact, both between lags and against 12 °C.
 
 ## Rules that must always hold
 1. A board passes only if it has a usable probe, and every usable probe meets every limit.
@@ -12,6 +13,9 @@ None.
 6. The chart shows every measurement where it lies in its range, and no number is rounded across a limit.
 7. A board passes only if each usable probe has two measured readings at or above the peak's minimum, and none over its maximum.
 8. A board never passes if a usable probe's first measured reading is above 50 °C, or it rose too far across a gap.
+9. A prediction is always marked as one, and never changes the measured report, verdict or exit code.
+10. Trying the logged oven predicts exactly what was measured, or gives no prediction.
+11. No oven that `--suggest` tries is better than its choice, and `--try` on that choice prints the same.
 
 ## Other rules
 - A usable probe's measured readings are all but its spikes, any from before the entry if it had trouble then, and any from after it came loose.
@@ -32,4 +36,16 @@ None.
 - A cell that's blank, `OPEN`, `NaN`, `N/A`, or a number below absolute zero or above 100,000 is a missing reading. Any other cell that isn't a number is refused.
 - A log may use commas, semicolons, tabs or bars, and decimal commas with the last three. It's read as Latin-1 if it isn't UTF-8.
 - Times count from the log's first row, for up to 10,000,000 s. The log's numbers are rounded to thousandths, and the JSON files' can't have more places than that.
-- `--leap-rate` has to be above the solder's maximum warming rate, and `--out` can't be an input. Without `--out`, only the report is printed.
+- `--leap-rate` has to be above the solder's maximum warming rate, and `--out` can't be an input, the tried oven included. Without `--out`, only the report is printed.
+
+### Predictions
+Times and temperatures are rounded to thousandths at each step, halves up.
+- `--try` needs the logged oven's zone lengths in the same order, and a belt from half to twice as fast. Otherwise the ovens "can't be compared". That, or giving `--suggest` too, exits with 2, with no report or chart.
+- A measured reading's air is the setting of the zone that it was taken in. A zone includes its start but not its end. Outside the oven, the air is the first measured reading's temperature.
+- A probe's model starts at that temperature. From one reading to the next, d seconds later, it closes d/(d+lag) of its distance to the earlier one's air. The lag is the whole number of seconds, 1 to 200, whose model has the least mean absolute difference from the readings in the oven. The smaller wins a tie.
+- Each reading keeps its zone, and moves to the time when the new belt reaches the same place. Those before the entry stay, and those after the exit keep their time since it. It changes by the model for the new times and settings minus the old model. Of readings that land on one time, the model runs through all, and then the first is kept.
+- Predicted readings are measured like any others, but aren't searched for spikes, gaps or loose probes. So a predicted time molten can be partial, and then it would fail. Loose probes stay loose and named, and a prediction has no notes.
+- A "No prediction" line replaces the whole prediction for the first of these that applies, and names the first such probe: no probe is usable; a measured value has ≥, even a loose probe's; a usable probe's mean difference is over 12 °C, or it has no reading in the oven; the predicted run can't be measured, which names no probe.
+- `--suggest` tries every combination of three changes to the logged oven, each from −20 to +20 in steps of 5: the belt's speed in percent, every zone before the first that's set above the melting point (all, if none is), and every zone that's set above it. It passes over any that an oven file couldn't hold.
+- It prefers an oven that would pass, then the most room at the tightest measurement as a share of the range, then the least sum of the changes' sizes, then the lowest changes in that order, with −20 the lowest. It predicts its choice even if that would fail.
+- The chart's heading gives the predicted settings, verdict and tightest, or the "No prediction" line. A predicted curve is lighter, is drawn at the same places in the logged oven's zones, and can stretch the scale. A predicted measurement is a hollow diamond on its gauge, which is red if it would fail, and a hollow arrowhead if it's too far out. The pointer stays on the measured tightest.
