@@ -38,3 +38,9 @@ pub fn Oven.passage(self, entry: Seconds) -> Passage? {
 pub fn entry_time(passage: Passage) -> Seconds { passage[0].spell.start }
 
 pub fn exit_time(passage: Passage) -> Seconds { passage[passage.size - 1].spell.end }
+
+// Returns the position of the zone that the board is in, or none if it's outside the oven. A zone
+// includes its start but not its end.
+pub fn zone_at(passage: Passage, time: Seconds) -> Size? {
+  passage.find_where(visit => visit.spell.start <= time < visit.spell.end)
+}

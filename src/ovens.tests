@@ -21,3 +21,9 @@ test "a belt that would take years is refused" {
   oven = parse(`{"belt_cm_per_min": 0.001, "zones": [{"length_cm": 100000, "set_c": 150}]}`)
   expect oven.passage(0) is none
 }
+
+test "a zone includes its start but not its end" {
+  passage = parse(oven_json).passage(10) else panic("it's a short oven")
+  times: List<Seconds> = [9.999, 10, 44.285, 44.286, 327.142, 327.143]
+  expect times.map(time => zone_at(passage, time)) == [none, 0, 0, 1, 8, none]
+}
