@@ -2,7 +2,7 @@
 import ./boards { Board }
 import ./faults
 import ./logs { Column, RowTimes, TemperatureLog }
-import ./ovens
+import ./ovens { Oven }
 import ./probes { Setup }
 import ./solders
 import ./traces { Reading, Trace }
@@ -125,4 +125,24 @@ pub fn board_of_runs(runs: Runs) -> Board {
 pub fn board_of(runs: [(Str, List<Reading>)]) -> Board {
   columns = runs.map(((name, readings)) => Column { name, readings })
   boards.examine(TemperatureLog { rows: rows_until(340), columns }, example_setup())
+}
+
+// A part that follows the example oven with a lag of `lag` seconds, from 25 °C until 340 s.
+pub fn lagging_run(lag: Int) -> List<Reading> {
+  passage = example_setup().passage
+  var readings = List<Reading>(), thousandths = 25_000
+  for second in 0..=340 {
+    readings.push(Reading { time: Amount(second), temperature: Amount.units(thousandths) })
+    air = passage.first_where(visit => Amount(second) < visit.spell.end)?.zone.set_c else 25
+    thousandths += (air.units - thousandths) / (1 + lag)
+  }
+
+  readings
+}
+
+// The example oven with another belt speed, and with every zone warmer by `degrees`.
+pub fn example_oven_with(belt: Amount, degrees: Amount = 0) -> Oven {
+  var oven = Oven { ..ovens.parse(oven_json), belt_cm_per_min: belt }
+  for index in 0..oven.zones.size { oven.zones[index].set_c += degrees }
+  oven
 }
