@@ -1,4 +1,4 @@
-// reflow LOG --oven FILE --solder FILE [--out FILE]
+// reflow LOG --oven FILE --solder FILE [--out FILE] [--try FILE]
 //
 // Exits with 0 if the board passes, 1 if it fails, and 2 if there's no verdict.
 import cli
@@ -9,7 +9,8 @@ import ./boards { Board }
 import ./chart/page
 import ./faults
 import ./logs
-import ./ovens
+import ./ovens { Oven }
+import ./predictions { Forecast }
 import ./probes { Setup }
 import ./report
 import ./solders { Rate }
@@ -23,10 +24,11 @@ data Options {
   out: cli.File?,  // where to save the chart, as SVG
   entry: Seconds = 0,  // seconds from the log's first row until the board entered the oven
   leap_rate: Rate = faults.default_leap_rate,  // a probe that moves faster, in °C/s, is loose
+  tried: cli.File?,  // JSON with other oven settings, to predict a run with
 }
 
 Options is cli.Cli {
-  log as "LOG", entry as "--entry SECONDS", leap_rate as "--leap-rate RATE"
+  log as "LOG", entry as "--entry SECONDS", leap_rate as "--leap-rate RATE", tried as "--try PATH"
 }
 
 data Refusal { message: Text }
@@ -74,8 +76,27 @@ fn read_board(options: Options) -> Board {
   boards.examine(log, setup)
 }
 
+fn read_tried_oven(file: cli.File, logged: Oven) -> Oven {
+  source = io.read(file.path())
+  oven = ovens.parse(source) catch e { fail bad_json(file, e) }
+  if not logged.is_comparable_to(oven) {
+    fail Refusal {
+      message: "{file}: the ovens can't be compared, since that needs the same zone lengths in the same order, and a belt from half to twice as fast",
+    }
+  }
+
+  oven
+}
+
+// Returns none if no prediction was asked for.
+fn make_forecast(board: Board, options: Options) -> Forecast? {
+  predictions.predict(board, read_tried_oven(try options.tried, board.setup.oven))
+}
+
 fn save_chart(board: Board, out: cli.File, options: Options) {
-  for input in [options.log, options.oven, options.solder] {
+  var inputs: List<cli.File> = [options.log, options.oven, options.solder]
+  if options.tried is some(tried) { inputs.push(tried) }
+  for input in inputs {
     if io.is_same_file(input.path(), out.path()) {
       fail Refusal { message: "--out would overwrite {input}" }
     }
@@ -89,8 +110,9 @@ fn run(options: Options) -> Bool {
   claim if succeeds { last read_board returned board and result == board.passes() }
 
   board = read_board(options)
+  forecast = make_forecast(board, options)
   if options.out is some(out) { save_chart(board, out, options) }
-  io.write_stdout(report.text(board))
+  io.write_stdout(report.text(board) + (forecast.map(report.forecast_text) else ""))
   board.passes()
 }
 

@@ -225,10 +225,10 @@ const good_reflow: Str = "205 210 215 220 225 230 235 240 240 240 236.2 232.3 22
 const cool_down: Str = "207 197 187 177 167 157 147 137 127 117 107 97"
 const good_cells: Text = "{warm_up} {good_reflow} {cool_down}"
 
-// The log ends at 300 s, and a probe that runs out of cells is blank from then on.
-fn log_of(columns: [(Str, Text)]) -> Text {
+// The log ends at `end` seconds, and a probe that runs out of cells is blank from then on.
+fn log_of(columns: [(Str, Text)], end: Int = 300) -> Text {
   var log = "s,{columns.map(column => column.0).join(",")}\n"
-  for row in 0..=60 {
+  for row in 0..=end / 5 {
     log.add("{5 * row}")
     for (_, cells) in columns {
       log.add(",{(cells.words().get(row) else "").replace("_", "")}")
@@ -431,5 +431,248 @@ test "a log that starts partway up the ramp can't pass" with scenarios {
       Tightest: U1, soak time 105.0 s, 15.0 s under the maximum of 120 s.
       The log doesn't cover all of the warming rate of U1, so that can't pass.
       """)
+  })
+}
+
+// An oven of 300 cm, whose third zone is set to `reflow_c`.
+fn four_zones(belt: Int, reflow_c: Int) -> Text {
+  """
+    \{"belt_cm_per_min": {belt}, "zones": [
+      \{"length_cm": 60, "set_c": 130},
+      \{"length_cm": 100, "set_c": 185},
+      \{"length_cm": 70, "set_c": {reflow_c}},
+      \{"length_cm": 70, "set_c": 70}
+    ]}
+    """
+}
+
+// Rates are measured over 10 s.
+fn write_run(log: Str, oven: Str) {
+  write_file("log", log)
+  write_file("oven", oven)
+  write_file("solder", solder_json.replace(`"span_s": 2`, `"span_s": 10`))
+}
+
+fn expect_output(arguments: Str, exit_code: u8, stdout: Str) {
+  expect reflow(arguments) == CommandResult { exit_code, stdout: "{stdout}\n" }
+}
+
+// This was logged at 66 cm/min, with the third zone at 240 °C.
+fn cold_log() -> Text {
+  log_of(
+    [
+      (
+        "U1",
+        """
+          25 30.1 40.2 51.4 61.9 71.4 79.8 87 93.2 98.5 103.1 107 113.4 121.7 130 137.6 144.3 150.1
+          155.1 159.4 163.1 166.3 169 171.3 173.3 175 176.4 177.7 178.7 179.7 182.8 188.6 195 201.1
+          206.5 211.3 215.4 218.9 222 224.6 226.8 228.7 229.9 220.6 204.7 187.8 171.8 157.5 145.1 134.3
+          125 117.1 110.2 104.4 99.4 94.6 87.5 79.7 72.3 65.7 59.9 54.9 50.6 46.9 43.7 41 38.7
+          """,
+      ),
+      (
+        "C14",
+        """
+          25 31.5 43.9 57.2 69.4 80 88.9 96.3 102.3 107.4 111.5 114.9 121.5 130.4 139.2 147 153.7 159.3
+          163.9 167.7 170.9 173.4 175.5 177.3 178.7 179.8 180.8 181.5 182.2 182.7 186 192.8 200 206.7
+          212.5 217.4 221.5 224.8 227.6 229.8 231.7 233.2 233.8 221.3 201.3 180.7 162 145.9 132.3 121.1
+          111.9 104.3 98.1 93 88.8 84.7 77.5 69.6 62.2 55.7 50.3 45.7 42 38.9 36.4 34.3 32.6
+          """,
+      ),
+    ],
+    end: 330,
+  )
+}
+
+// This was logged at 60 cm/min, with the third zone at 252 °C.
+fn passing_log() -> Text {
+  log_of(
+    [
+      (
+        "U1",
+        """
+          25 30.1 40.2 51.4 61.9 71.4 79.8 87 93.2 98.5 103.1 107 110.3 115.9 123.7 131.6 138.9 145.4
+          151.1 156 160.1 163.7 166.8 169.5 171.7 173.6 175.3 176.7 177.9 178.9 179.8 180.6 181.2 185
+          191.9 199.4 206.5 212.9 218.5 223.3 227.4 231 234 236.6 238.8 240.8 242.4 234.9 218.6 200.3
+          182.8 167.1 153.3 141.3 131.1 122.2 114.7 108.2 102.7 97.9 93.9 88.2 80.9 73.6 66.9 61 55.9
+          """,
+      ),
+    ],
+    end: 330,
+  )
+}
+
+test "a board that would pass in another oven still exits with 1" with scenarios {
+  with_tool(() => {
+    write_run(cold_log(), four_zones(66, 240))
+    write_file("new", four_zones(60, 252))
+    expect_output("log --try new", 1, """
+      FAIL: 4 of 8 measurements miss their limits.
+
+      probe    warming rate    soak time           peak  time molten
+      allowed  up to 3 °C/s  60 to 120 s  235 to 250 °C   45 to 90 s
+      U1          2.13 °C/s       79.2 s     ! 229.9 °C     ! 33.8 s
+      C14         2.55 °C/s       82.8 s     ! 233.8 °C     ! 41.5 s
+
+      Tightest: U1, peak 229.9 °C, 5.1 °C under the minimum of 235 °C.
+
+      Predicted for 60 cm/min, with the zones at 130, 185, 252, 70 °C:
+      WOULD PASS: All 2 usable probes meet every limit.
+
+      probe    warming rate    soak time           peak  time molten
+      allowed  up to 3 °C/s  60 to 120 s  235 to 250 °C   45 to 90 s
+      U1          2.06 °C/s       86.0 s       241.8 °C       50.6 s
+      C14         2.41 °C/s       90.5 s       245.9 °C       55.5 s
+
+      Tightest: U1, time molten 50.6 s, 5.6 s over the minimum of 45 s.
+      """)
+  })
+}
+
+test "a prediction names the loose probes, has no notes and doesn't fail the run" with scenarios {
+  with_tool(() => {
+    log = log_of(
+      [
+        (
+          "U1",
+          """
+            25 25 25 30.1 40.2 51.4 61.9 71.4 79.8 87 93.2 98.5 103.1 107 110.3 115.8 123.6 131.5 138.8
+            145.3 221 155.9 160.1 163.7 166.8 169.4 171.7 173.6 175.3 176.7 177.9 178.9 179.8 180.5
+            181.2 185 191.9 199.4 206.5 212.9 218.5 223.3 227.4 231 234 236.6 238.8 240.8 242.4 234.9
+            218.6 200.3 182.8 167.1 153.3 141.3 131.1 122.2 114.7 108.2 102.7 97.9 93.9 88.2 80.8 73.6
+            66.9
+            """,
+        ),
+        (
+          "C14",
+          """
+            25 25 25 31.5 43.9 57.2 69.4 80 88.9 96.3 102.3 107.4 111.5 114.8 117.6 123.2 131.6 140.1
+            147.7 154.2 159.7 164.3 168 171.1 173.6 175.7 177.4 178.8 179.9 180.8 181.6 182.2 182.7
+            183.1 183.5 187.9 196 204.7 212.6 219.5 225.3 230.1 234 237.3 240 242.1 243.9 245.4 246.6
+            236.4 215.6 193.2 172.6 154.7 139.7 127.2 116.8 108.4 101.4 95.7 91 87.2 84.1 78.7 71.2 63.8
+            57.2
+            """,
+        ),
+        (
+          "Q5",
+          """
+            25 25 25 32.3 46.1 60.5 73.6 84.6 93.6 100.9 106.8 111.5 115.3 118.3 120.7 126.4 135.1 143.9
+            151.7 158.2 163.6 167.9 171.3 174.1 176.3 178.1 179.5 180.6 181.5 182.2
+            """,
+        ),
+      ],
+      end: 330,
+    )
+
+    write_run(log, four_zones(60, 252))
+    write_file("new", four_zones(75, 252))
+    expect_output("log --entry 10 --try new", 0, """
+      PASS: All 2 usable probes meet every limit. Loose, and not judged: Q5.
+
+      probe    warming rate    soak time           peak  time molten
+      allowed  up to 3 °C/s  60 to 120 s  235 to 250 °C   45 to 90 s
+      U1          2.13 °C/s       86.0 s       242.4 °C       51.8 s
+      C14         2.55 °C/s       90.5 s       246.6 °C       56.5 s
+      Q5              loose        loose          loose        loose
+
+      Tightest: C14, warming rate 2.55 °C/s, 0.45 °C/s under the maximum of 3 °C/s.
+      U1 had a spike of 221 °C at 100 s, left out as noise.
+      Q5 came loose at 145 s: it stopped giving readings. It isn't judged.
+
+      Predicted for 75 cm/min, with the zones at 130, 185, 252, 70 °C:
+      WOULD FAIL: 3 of 8 measurements miss their limits. Loose, and not judged: Q5.
+
+      probe    warming rate    soak time           peak  time molten
+      allowed  up to 3 °C/s  60 to 120 s  235 to 250 °C   45 to 90 s
+      U1          2.31 °C/s       65.5 s     ! 234.8 °C     ! 35.8 s
+      C14         2.79 °C/s       69.7 s       242.4 °C     ! 42.0 s
+      Q5              loose        loose          loose        loose
+
+      Tightest: U1, time molten 35.8 s, 9.2 s under the minimum of 45 s.
+      """)
+  })
+}
+
+test "trying the logged oven predicts what was measured, with a gap and a lone peak"
+    with scenarios {
+  with_tool(() => {
+    log = log_of(
+      [
+        (
+          "U1",
+          """
+            25 30.1 40.2 51.4 61.9 71.4 79.8 87 93.2 98.5 103.1 107 110.3 115.9 123.7 131.6 138.9 145.4
+            151.1 156 160.1 163.7 166.8 169.5 _ _ 175.3 176.7 177.9 178.9 179.8 180.6 181.2 184.4 190.2
+            196.4 202.3 207.6 212.2 216.2 219.6 222.6 225.1 227.3 229.1 230.7 237 224.9 209.5 192.3
+            175.9 161.2 148.2 137 127.3 119 111.9 105.9 100.7 96.2 92.4 87 79.9 72.7 66.2 60.4 55.3
+            """,
+        ),
+      ],
+      end: 330,
+    )
+
+    write_run(log, four_zones(60, 240))
+    write_file("new", four_zones(60, 240))
+    expect_output("log --try new", 1, """
+      FAIL: 2 of 4 measurements miss their limits.
+
+      probe    warming rate    soak time           peak  time molten
+      allowed  up to 3 °C/s  60 to 120 s  235 to 250 °C   45 to 90 s
+      U1          2.13 °C/s       89.0 s     ! 230.7 °C     ! 41.4 s
+
+      Tightest: U1, peak 230.7 °C, 4.3 °C under the minimum of 235 °C.
+      U1 had a gap in its readings from 115 to 130 s. That's longer than the span, so it could hide a faster rise.
+      U1 read 237 °C at 230 s, but one reading alone can't meet the peak's minimum.
+
+      Predicted for 60 cm/min, with the zones at 130, 185, 240, 70 °C:
+      WOULD FAIL: 2 of 4 measurements miss their limits.
+
+      probe    warming rate    soak time           peak  time molten
+      allowed  up to 3 °C/s  60 to 120 s  235 to 250 °C   45 to 90 s
+      U1          2.13 °C/s       89.0 s     ! 230.7 °C     ! 41.4 s
+
+      Tightest: U1, peak 230.7 °C, 4.3 °C under the minimum of 235 °C.
+      """)
+  })
+}
+
+test "a log that doesn't follow its oven file gets no prediction" with scenarios {
+  with_tool(() => {
+    write_run(passing_log(), four_zones(90, 252))
+    write_file("new", four_zones(60, 252))
+    expect_output("log --try new", 0, """
+      PASS: The one usable probe meets every limit.
+
+      probe    warming rate    soak time           peak  time molten
+      allowed  up to 3 °C/s  60 to 120 s  235 to 250 °C   45 to 90 s
+      U1          2.13 °C/s       86.4 s       242.4 °C       51.8 s
+
+      Tightest: U1, time molten 51.8 s, 6.8 s over the minimum of 45 s.
+
+      No prediction: U1 doesn't follow the oven's zones.
+      """)
+  })
+}
+
+test "a tried oven that can't be used gets no report and no chart" with scenarios {
+  with_tool(() => {
+    write_run(passing_log(), four_zones(60, 252))
+    write_file("new", four_zones(60, 252).replace(`70, "set_c": 252`, `80, "set_c": 252`))
+    expect reflow("log --try new --out chart.svg") == refusal(
+      "new: the ovens can't be compared, since that needs the same zone lengths in the same order, and a belt from half to twice as fast"
+    )
+    expect read_file("chart.svg") is none
+    expect reflow("log --try missing") == refusal(`"missing": no such file or folder`)
+    write_file("new", four_zones(0, 252))
+    expect reflow("log --try new")
+      == refusal("new: belt_cm_per_min: must be more than 0 and at most 100000")
+  })
+}
+
+test "the chart never replaces the tried oven" with scenarios {
+  with_tool(() => {
+    write_file("new", oven_json)
+    expect reflow("good --try new --out ./new") == refusal("--out would overwrite new")
+    expect read_file("new") == oven_json
   })
 }

@@ -13,6 +13,13 @@ pub Oven is Json
 
 pub fn parse(source: [u8]) -> Oven { json.decode_strict<Oven>(source) }
 
+// Whether a run in this oven can be used to predict one in `other`.
+pub fn Oven.is_comparable_to(self, other: Oven) -> Bool {
+  @zones.map(zone => zone.length_cm) == other.zones.map(zone => zone.length_cm)
+    and @belt_cm_per_min <= other.belt_cm_per_min * 2
+    and other.belt_cm_per_min <= @belt_cm_per_min * 2
+}
+
 // The board's time in one zone.
 pub data Visit { zone: Zone, spell: Spell }
 

@@ -27,3 +27,16 @@ test "a zone includes its start but not its end" {
   times: List<Seconds> = [9.999, 10, 44.285, 44.286, 327.142, 327.143]
   expect times.map(time => zone_at(passage, time)) == [none, 0, 0, 1, 8, none]
 }
+
+fn oven_of(belt: Positive, lengths: [Positive]) -> Oven {
+  Oven { belt_cm_per_min: belt, zones: lengths.map(length_cm => Zone { length_cm, set_c: 150 }) }
+}
+
+test "ovens can be compared if their zones are as long, and a belt is at most twice the other" {
+  logged = oven_of(70, [40, 50])
+  expect logged.is_comparable_to(oven_of(each(35, 70, 140), [40, 50]))
+  expect not logged.is_comparable_to(oven_of(each(34.999, 140.001), [40, 50]))
+  expect not logged.is_comparable_to(oven_of(70, [50, 40]))
+  expect not logged.is_comparable_to(oven_of(70, [40]))
+  expect not logged.is_comparable_to(oven_of(70, [40, 50, 50]))
+}

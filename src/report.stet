@@ -2,6 +2,7 @@
 import unicode
 import ./boards { Board }
 import ./limits { Kind, Measurement }
+import ./predictions { Forecast }
 import ./wording
 
 // A measurement that misses its limit is marked with a "!".
@@ -30,17 +31,34 @@ fn measurement_table(board: Board) -> Text {
   unicode.format_table(rows, [:left, :right, :right, :right, :right])
 }
 
-pub fn text(board: Board) -> Text {
-  var out = "{wording.verdict(board)}: {wording.reason(board)}"
+// The verdict, the table and the tightest measurement.
+fn summary(board: Board, verdict: Str) -> Text {
+  var out = "{verdict}: {wording.reason(board)}"
   if wording.loose_names(board) is some(names) { out.add(" {names}") }
   out.add("\n\n{measurement_table(board)}\n")
   if board.tightest() is some(tightest) {
     out.add("Tightest: {wording.finding(board, tightest)}.\n")
   }
 
+  out
+}
+
+pub fn text(board: Board) -> Text {
+  var out = summary(board, wording.verdict(board))
   for probe in board.probes {
     for note in wording.notes(probe) { out.add("{note}\n") }
   }
 
   out
+}
+
+// Returns what follows the report, starting with a blank line.
+pub fn forecast_text(forecast: Forecast) -> Text {
+  match forecast {
+    :predicted(board) => {
+      settings = wording.predicted_settings(board.setup.oven)
+      "\n{settings}\n{summary(board, wording.predicted_verdict(board))}"
+    }
+    :withheld(obstacle) => "\n{wording.no_prediction(obstacle)}\n"
+  }
 }

@@ -42,3 +42,9 @@ test "each probe's row has its own peak, and every loose one is named" (runs: sa
     expect lines.any(line => line.starts_with("P{index} came loose")) == (run is not :peaking(_))
   }
 }
+
+test "a line says why there's no prediction" {
+  expect forecast_text(:withheld(:no_usable_probe)) == "\nNo prediction: no probe is usable.\n"
+  expect forecast_text(:withheld(:unmeasurable))
+    == "\nNo prediction: the run would be too short or too extreme to measure.\n"
+}

@@ -2,6 +2,8 @@
 import ./boards { Board, Finding }
 import ./faults { Fault }
 import ./limits { Kind, Measurement, Range }
+import ./ovens { Oven }
+import ./predictions { Obstacle }
 import ./probes { Probe }
 import ./units { Amount, brief }
 
@@ -154,4 +156,22 @@ pub fn notes(probe: Probe) -> List<Text> {
   }
 
   sentences
+}
+
+pub fn predicted_settings(oven: Oven) -> Text {
+  settings = oven.zones.map(zone => brief(zone.set_c)).join(", ")
+  "Predicted for {brief(oven.belt_cm_per_min)} cm/min, with the zones at {settings} °C:"
+}
+
+pub fn predicted_verdict(predicted: Board) -> Text { "WOULD {verdict(predicted)}" }
+
+pub fn no_prediction(obstacle: Obstacle) -> Text {
+  why = match obstacle {
+    :no_usable_probe => "no probe is usable"
+    :partly_measured(name) => "{name} was only partly measured"
+    :off_the_zones(name) => "{name} doesn't follow the oven's zones"
+    :unmeasurable => "the run would be too short or too extreme to measure"
+  }
+
+  "No prediction: {why}."
 }
