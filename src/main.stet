@@ -1,4 +1,4 @@
-// reflow LOG --oven FILE --solder FILE [--out FILE] [--try FILE]
+// reflow LOG --oven FILE --solder FILE [--out FILE] [--try FILE | --suggest]
 //
 // Exits with 0 if the board passes, 1 if it fails, and 2 if there's no verdict.
 import cli
@@ -14,6 +14,7 @@ import ./predictions { Forecast }
 import ./probes { Setup }
 import ./report
 import ./solders { Rate }
+import ./suggestions
 import ./units { Seconds }
 
 // Checks a board's trip through a soldering oven against the solder's limits.
@@ -25,7 +26,8 @@ data Options {
   entry: Seconds = 0,  // seconds from the log's first row until the board entered the oven
   leap_rate: Rate = faults.default_leap_rate,  // a probe that moves faster, in °C/s, is loose
   tried: cli.File?,  // JSON with other oven settings, to predict a run with
-}
+  suggest: Bool,  // predict a run with the best settings near the logged ones
+} where tried is none or not suggest, "--try and --suggest can't be used together"
 
 Options is cli.Cli {
   log as "LOG", entry as "--entry SECONDS", leap_rate as "--leap-rate RATE", tried as "--try PATH"
@@ -90,6 +92,7 @@ fn read_tried_oven(file: cli.File, logged: Oven) -> Oven {
 
 // Returns none if no prediction was asked for.
 fn make_forecast(board: Board, options: Options) -> Forecast? {
+  if options.suggest { return suggestions.suggest(board) }
   predictions.predict(board, read_tried_oven(try options.tried, board.setup.oven))
 }
 

@@ -676,3 +676,142 @@ test "the chart never replaces the tried oven" with scenarios {
     expect read_file("new") == oven_json
   })
 }
+
+test "the best of the ovens that would pass is suggested" with scenarios {
+  with_tool(() => {
+    write_run(cold_log(), four_zones(66, 240))
+    expect_output("log --suggest", 1, """
+      FAIL: 4 of 8 measurements miss their limits.
+
+      probe    warming rate    soak time           peak  time molten
+      allowed  up to 3 °C/s  60 to 120 s  235 to 250 °C   45 to 90 s
+      U1          2.13 °C/s       79.2 s     ! 229.9 °C     ! 33.8 s
+      C14         2.55 °C/s       82.8 s     ! 233.8 °C     ! 41.5 s
+
+      Tightest: U1, peak 229.9 °C, 5.1 °C under the minimum of 235 °C.
+
+      Predicted for 52.8 cm/min, with the zones at 125, 180, 250, 70 °C:
+      WOULD PASS: All 2 usable probes meet every limit.
+
+      probe    warming rate    soak time           peak  time molten
+      allowed  up to 3 °C/s  60 to 120 s  235 to 250 °C   45 to 90 s
+      U1          1.84 °C/s       98.7 s       242.0 °C       56.6 s
+      C14         2.15 °C/s      103.5 s       245.5 °C       61.6 s
+
+      Tightest: U1, time molten 56.6 s, 11.6 s over the minimum of 45 s.
+      """)
+  })
+}
+
+test "the best oven is suggested even if it would fail" with scenarios {
+  with_tool(() => {
+    log = log_of(
+      [
+        (
+          "L2",
+          """
+            25 27.7 33.3 39.8 46.3 52.6 58.6 64.1 69.2 73.9 78.2 82.2 85.9 90.8 96.9 103.2 109.3 115.1
+            120.5 125.5 130.1 134.3 138.3 141.9 145.2 148.3 151.2 153.8 156.2 158.4 160.5 162.4 164.1
+            167.5 172.6 178.1 183.5 188.7 193.6 198.1 202.2 206.1 209.7 212.9 216 218.8 221.3 219 211.5
+            202.3 192.8 183.6 174.9 166.9 159.4 152.5 146.1 140.2 134.7 129.7 125.1 119.7 113.3 106.9
+            100.7 94.9 89.6
+            """,
+        ),
+        (
+          "C14",
+          """
+            25 32.9 47.8 63.2 76.8 88 97.1 104.3 110 114.4 117.8 120.5 122.6 128.6 137.7 146.7 154.5 161
+            166.2 170.3 173.6 176.1 178.1 179.6 180.8 181.7 182.5 183 183.5 183.8 184.1 184.3 184.4
+            189.6 199.2 209.1 217.8 225.1 230.9 235.5 239.1 242 244.2 245.9 247.3 248.3 249.1 236 210.7
+            184.5 161.2 141.9 126.4 114 104.4 96.8 90.9 86.2 82.6 79.8 77.7 72.6 64.9 57.2 50.6 45.2
+            40.8
+            """,
+        ),
+      ],
+      end: 330,
+    )
+
+    write_run(log, four_zones(60, 252))
+    expect_output("log --suggest", 1, """
+      FAIL: 2 of 8 measurements miss their limits.
+
+      probe    warming rate    soak time           peak  time molten
+      allowed  up to 3 °C/s  60 to 120 s  235 to 250 °C   45 to 90 s
+      L2          1.28 °C/s       69.4 s     ! 221.3 °C     ! 14.5 s
+      C14         2.90 °C/s       93.3 s       249.1 °C       59.2 s
+
+      Tightest: L2, peak 221.3 °C, 13.7 °C under the minimum of 235 °C.
+
+      Predicted for 48 cm/min, with the zones at 145, 200, 252, 70 °C:
+      WOULD FAIL: 2 of 8 measurements miss their limits.
+
+      probe    warming rate    soak time           peak  time molten
+      allowed  up to 3 °C/s  60 to 120 s  235 to 250 °C   45 to 90 s
+      L2          1.36 °C/s      100.3 s     ! 234.6 °C       55.3 s
+      C14         2.89 °C/s       94.9 s     ! 251.6 °C       81.3 s
+
+      Tightest: C14, peak 251.6 °C, 1.6 °C over the maximum of 250 °C.
+      """)
+  })
+}
+
+test "a loose probe that was over a maximum stops a suggestion" with scenarios {
+  with_tool(() => {
+    log = log_of(
+      [
+        (
+          "U1",
+          """
+            25 29.1 37.5 46.8 55.9 64.4 72 78.7 84.7 90.1 94.8 98.9 102.6 108 115.3 122.7 129.7 136
+            141.7 146.8 151.3 155.2 158.7 161.8 164.5 167 169.1 171 172.6 174.1 175.3 176.5 177.5 181.4
+            188.3 195.8 203.1 209.9 215.9 221.3 226.1 230.3 234 237.3 240.2 242.8 245 239.5 226 210.4
+            195.1 180.9 168.1 156.7 146.5 137.5 129.6 122.6 116.4 110.9 106.1 100.1 92.8 85.5 78.6 72.4
+            66.9
+            """,
+        ),
+        (
+          "Q5",
+          """
+            25 32.3 46.1 60.5 73.6 84.6 93.6 100.9 106.8 111.5 115.3 118.3 120.7 126.5 135.3 144 151.8
+            158.3 163.6 167.9 171.4 174.2 176.4 178.1 179.5 180.6 181.5 182.2 182.8 183.2 183.6 183.9
+            184.1 189.6 199.9 210.6 220.3 228.4 235.1 240.5 244.9 248.3 251.1 253.3 255.1 256.5 257.6
+            245.2 220.7 194.8 171.4 151.7
+            """,
+        ),
+      ],
+      end: 330,
+    )
+
+    write_run(log, four_zones(60, 262))
+    expect_output("log --suggest", 1, """
+      FAIL: 1 of 5 measurements misses its limit.
+
+      probe    warming rate    soak time           peak  time molten
+      allowed  up to 3 °C/s  60 to 120 s  235 to 250 °C   45 to 90 s
+      U1          1.80 °C/s       79.3 s       245.0 °C       51.9 s
+      Q5              loose        loose   ! ≥ 257.6 °C        loose
+
+      Tightest: Q5, peak ≥ 257.6 °C, 7.6 °C over the maximum of 250 °C.
+      Q5 came loose at 255 s: it stopped giving readings. It had already read over a maximum, so that counts.
+
+      No prediction: Q5 was only partly measured.
+      """)
+  })
+}
+
+test "trying the suggested oven prints the same" with scenarios {
+  with_tool(() => {
+    write_run(cold_log(), four_zones(66, 240))
+    chosen = four_zones(66, 250).replace("66", "52.8").replace("130", "125").replace("185", "180")
+    write_file("new", chosen)
+    expect reflow("log --try new") == reflow("log --suggest")
+  })
+}
+
+test "--try and --suggest can't both be given" with scenarios {
+  with_tool(() => {
+    outcome = reflow("good --try oven --suggest")
+    expect outcome.exit_code == 2 and outcome.stdout.is_empty()
+    expect outcome.stderr.contains("--try and --suggest can't be used together")
+  })
+}

@@ -3,7 +3,7 @@ import json { Json }
 import ./traces { Spell }
 import ./units { Amount, Celsius, Seconds, nearest }
 
-type Positive = Amount where 0 < it <= 100_000
+pub type Positive = Amount where 0 < it <= 100_000
 type Zones = List<Zone> where not it.is_empty(), "needs at least one zone"
 
 pub data Zone { name: Text = "", length_cm: Positive, set_c: Celsius }
