@@ -96,7 +96,7 @@ fn make_forecast(board: Board, options: Options) -> Forecast? {
   predictions.predict(board, read_tried_oven(try options.tried, board.setup.oven))
 }
 
-fn save_chart(board: Board, out: cli.File, options: Options) {
+fn save_chart(board: Board, forecast: Forecast?, out: cli.File, options: Options) {
   var inputs: List<cli.File> = [options.log, options.oven, options.solder]
   if options.tried is some(tried) { inputs.push(tried) }
   for input in inputs {
@@ -105,7 +105,7 @@ fn save_chart(board: Board, out: cli.File, options: Options) {
     }
   }
 
-  io.save_or_print(out.path(), add => add(page.svg(board)))
+  io.save_or_print(out.path(), add => add(page.svg(board, forecast)))
 }
 
 // Returns whether the board passes.
@@ -114,7 +114,7 @@ fn run(options: Options) -> Bool {
 
   board = read_board(options)
   forecast = make_forecast(board, options)
-  if options.out is some(out) { save_chart(board, out, options) }
+  if options.out is some(out) { save_chart(board, forecast, out, options) }
   io.write_stdout(report.text(board) + (forecast.map(report.forecast_text) else ""))
   board.passes()
 }

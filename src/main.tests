@@ -815,3 +815,16 @@ test "--try and --suggest can't both be given" with scenarios {
     expect outcome.stderr.contains("--try and --suggest can't be used together")
   })
 }
+
+test "the chart has the prediction that's printed" with scenarios {
+  with_tool(() => {
+    write_run(cold_log(), four_zones(66, 240))
+    expect reflow("log --suggest --out chart.svg").exit_code == 1
+    chart = read_file("chart.svg") else ""
+    expect chart.contains(">FAIL</text>")
+    expect chart.contains(">Predicted for 52.8 cm/min, with the zones at 125, 180, 250, 70 °C:<")
+    expect chart.contains(
+      ">WOULD PASS: All 2 usable probes meet every limit. Tightest: U1, time molten 56.6 s, 11.6 s over the minimum of 45 s.<"
+    )
+  })
+}

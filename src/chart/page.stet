@@ -2,6 +2,7 @@
 import markup
 import unicode
 import /src/boards { Board }
+import /src/predictions { Forecast }
 import /src/probes { Setup }
 import /src/units { brief }
 import /src/wording
@@ -68,15 +69,41 @@ fn heading(board: Board) -> Panel {
   Panel { body, height: max(details.height + 42.0, 100.0) }
 }
 
+// This has a strip of its own, so that it can't be taken for what was measured.
+fn prediction(forecast: Forecast?) -> Panel {
+  sentences: List<Text> = match forecast {
+    none => return Panel { body: "", height: 0.0 }
+    some(:withheld(obstacle)) => [wording.no_prediction(obstacle)]
+    some(:predicted(board)) => {
+      var outcome = "{wording.predicted_verdict(board)}: {wording.reason(board)}"
+      if board.tightest() is some(tightest) {
+        outcome.add(" Tightest: {wording.finding(board, tightest)}.")
+      }
+
+      [wording.predicted_settings(board.setup.oven), outcome]
+    }
+  }
+
+  details = paragraphs(sentences)
+  body = Html.join([
+    box(margin, 0.0, plot_right, details.height - 6.0, "zone"),
+    label(plot_left / 2.0, 18.0, "middle bold", "Next run"),
+    details.body,
+  ])
+
+  Panel { body, height: details.height + 8.0 }
+}
+
 fn lowered(panel: Panel, by_pixels: F64) -> Html {
   "<g transform='translate(0 {px(by_pixels)})'>\n{panel.body}</g>\n"
 }
 
-pub fn svg(board: Board) -> Text {
+pub fn svg(board: Board, forecast: Forecast? = none) -> Text {
   notes = paragraphs(board.probes.flat_map(wording.notes))
   var parts = List<Html>(), height = 0.0
   for panel in [
     heading(board),
+    prediction(forecast),
     curves.panel(board),
     phases.panel(board),
     gauges.panel(board),

@@ -1,3 +1,4 @@
+import /src/predictions
 import /src/samples { board_of, good_run, loose_run, run_with_peak }
 
 test "the chart has the verdict, the zones and a curve for each probe" {
@@ -69,4 +70,26 @@ test "the chart doesn't say that a loose probe which counts isn't judged" {
   expect chart.contains(">Q5 came loose</text>") and chart.contains(">≥ 262.0</text>")
   expect chart.count(">loose</text>") == 3
   expect not chart.contains("not judged")
+}
+
+test "the chart gives the predicted settings, verdict and tightest, under the measured verdict" {
+  board = board_of([("U1", samples.lagging_run(20))])
+  :predicted(predicted) =
+    predictions.predict(board, samples.example_oven_with(60, 5)) else panic("it follows the zones")
+  tightest = wording.finding(predicted, predicted.tightest() else panic("it has measurements"))
+  chart = svg(board, :predicted(predicted))
+  expect chart.contains(heading(board).body.text())
+  expect chart.contains(
+    ">Predicted for 60 cm/min, with the zones at 115, 165, 180, 190, 210, 255, 255, 145, 65 °C:<"
+  )
+  expect chart.contains(">WOULD FAIL: {wording.reason(predicted)} Tightest: {tightest}.<")
+}
+
+test "the chart says why there's no prediction, and otherwise draws what it did" {
+  board = board_of([("U1", good_run())])
+  chart = svg(board, :withheld(:partly_measured("U1")))
+  expect chart.contains(">No prediction: U1 was only partly measured.<")
+  for panel in [curves.panel(board), phases.panel(board), gauges.panel(board)] {
+    expect chart.contains(panel.body.text())
+  }
 }
