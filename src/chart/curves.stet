@@ -2,6 +2,7 @@
 import markup
 import /src/boards { Board }
 import /src/ovens
+import /src/predictions
 import /src/probes { Probe }
 import /src/solders { Solder }
 import /src/traces { Reading }
@@ -25,7 +26,7 @@ pub fn time_scale(board: Board) -> Scale {
 }
 
 // Spikes and loose probes don't stretch the scale, since they can read anything.
-fn heat_scale(board: Board) -> Scale {
+fn heat_scale(board: Board, predicted: Board?) -> Scale {
   solder = board.setup.solder
   var low: Amount = min(0, min(solder.soak.from_c, solder.peak.min_c))
   var high: Amount = max(solder.melting_c, solder.peak.max_c)
@@ -34,13 +35,18 @@ fn heat_scale(board: Board) -> Scale {
     high = max(high, visit.zone.set_c)
   }
 
+  stretch(edit low, edit high, board)
+  if predicted is some(run) { stretch(edit low, edit high, run) }
+  Scale { low, high: high + 20, from: bottom, to: top }
+}
+
+// Widens a range of temperatures to hold the usable probes' curves.
+fn stretch(edit low: Amount, edit high: Amount, board: Board) {
   for probe in board.probes {
     profile = probe.profile else continue
     high = max(high, profile.peak.temperature)
     for reading in profile.trace { low = min(low, reading.temperature) }
   }
-
-  Scale { low, high: high + 20, from: bottom, to: top }
 }
 
 // Shades every other zone, from `from` down to `to`.
@@ -193,14 +199,32 @@ fn usable_part(probe: Probe, color: Str, axes: Axes) -> Html {
   group(color, probe.name, parts)
 }
 
-pub fn panel(board: Board) -> Panel {
-  axes = Axes { time: time_scale(board), heat: heat_scale(board) }
+// The zones are drawn as they were logged, so each reading goes back to when the logged board was
+// at the same place.
+fn predicted_part(board: Board, predicted: Board, index: Size, axes: Axes) -> Html {
+  probe = predicted.probes[index]
+  profile = probe.profile else return ""
+  points = profile.trace.map(reading => Point {
+    x: axes.time.at(predictions.time_at_same_place(reading.time, predicted.setup, board.setup)),
+    y: axes.heat.pinned(reading.temperature),
+  })
+
+  color = drawing.probe_color(board.probes, index)
+  group(color, "{probe.name}, predicted", [polyline(thinned(points), "curve predicted")])
+}
+
+pub fn panel(board: Board, predicted: Board? = none) -> Panel {
+  axes = Axes { time: time_scale(board), heat: heat_scale(board, predicted) }
   var parts: List<Html> = [
     zone_stripes(board, top, bottom),
     solder_levels(board, axes.heat),
     grid(axes),
     zone_settings(board, axes),
   ]
+
+  if predicted is some(run) {
+    for index in 0..run.probes.size { parts.push(predicted_part(board, run, index, axes)) }
+  }
 
   for index, probe in board.probes {
     parts.push(usable_part(probe, drawing.probe_color(board.probes, index), axes))

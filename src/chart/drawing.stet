@@ -110,6 +110,13 @@ pub fn polygon(points: [Point], class: Str) -> Html {
   "<polygon points='{point_list(points)}' class='{class}'/>\n"
 }
 
+// A predicted measurement's mark. It's large enough to show around a measured one at the same
+// place.
+pub fn diamond(x: F64, y: F64) -> Html {
+  corners = [(0.0, -8.0), (8.0, 0.0), (0.0, 8.0), (-8.0, 0.0)]
+  polygon(corners.map(((right, down)) => Point { x: x + right, y: y + down }), "hollow")
+}
+
 // `color` is a class that sets the color for the styles that use `currentColor`.
 pub fn group(color: Str, tooltip: Str, parts: [Html]) -> Html {
   "<g class='{color}'><title>{tooltip}</title>\n{Html.join(parts)}</g>\n"

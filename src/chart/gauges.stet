@@ -56,9 +56,7 @@ fn gauge(measurement: Measurement, y: F64) -> Html {
   } else if x == scale.at(measurement.value) {
     box(x - 5.0, y - 5.0, x + 5.0, y + 5.0, "failed")
   } else {
-    // An arrowhead says that the value is further out than the track goes.
-    outward = if x > scale.to { 1.0 } else { -1.0 }
-    arrowhead(Point { x: x + 7.0 * outward, y }, Point { x: -11.0 * outward, y: 0.0 }, "failed")
+    off_track(x, y, scale, "failed")
   }
 
   class = if measurement.is_met() { "middle halo" } else { "middle halo bold failed" }
@@ -67,6 +65,26 @@ fn gauge(measurement: Measurement, y: F64) -> Html {
     marker,
     label(x, y - 13.0, class, wording.value(measurement)),
   ])
+}
+
+// An arrowhead says that the value is further out than the track goes.
+fn off_track(x: F64, y: F64, scale: Scale, class: Str) -> Html {
+  outward = if x > scale.to { 1.0 } else { -1.0 }
+  arrowhead(Point { x: x + 7.0 * outward, y }, Point { x: -11.0 * outward, y: 0.0 }, class)
+}
+
+fn predicted_mark(measurement: Measurement, color: Str, y: F64) -> Html {
+  scale = scale_for(measurement.kind, measurement.allowed)
+  x = position(measurement)
+  marker = if x == scale.at(measurement.value) {
+    drawing.diamond(x, y)
+  } else {
+    // This goes past the track's end, where a measured arrowhead can't hide it.
+    off_track(if x > scale.to { x + 12.0 } else { x - 12.0 }, y, scale, "hollow")
+  }
+
+  tooltip = "Predicted: {wording.value(measurement)} {measurement.kind.unit}"
+  group(if measurement.is_met() { color } else { "red" }, tooltip, [marker])
 }
 
 // A triangle from `tip` to the middle of its base, which is `back` away.
@@ -104,14 +122,19 @@ fn cell(probe: Probe, kind: Kind, y: F64) -> Html {
 }
 
 // Only the probes that are judged get a row, so this is empty if there are none.
-pub fn panel(board: Board) -> Panel {
+pub fn panel(board: Board, predicted: Board? = none) -> Panel {
   tightest = board.tightest() else return Panel { body: "", height: 0.0 }
   var rows = List<Html>(), bottom = top
   for index, probe in board.probes {
     if not probe.is_judged() { continue }
     y = bottom + 28.0
     shapes = [drawing.name_tag(probe, y)] + Kind.all.map(kind => cell(probe, kind, y))
-    rows.push(group(drawing.probe_color(board.probes, index), probe.name, shapes))
+    color = drawing.probe_color(board.probes, index)
+    rows.push(group(color, probe.name, shapes))
+    if predicted is some(run) {
+      for each in run.probes[index].measurements() { rows.push(predicted_mark(each, color, y)) }
+    }
+
     bottom += row_height
     if index == tightest.probe {
       rows.push(pointer(tightest.measurement, y))

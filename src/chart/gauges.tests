@@ -95,3 +95,40 @@ test "every mark is where its value lies, and the ring is on the one with the le
     .map(ring => marked_point(ring))
   expect rings.size <= 1 and rings.first() == tightest
 }
+
+test "each predicted measurement has a hollow mark where it lies, and the rest is as it was" {
+  board = board_of([("J2", loose_run()), ("U1", good_run()), ("C4", run_with_peak(244))])
+  predicted =
+    board_of([("J2", loose_run()), ("U1", run_with_peak(253)), ("C4", run_with_peak(238))])
+  lines = panel(board, predicted).body.into_text().lines().map(element => Text(element))
+  var rest = List<Text>(), marks = List<Text>(), at = 0
+  while at < lines.size {
+    if lines[at].contains("<title>Predicted: ") {
+      expect lines[at + 1].ends_with("class='hollow'/>")
+      marks.push(
+        "{lines[at].split('\'').get(1) else ""} {lines[at + 1].split_in(ascii_set("' ")).get(2) else ""}"
+      )
+      at += 3
+    } else {
+      rest.push(lines[at])
+      at += 1
+    }
+  }
+
+  // These are the diamonds' top corners. The pointer comes between the rows, for U1's warming rate.
+  expect marks.join("; ")
+    == [
+      "probe-0 324.3,94; probe-0 574.3,94; red 899,94; probe-0 1055.7,94",
+      "probe-1 324.3,168; probe-1 574.3,168; probe-1 759,168; probe-1 1055.7,168",
+    ].join("; ")
+  expect rest.join("\n") == panel(board).body.into_text().trim_end()
+}
+
+test "a predicted value that's off its track becomes a hollow arrowhead" {
+  expect predicted_mark(peak_of(300), "", 0.0)
+    .text()
+    .contains("'924,0 913,-6.6 913,6.6' class='hollow'")
+  expect predicted_mark(peak_of(100), "", 0.0)
+    .text()
+    .contains("'678,0 689,6.6 689,-6.6' class='hollow'")
+}

@@ -100,13 +100,14 @@ fn lowered(panel: Panel, by_pixels: F64) -> Html {
 
 pub fn svg(board: Board, forecast: Forecast? = none) -> Text {
   notes = paragraphs(board.probes.flat_map(wording.notes))
+  predicted = if forecast is some(:predicted(run)) { run } else { none }
   var parts = List<Html>(), height = 0.0
   for panel in [
     heading(board),
     prediction(forecast),
-    curves.panel(board),
-    phases.panel(board),
-    gauges.panel(board),
+    curves.panel(board, predicted),
+    phases.panel(board, has_prediction: predicted is not none),
+    gauges.panel(board, predicted),
     notes,
   ] {
     parts.push(lowered(panel, height))

@@ -93,3 +93,36 @@ test "the chart says why there's no prediction, and otherwise draws what it did"
     expect chart.contains(panel.body.text())
   }
 }
+
+// Reads back the points of the first curve that has `class`.
+fn curve_points(chart: Str, class: Str) -> List<(F64, F64)> {
+  element = chart.lines()
+      .first_where(each => each.starts_with("<polyline") and each.ends_with("class='{class}'/>"))
+    else panic("there's such a curve")
+  element.trim_prefix("<polyline points='").cut('\'').0.words().map(pair => {
+    [x, y] = pair.split(',').filter_map(number => number.to_float()) else panic("it's a point")
+    (x, y)
+  })
+}
+
+test "a predicted curve is drawn at the same places in the zones, and is never cut off" {
+  board = board_of([("J2", loose_run()), ("U1", samples.lagging_run(20))])
+  oven = samples.example_oven_with(each(35, 61, 140), 100)
+  chart = svg(board, predictions.predict(board, oven))
+  expect chart.count("<polyline") == 3
+  expect chart.contains("<g class='probe-0'><title>U1, predicted</title>")
+  (measured, predicted) = (curve_points(chart, "curve"), curve_points(chart, "curve predicted"))
+  expect predicted.map(point => point.0) == measured.map(point => point.0)
+
+  // The oven is 100 °C hotter, and the plot's top is at 42.
+  expect predicted[0] == measured[0] and predicted[200].1 < measured[200].1 - 50.0
+  expect predicted.all(point => point.1 > 42.0)
+}
+
+test "the key explains the predicted curves and marks, if there are any" {
+  board = board_of([("U1", samples.lagging_run(20))])
+  chart = svg(board, predictions.predict(board, samples.example_oven_with(60)))
+  expect chart.contains(">predicted curve<") and chart.contains(">predicted measurement<")
+  expect chart.count("class='hollow'") == 1 + 4
+  expect not svg(board).contains(">predicted")
+}

@@ -59,8 +59,8 @@ fn lane(probe: Probe, color: Str, time: Scale, y: F64) -> Html {
   group(color, probe.name, parts)
 }
 
-// Explains the marks here and on the curves.
-fn key(board: Board, y: F64) -> Html {
+// Explains the marks here, on the curves and on the gauges.
+fn key(board: Board, has_prediction: Bool, y: F64) -> Html {
   var parts = List<Html>(), x = plot_left
   var entries: List<(Text, Text)> = [
     ("steepest", "fastest warming"),
@@ -74,10 +74,16 @@ fn key(board: Board, y: F64) -> Html {
     entries.push(("spike", "spike, left out"))
   }
 
+  if has_prediction {
+    entries.push(("curve predicted", "predicted curve"))
+    entries.push(("hollow", "predicted measurement"))
+  }
+
   for (class, words) in entries {
     parts.push(match class {
       "mark" | "spike" => dot(x + 13.0, y, 4.0, class)
-      "setting" => line(x, y, x + 18.0, y, class)
+      "setting" | "curve predicted" => line(x, y, x + 18.0, y, class)
+      "hollow" => drawing.diamond(x + 11.0, y)
       else => box(x + 6.0, y - 6.0, x + 18.0, y + 6.0, class)
     })
 
@@ -88,10 +94,13 @@ fn key(board: Board, y: F64) -> Html {
   group("gray", "Key", parts)
 }
 
-pub fn panel(board: Board) -> Panel {
+pub fn panel(board: Board, has_prediction: Bool = false) -> Panel {
   time = curves.time_scale(board)
   bottom = lane_height * F64(board.probes.size)
-  var parts: List<Html> = [curves.zone_stripes(board, 0.0, bottom), key(board, bottom + 18.0)]
+  var parts: List<Html> = [
+    curves.zone_stripes(board, 0.0, bottom),
+    key(board, has_prediction, bottom + 18.0),
+  ]
   for index, probe in board.probes {
     color = drawing.probe_color(board.probes, index)
     parts.push(lane(probe, color, time, lane_height * (F64(index) + 0.5)))

@@ -25,6 +25,8 @@ text { font: 12px Inter, "Segoe UI", Helvetica, Arial, sans-serif; fill: #1f2733
 .molten-words { fill: #b34716; font-weight: 700 }
 .curve { fill: none; stroke: currentColor; stroke-width: 2; stroke-linejoin: round }
 .loose { stroke-width: 1.5; stroke-dasharray: 5 3 }
+.predicted { stroke-opacity: .45 }
+.hollow { fill: none; stroke: currentColor; stroke-width: 1.5 }
 .cross { stroke: #1f2733; stroke-width: 2.2; stroke-linecap: round }
 .mark { fill: currentColor; stroke: #fff; stroke-width: 1.2 }
 .spike { fill: #fff; stroke: currentColor; stroke-width: 1.5 }
@@ -49,6 +51,7 @@ text { font: 12px Inter, "Segoe UI", Helvetica, Arial, sans-serif; fill: #1f2733
 .probe-8 { color: #3a3a98 }
 .probe-9 { color: #b39b00 }
 .gray { color: #868e99 }
+.red { color: #c9252d }
 .warm { color: #fbe9c6 }
 .hot { color: #f6c3a6 }
 .cool { color: #d3e5f6 }
