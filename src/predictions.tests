@@ -29,12 +29,7 @@ fn two_zones(belt: Amount, first: Celsius, second: Celsius) -> Setup {
 // Fits nothing, and takes the lag as given.
 fn predict_with_lag(trace: Trace, lag: lags.Lag, logged: Setup, tried: Setup) -> Trace? {
   zones = trace.map(reading => ovens.zone_at(logged.passage, reading.time))
-  exposures = List.filled_by(trace.size, i => Exposure {
-    time: trace[i].time,
-    air: lags.air(trace, logged.passage, zones[i]),
-  })
-
-  modeled = lags.model(trace[0].temperature, exposures, lag)
+  modeled = lags.model(trace[0].temperature, lags.exposures_of(trace, logged.passage), lag)
   predict_trace(trace, Fit { zones, lag, modeled }, logged, tried)
 }
 
