@@ -422,3 +422,25 @@ pub fn examine(column: Column, rows: RowTimes, setup: Setup) -> Probe {
   rest = examine_from(Column { ..column, readings }, entry, rows, setup)
   Probe { ..rest, readings: column.readings, early_fault: early }
 }
+
+// A usable probe's profile is what its own trace measures.
+pub proof fn profile_is_measured(column: Column, rows: RowTimes, setup: Setup, profile: Profile) {
+  require examine(column, rows, setup).profile == profile
+  claim measure(profile.trace, rows, setup) == profile
+}
+
+// Measures readings that have no log. With no blank row among them, no gap can hide a rise.
+pub fn measure_without_gaps(trace: Trace, setup: Setup) -> Profile? {
+  claim if result is some(profile) {
+    profile.measurements[0].is_partial == (trace[0].temperature > 50)
+  }
+
+  // If no gap hid a rise, the log's rows make no difference.
+  claim every rows: RowTimes {
+    if measure(trace, rows, setup) is some(profile) and not profile.measurements[0].is_partial {
+      result == profile
+    }
+  }
+
+  measure(trace, [trace[0].time], setup)
+}
