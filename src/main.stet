@@ -112,6 +112,11 @@ fn save_chart(board: Board, forecast: Forecast?, out: cli.File, options: Options
 fn run(options: Options) -> Bool {
   claim if succeeds { last read_board returned board and result == board.passes() }
 
+  // A prediction only ever comes after the whole measured report.
+  claim before io.write_stdout(text) {
+    last read_board returned measured and text.starts_with(report.text(measured))
+  }
+
   board = read_board(options)
   forecast = make_forecast(board, options)
   if options.out is some(out) { save_chart(board, forecast, out, options) }
