@@ -828,3 +828,32 @@ test "the chart has the prediction that's printed" with scenarios {
     )
   })
 }
+
+test "any oven that can be compared gets a prediction or a reason, however extreme" (
+  belt: ovens.Positive,
+  settings: [units.Celsius; 2],
+  speed: u8,
+) {
+  // The logged board follows a zone at 200 °C, and its second zone may take months.
+  zones: List<ovens.Zone> = [
+    ovens.Zone { length_cm: belt, set_c: 200 },
+    ovens.Zone { length_cm: each(0.001, 100, 100_000), set_c: 60 },
+  ]
+  oven = Oven { belt_cm_per_min: belt, zones }
+  setup = Setup { ..samples.example_setup(), oven, passage: oven.passage(0) else return }
+  readings = samples.logged([(0, 25), (20, 94), (40, 135), (60, 160), (70, 140)])
+  column = logs.Column { name: "U1", readings }
+  board =
+    boards.examine(logs.TemperatureLog { rows: samples.rows_until(70), columns: [column] }, setup)
+
+  new_belt = units.Amount.units(belt.units * (85 + Int(speed)) / 170)
+  var tried = Oven { ..oven, belt_cm_per_min: ovens.Positive.of(new_belt) else return }
+  for index, setting in settings { tried.zones[index].set_c = setting }
+  if not oven.is_comparable_to(tried) { return }
+
+  forecast = predictions.predict(board, tried)
+  text = report.forecast_text(forecast)
+  expect text.starts_with("\nNo prediction: ") or text.lines()[2].starts_with("WOULD ")
+  chart = page.svg(board, forecast)
+  expect chart.ends_with("</svg>\n") and not chart.contains("NaN")
+}

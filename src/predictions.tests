@@ -107,3 +107,92 @@ test "a temperature that no log could hold isn't predicted" {
   trace = trace_of([(10, 20), (20, 10), (30, 10)])
   expect predict_with_lag(trace, 1, two_zones(60, 100, 100), two_zones(60, -273, -273)) is none
 }
+
+// The rest is a slow model of a prediction, from the rules in NOTES.md. Its times and temperatures
+// are whole thousandths.
+fn half_up(a: Int, b: Int) -> Int { (2 * a + b).floor_div(2 * b) }
+
+// Returns when the board enters each zone, and then when it leaves the last.
+fn slow_edges(oven: Oven, entry: Int) -> List<Int> {
+  List.filled_by(oven.zones.size + 1, count => {
+    length = oven.zones[..count].sum(zone => zone.length_cm.units)
+    entry + half_up(60_000 * length, oven.belt_cm_per_min.units)
+  })
+}
+
+fn slow_model(start: Int, times: [Int], airs: [Int], lag: Int) -> List<Int> {
+  var levels: List<Int> = [start]
+  for i in 1..times.size {
+    d = times[i] - times[i - 1]
+    levels.push(half_up(levels[i - 1] * 1000 * lag + airs[i - 1] * d, d + 1000 * lag))
+  }
+
+  levels
+}
+
+fn slow_prediction(trace: Trace, logged: Oven, tried: Oven, entry: Int) -> List<(Int, Int)>? {
+  (times, levels) = (trace.map(each => each.time.units), trace.map(each => each.temperature.units))
+  (edges, count) = (slow_edges(logged, entry), logged.zones.size)
+  zones = times.map(time => edges.count(edge => edge <= time) - 1)
+  old_airs = zones.map(zone => logged.zones.get(zone)?.set_c.units else levels[0])
+  new_airs = zones.map(zone => tried.zones.get(zone)?.set_c.units else levels[0])
+  inside = List.filled_by(times.size, i => i).filter(i => 0 <= zones[i] < count)
+
+  var lag = 0, least = Int.max_value()
+  for other in reverse 1..201 {
+    modeled = slow_model(levels[0], times, old_airs, other)
+    total = inside.sum(i => (levels[i] - modeled[i]).abs())
+    if total <= least { (lag, least) = (other, total) }
+  }
+
+  if inside.is_empty() or least > 12_000 * inside.size { return none }
+  new_times = times.map(time => if time < entry {
+    time
+  } else if time >= edges[count] {
+    time - edges[count] + slow_edges(tried, entry)[count]
+  } else {
+    entry + half_up((time - entry) * logged.belt_cm_per_min.units, tried.belt_cm_per_min.units)
+  })
+
+  before = slow_model(levels[0], times, old_airs, lag)
+  after = slow_model(levels[0], new_times, new_airs, lag)
+  List
+    .filled_by(times.size, i => i)
+    .filter(i => new_times.find(new_times[i]) == i)
+    .map(i => (new_times[i], levels[i] + after[i] - before[i]))
+}
+
+// These pauses put readings on the zones' edges, and close enough together to land on one time.
+table Pause | length: Seconds {
+  instant   | 0.001
+  uneven    | 1.237
+  short     | 2.5
+  long      | 5
+}
+
+type Rise = Int where -4 <= it <= 12
+type Steps = List<(Pause, Rise)> where 4 <= it.size <= 24
+type Setting = Int where 20 <= it <= 120
+type TriedBelt = Amount where 30 <= it <= 120
+
+test "a predicted trace agrees with the slow model" (
+  steps: Steps,
+  settings: [Setting; 4],
+  belt: TriedBelt,
+) {
+  var readings: List<Reading> = [Reading { time: 5, temperature: 20 }]
+  for index, (pause, rise) in steps {
+    Reading { time, temperature } = readings[index]
+    readings.push(Reading { time: time + pause.length, temperature: temperature + Amount(rise) })
+  }
+
+  logged = two_zones(60, Amount(settings[0]), Amount(settings[1]))
+  tried = two_zones(each(belt, 120), Amount(settings[2]), Amount(settings[3]))
+  expected = slow_prediction(readings, logged.oven, tried.oven, 10_000)
+  fit = lags.fit(readings, logged.passage)
+  expect (fit is none) == (expected is none)
+  if fit is some(found) {
+    predicted = predict_trace(readings, found, logged, tried) else panic("it's a mild oven")
+    expect predicted.map(reading => (reading.time.units, reading.temperature.units)) == expected
+  }
+}
