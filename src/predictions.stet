@@ -145,8 +145,9 @@ pub fn rerun(board: Board, fits: [Fit?], oven: Oven) -> Board? {
   Board { ..board, setup, probes: predicted }
 }
 
-// `oven` has to be comparable to the logged one.
 pub fn predict(board: Board, oven: Oven) -> Forecast {
+  require board.setup.oven.is_comparable_to(oven)
+
   // No probe is dropped, and a loose one stays just as it was.
   claim if result is :predicted(predicted) {
     predicted.probes.size == board.probes.size and every index, probe in board.probes {

@@ -53,6 +53,13 @@ test "of readings that land on one time the first is kept, and the last one's ai
     == trace_of([(10, 20), (15, 46.669), (20, 97.777)])
 }
 
+test "a reading keeps its zone, even if its new time is rounded onto the next one's start" {
+  // The old model gives 20, 59.998 and 73.334, and the new 20, 46.667 and 57.334.
+  trace = trace_of([(10, 20), (19.999, 60), (25, 70)])
+  expect predict_with_lag(trace, 10, two_zones(60, 100, 200), two_zones(120, 100, 200))
+    == trace_of([(10, 20), (15, 46.669), (17.5, 54)])
+}
+
 type Belt = Int where 35 <= it <= 140
 type Warmer = Int where 0 <= it <= 40
 type Lag = Int where 10 <= it <= 40
