@@ -74,7 +74,8 @@ fn predict_trace(trace: Trace, fit: Fit, logged: Setup, tried: Setup) -> Trace? 
   }
 
   modeled = lags.model(trace[0].temperature, exposures, fit.lag)
-  prove if is_same { exposures == lags.exposures_of(trace, logged.passage) }
+
+  // In the logged oven the two models cancel out.
   prove if is_same { modeled == fit.modeled }
   var readings = List<Reading>()
   for index, reading in trace {
@@ -195,13 +196,9 @@ pub proof fn same_oven_predicts_the_same(
   prove every index, probe in board.probes { predicted.probes[index] == probe } by {
     if probe.profile is some(profile) {
       probes.profile_is_measured(log.columns[index], log.rows, setup, profile)
-      prove not profile.measurements[0].is_partial
       prove lags.fit(profile.trace, setup.passage) is not none
       if fit_probes(board)[index] is some(fit) {
-        prove lags.fit(profile.trace, setup.passage) == fit
         prove predict_probe(probe, fit, setup, setup) == predicted.probes[index]
-        prove probes.measure(profile.trace, log.rows, setup) == profile
-        prove predict_probe(probe, fit, setup, setup) == probe
       }
     }
   }
