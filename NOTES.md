@@ -48,4 +48,4 @@ Times and temperatures are rounded to thousandths at each step, halves up.
 - A "No prediction" line replaces the whole prediction for the first of these that applies, and names the first such probe: no probe is usable; a measured value has ≥, even a loose probe's; a usable probe's mean difference is over 12 °C, or it has no reading in the oven; the predicted run can't be measured, which names no probe.
 - `--suggest` tries every combination of three changes to the logged oven, each from −20 to +20 in steps of 5: the belt's speed in percent, every zone before the first that's set above the melting point (all, if none is), and every zone that's set above it. It passes over any that an oven file couldn't hold.
 - It prefers an oven that would pass, then the most room at the tightest measurement as a share of the range, then the least sum of the changes' sizes, then the lowest changes in that order, with −20 the lowest. It predicts its choice even if that would fail.
-- The chart's heading gives the predicted settings, verdict and tightest, or the "No prediction" line. A predicted curve is lighter, is drawn at the same places in the logged oven's zones, and can stretch the scale. A predicted measurement is a hollow diamond on its gauge, which is red if it would fail, and a hollow arrowhead if it's too far out. The pointer stays on the measured tightest.
+- A strip under the chart's heading gives the predicted settings, verdict and tightest, or the "No prediction" line. A predicted curve is lighter, is drawn at the same places in the logged oven's zones, and can stretch the scale. A predicted measurement is a hollow diamond on its gauge, which is red if it would fail, and a hollow arrowhead if it's too far out. The pointer stays on the measured tightest.

@@ -31,7 +31,34 @@ Try examples/bad.csv for a board that melts twice and fails. Both logs are simul
 
 The tightest measurement is the one with the least room to a limit, as a share of its allowed range. [NOTES.md](NOTES.md) defines the measurements and a loose probe.
 
+## Predicting the next run
+One logged run can predict another. **A prediction needs confirming by a real run.** It comes after the report, and never changes the measured verdict or the exit code.
+- **`--try FILE`** predicts a run from a second oven file. That needs the same zone lengths in the same order, and a belt from half to twice as fast.
+- **`--suggest`** tries 729 ovens and predicts the best, even if that would fail. It changes the belt by up to 20%, the zones before the first that's set above the melting point by up to 20 °C, and those set above it by up to 20 °C, all in steps of 5. It can't be given with `--try`.
+
+With `--suggest`, the example above goes on like this.
+
+```
+Predicted for 59.5 cm/min, with the zones at 90, 140, 155, 165, 185, 245, 245, 140, 60 °C:
+WOULD PASS: All 4 usable probes meet every limit. Loose, and not judged: Q5 DPAK.
+
+probe         warming rate    soak time           peak  time molten
+allowed       up to 3 °C/s  60 to 120 s  235 to 250 °C   45 to 90 s
+U1 BGA           1.70 °C/s       89.8 s       240.8 °C       64.7 s
+L2 inductor      1.83 °C/s       92.8 s       242.4 °C       67.0 s
+J3 connector     1.79 °C/s       96.2 s       243.3 °C       68.7 s
+C14 0402         1.93 °C/s      100.4 s       244.1 °C       70.1 s
+Q5 DPAK              loose        loose          loose        loose
+
+Tightest: C14 0402, soak time 100.4 s, 19.6 s under the maximum of 120 s.
+```
+
+The chart adds a lighter curve for each usable probe, at the same places in the zones, and a hollow mark for each predicted measurement. A "No prediction" line says why if no probe is usable, one was only partly measured, one doesn't follow the oven's zones, or the predicted run can't be measured. [NOTES.md](NOTES.md) gives the method.
+
+On four cores, `--suggest` takes about a second for 12 probes and 4,000 rows, and half a minute for 100,000 rows.
+
 ## What it can get wrong
+- **A prediction is only as good as its model.** Each part is taken to follow its zone's setting with one lag, and whatever the model misses in the log is carried over as it was. A real oven's air may not be at its setting, and blends between zones. Loose probes aren't predicted at all. Predictions have only been tried on simulated logs.
 - **The signs of a loose probe can be wrong both ways.** Two noisy samples close together can get a good probe called loose, and so can a part that really warms faster than the leap rate. A loose probe can also go unnoticed, and is then judged like any other. With rows 2 s apart, the one in examples/good.csv fails the board, unless `--leap-rate` is lowered to about 6.
 - **A board can pass with a loose probe.** The probe is named, but nobody knows how its part fared. It only counts against the board for a peak or a time molten that it had already read over the maximum.
 - **A lifted probe can fail a good board.** If it reads hot air before it shows a sign of being loose, that counts as the part's temperature.
@@ -63,13 +90,22 @@ The proofs start from the log, the limits and the zones' times as they've been r
 - The board's tightest measurement belongs to the probe that's named with it. No measurement that counts is tighter, so if any is out of range, that one is.
 - Rounding a measurement for display never moves it into or out of its range.
 
+**Predictions**
+- What's printed starts with the whole measured report, and a run that finishes exits with the measured verdict's code.
+- Trying the logged oven predicts exactly what was measured, or gives no prediction.
+- There's no prediction if a measurement is partial, or a usable probe doesn't follow the zones. In a prediction, no probe is dropped, and one that isn't usable stays as it was.
+- Each step of the model closes d/(d+lag) of its distance to the air, to the nearest thousandth, and never overshoots. A probe's lag is the one whose model differs least from its readings, the smaller in a tie, and it follows the zones just if it has readings in the oven and that's at most 12 °C on average. Finding each reading's air and adding up the differences are only tested.
+- `--suggest` tries every combination of its three changes. Of those whose run can be measured, none is better than its choice, so if any would pass, the choice would. `--try` accepts that oven and predicts the same run. How a change applies to the belt and the zones, and the order of changes in a tie, are only tested.
+
 ## What's only tested
 - Reading the files and the options, and working out the zones' times. Generated logs are read back cell by cell, with each row's time.
 - The report and the chart, including that they name each loose probe, show what it had read over a maximum, and note each probe with a gap, a partial measurement or a lone high reading, where each mark and the pointer are drawn, and where a phase's bars start and end. The names, the marks and the pointer are read back from generated boards.
 - That one noisy sample leaves the rate of a ramp, or of a 4 s burst over a 2 s span, exactly as it was, and that several which are apart don't raise a ramp's.
+- What's predicted for an oven other than the logged one, that there's a prediction when there should be, which reason is given when there isn't, and which ovens can be compared.
+- That the report and the chart mark a prediction as one, and where its curves and marks are drawn.
 - Which measurement wins a tie for tightest, and that `--out` never replaces an input.
 
-The soak, time molten and the rate are also compared with slow models on generated traces.
+The soak, time molten, the rate and the predicted readings are also compared with slow models on generated traces. slow/suggest.sh, which the gate doesn't run, tries `--suggest` on 100,000 rows.
 
 ## What's checked at run time
-That a trace and the log's rows are in time order, and overflow and indexes where they aren't proved safe. The proofs cover runs that finish, and don't rule out a panic.
+That a trace and the log's rows are in time order, that a tried oven can be compared with the logged one, and overflow and indexes where they aren't proved safe. The proofs cover runs that finish, and don't rule out a panic.
