@@ -1,8 +1,7 @@
 # Notes
 
 ## Open questions
-1. What should be printed if a predicted run can't be measured? A faster belt can leave a very short trace with no room for a span, and an absurd oven can take a time or a temperature beyond what a log can hold. For now `--try` prints a fourth "No prediction" line, and `--suggest` passes over that oven.
-2. Should a lag's mean difference be rounded to thousandths, as times and temperatures are? For now it's exact, both between lags and against 12 °C.
+1. Should `--brief` name every loose probe? The ticket leaves out the notes that say a probe came loose, but rule 2 says that one is always named, and the verdict line doesn't list one that counts against the board. For now rule 2 wins, and the line keeps that probe's "came loose" note, even if it's the tightest. A probe that came loose after the oven and is still usable is outside rule 2, so its note is left out, as the ticket says.
 
 ## Rules that must always hold
 1. A board passes only if it has a usable probe, and every usable probe meets every limit.
@@ -16,6 +15,9 @@
 9. A prediction is always marked as one, and never changes the measured report, verdict or exit code.
 10. Trying the logged oven predicts exactly what was measured, or gives no prediction.
 11. No oven that `--suggest` tries is better than its choice, and `--try` on that choice prints the same.
+12. `--brief` never changes the verdict, the exit code or the chart.
+13. Every sentence that `--brief` prints is in the full output, word for word.
+14. With `--brief`, the measured report takes one line, and a prediction takes one more.
 
 ## Other rules
 - A usable probe's measured readings are all but its spikes, any from before the entry if it had trouble then, and any from after it came loose.
@@ -28,7 +30,7 @@
 - A wait for a probe's reading that's too short to make it loose is bridged with a straight line. If it's longer than the span, counting from the board's entry and with spikes left out, the report and the chart note it as a gap.
 - A probe rose too far across a gap if that lies between two measured readings, with two or more of the log's rows between them (blank or spikes), and it rose from one to the other by more than the maximum rate times the span. If the board went in between those readings, the rows and the rise still count from the earlier one. Any other gap is only noted.
 - A leap, a rattle or a silence that starts before the board goes in is noted. The probe is then examined from the entry on, and is only loose if those readings show a sign.
-- A probe that comes loose after the oven, with its solder solid, is named but is still usable, and is judged in full on what came before. Rule 2 is about the other loose probes, including one that still reads as molten after the oven.
+- A probe that comes loose after the oven, with its solder solid, is named (except with `--brief`) but is still usable, and is judged in full on what came before. Rule 2 is about the other loose probes, including one that still reads as molten after the oven.
 - What a loose probe had already read is its readings up to and including the time it came loose, without spikes, and from the entry if it had trouble before the oven. Nothing counts if the first of them is molten. A probe that never warmed, or has too few readings, came loose at 0 s.
 - A loose probe's peak or time molten that counts is shown with ≥, and the rest of its row as `loose`. It's in the verdict's totals and on the gauges, and can be the tightest. The probe's note says that it counts, and it isn't listed as "Loose, and not judged". It still isn't usable.
 - A measurement that the log only partly covers is shown with ≥, and fails. That's the warming rate under rule 8, the soak if the first measured reading is above `from_c`, and time molten if the last is molten or comes before the end of a zone that's set above the melting point.
@@ -37,15 +39,16 @@
 - A log may use commas, semicolons, tabs or bars, and decimal commas with the last three. It's read as Latin-1 if it isn't UTF-8.
 - Times count from the log's first row, for up to 10,000,000 s. The log's numbers are rounded to thousandths, and the JSON files' can't have more places than that.
 - `--leap-rate` has to be above the solder's maximum warming rate, and `--out` can't be an input, the tried oven included. Without `--out`, only the report is printed.
+- `--brief` joins, with single spaces, the verdict line, any "Tightest:" line, and these notes in the full report's order: each that begins "The log doesn't cover", and the "came loose" note of each loose probe that counts. A prediction's line joins its "Predicted for", verdict and "Tightest:" lines, or is the "No prediction" line.
 
 ### Predictions
 Times and temperatures are rounded to thousandths at each step, halves up.
 - `--try` needs the logged oven's zone lengths in the same order, and a belt from half to twice as fast. Otherwise the ovens "can't be compared". That, or giving `--suggest` too, exits with 2, with no report or chart.
 - A measured reading's air is the setting of the zone that it was taken in. A zone includes its start but not its end. Outside the oven, the air is the first measured reading's temperature.
-- A probe's model starts at that temperature. From one reading to the next, d seconds later, it closes d/(d+lag) of its distance to the earlier one's air. The lag is the whole number of seconds, 1 to 200, whose model has the least mean absolute difference from the readings in the oven. The smaller wins a tie.
+- A probe's model starts at that temperature. From one reading to the next, d seconds later, it closes d/(d+lag) of its distance to the earlier one's air. The lag is the whole number of seconds, 1 to 200, whose model has the least mean absolute difference from the readings in the oven. The smaller wins a tie. That mean isn't rounded, either between lags or against 12 °C.
 - Each reading keeps its zone, and moves to the time when the new belt reaches the same place. Those before the entry stay, and those after the exit keep their time since it. It changes by the model for the new times and settings minus the old model. Of readings that land on one time, the model runs through all, and then the first is kept.
 - Predicted readings are measured like any others, but aren't searched for spikes, gaps or loose probes. So a predicted time molten can be partial, and then it would fail. Loose probes stay loose and named, and a prediction has no notes.
-- A "No prediction" line replaces the whole prediction for the first of these that applies, and names the first such probe: no probe is usable; a measured value has ≥, even a loose probe's; a usable probe's mean difference is over 12 °C, or it has no reading in the oven; the predicted run can't be measured, which names no probe.
-- `--suggest` tries every combination of three changes to the logged oven, each from −20 to +20 in steps of 5: the belt's speed in percent, every zone before the first that's set above the melting point (all, if none is), and every zone that's set above it. It passes over any that an oven file couldn't hold.
+- A "No prediction" line replaces the whole prediction for the first of these that applies, and names the first such probe: no probe is usable; a measured value has ≥, even a loose probe's; a usable probe's mean difference is over 12 °C, or it has no reading in the oven; the predicted run can't be measured, which names no probe. That's a run that's too short for a span, or has a time or a temperature beyond what a log can hold.
+- `--suggest` tries every combination of three changes to the logged oven, each from −20 to +20 in steps of 5: the belt's speed in percent, every zone before the first that's set above the melting point (all, if none is), and every zone that's set above it. It passes over any that an oven file couldn't hold, or whose run can't be measured.
 - It prefers an oven that would pass, then the most room at the tightest measurement as a share of the range, then the least sum of the changes' sizes, then the lowest changes in that order, with −20 the lowest. It predicts its choice even if that would fail.
 - A strip under the chart's heading gives the predicted settings, verdict and tightest, or the "No prediction" line. A predicted curve is lighter, is drawn at the same places in the logged oven's zones, and can stretch the scale. A predicted measurement is a hollow diamond on its gauge, which is red if it would fail, and a hollow arrowhead if it's too far out. The pointer stays on the measured tightest.
