@@ -1,4 +1,4 @@
-// reflow LOG --oven FILE --solder FILE [--out FILE] [--try FILE | --suggest]
+// reflow LOG --oven FILE --solder FILE [--out FILE] [--try FILE | --suggest] [--brief]
 //
 // Exits with 0 if the board passes, 1 if it fails, and 2 if there's no verdict.
 import cli
@@ -27,6 +27,7 @@ data Options {
   leap_rate: Rate = faults.default_leap_rate,  // a probe that moves faster, in °C/s, is loose
   tried: cli.File?,  // JSON with other oven settings, to predict a run with
   suggest: Bool,  // predict a run with the best settings near the logged ones
+  brief: Bool,  // print the report as one line
 } where tried is none or not suggest, "--try and --suggest can't be used together"
 
 Options is cli.Cli {
@@ -112,15 +113,19 @@ fn save_chart(board: Board, forecast: Forecast?, out: cli.File, options: Options
 fn run(options: Options) -> Bool {
   claim if succeeds { last read_board returned board and result == board.passes() }
 
-  // A prediction only ever comes after the whole measured report.
+  // A prediction only ever comes after the whole measured report, in the form that was asked for.
   claim before io.write_stdout(text) {
-    last read_board returned measured and text.starts_with(report.text(measured))
+    last read_board returned measured
+      and text.starts_with(
+        if options.brief { report.brief_text(measured) } else { report.text(measured) }
+      )
   }
 
   board = read_board(options)
   forecast = make_forecast(board, options)
   if options.out is some(out) { save_chart(board, forecast, out, options) }
-  io.write_stdout(report.text(board) + (forecast.map(report.forecast_text) else ""))
+  measured_text = if options.brief { report.brief_text(board) } else { report.text(board) }
+  io.write_stdout(measured_text + (forecast.map(report.forecast_text) else ""))
   board.passes()
 }
 

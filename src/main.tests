@@ -857,3 +857,85 @@ test "any oven that can be compared gets a prediction or a reason, however extre
   chart = page.svg(board, forecast)
   expect chart.ends_with("</svg>\n") and not chart.contains("NaN")
 }
+
+// These were logged at 60 cm/min, with the third zone at 252 °C. The last stops at 95 s.
+const slow_cells: Str = """
+  25 30.3 40.7 52.1 62.9 72.5 80.9 88.2 94.4 99.7 104.2 108.1 111.3 117 124.8 132.8 140.1 146.7
+  152.3 157.1 161.3 164.8 167.8 170.4 172.6 174.4 176 177.3 178.5 179.5 180.3 181 181.6 185.5
+  192.5 200.2 207.4 213.8 219.4 224.2 228.3 231.9 234.9 237.4 239.6 241.4 243 235.2 218.3 199.6
+  181.7 165.6 151.6 139.6 129.3 120.4 112.9 106.5 101.1 96.4 92.5 86.9 79.6 72.3 65.6 59.7 54.6
+  """
+const middling_cells: Str = """
+  25 30.4 41.1 52.8 63.8 73.6 82.1 89.4 95.6 100.9 105.4 109.2 112.4 118 125.9 134 141.4 147.9
+  153.5 158.3 162.4 165.9 168.8 171.3 173.4 175.2 176.7 178 179.1 180 180.7 181.4 182 185.9 193.1
+  200.9 208.2 214.7 220.3 225.2 229.3 232.8 235.7 238.2 240.3 242.1 243.6 235.5 218.1 198.8 180.4
+  164.1 149.9 137.7 127.4 118.6 111.1 104.8 99.5 94.9 91.1 85.5 78.2 70.9 64.2 58.3 53.3
+  """
+const quick_cells: Str = """
+  25 31.7 44.6 58.2 70.7 81.4 90.4 97.8 103.8 108.7 112.7 116 118.6 124.4 132.9 141.5 149.1 155.7
+  161.1 165.5 169.2 172.2 174.6 176.5 178.1 179.4 180.5 181.3 182 182.6 183 183.4 183.7 188.2
+  196.6 205.5 213.6 220.6 226.4 231.1 235 238.2 240.8 242.9 244.6 246 247.1 236.4 214.9 191.8
+  170.7 152.5 137.3 124.8 114.5 106.1 99.3 93.8 89.3 85.7 82.7 77.5 70 62.6 55.9 50.3 45.6
+  """
+const silenced_cells: Str = """
+  25 31 42.7 55.3 67 77.2 86 93.4 99.5 104.7 109 112.5 115.5 121.2 129.4 137.7 145.2 151.7 157.3
+  161.9
+  """
+
+test "--brief prints the verdict and the tightest on one line" with scenarios {
+  with_tool(() => {
+    write_run(log_of([("U1", slow_cells), ("C14", quick_cells)], end: 330), four_zones(60, 252))
+    expect_output(
+      "log --brief",
+      0,
+      "PASS: All 2 usable probes meet every limit. Tightest: C14, warming rate 2.61 °C/s, 0.39 °C/s under the maximum of 3 °C/s.",
+    )
+  })
+}
+
+test "--brief leaves out the notes on a spike and a gap" with scenarios {
+  with_tool(() => {
+    spiked = """
+      25 30.3 40.7 52.1 62.9 72.5 80.9 88.2 94.4 99.7 104.2 108.1 111.3 117 124.8 132.8 140.1 146.7
+      222.3 157.1 161.3 164.8 167.8 170.4 172.6 174.4 176 177.3 178.5 179.5 180.3 181 181.6 185 191
+      197.6 203.8 209.3 214.1 218.2 221.7 224.7 227.3 229.5 231.4 233 234.3 226.8 210.8 192.9 176
+      160.7 147.5 136 126.2 117.9 110.7 104.7 99.5 95.1 91.3 85.9 78.7 71.5 65 59.2 54.1
+      """
+    gapped = """
+      25 32.3 46.1 60.5 73.6 84.6 93.6 100.9 106.8 111.5 115.3 118.3 120.7 126.5 135.3 144 151.8 158.3
+      163.6 167.9 171.4 174.2 176.4 178.1 _ _ 181.5 182.2 182.8 183.2 183.6 183.9 184.1 188.2 195.9
+      203.8 211 217.1 222 226 229.3 231.9 233.9 235.6 236.9 237.9 238.7 227.5 205.4 182.1 161.1 143.4
+      128.8 117 107.5 99.9 93.8 88.9 85.1 82 79.6 74.5 67 59.6 53 47.5 43
+      """
+    write_run(log_of([("U1", spiked), ("C14", gapped)], end: 330), four_zones(60, 242))
+    expect_output(
+      "log --brief",
+      1,
+      "FAIL: 2 of 8 measurements miss their limits. Tightest: U1, peak 234.3 °C, 0.7 °C under the minimum of 235 °C.",
+    )
+  })
+}
+
+test "--brief names a loose probe that isn't judged" with scenarios {
+  with_tool(() => {
+    write_run(
+      log_of([("U1", middling_cells), ("Q5", silenced_cells)], end: 330),
+      four_zones(60, 252),
+    )
+    expect_output(
+      "log --brief",
+      0,
+      "PASS: The one usable probe meets every limit. Loose, and not judged: Q5. Tightest: U1, time molten 53.2 s, 8.2 s over the minimum of 45 s.",
+    )
+  })
+}
+
+test "--brief has no tightest if nothing was measured" with scenarios {
+  with_tool(() => {
+    write_run(
+      log_of([("U1", "25 ".repeat(67)), ("Q5", silenced_cells)], end: 330),
+      four_zones(60, 252),
+    )
+    expect_output("log --brief", 1, "FAIL: No probe is usable. Loose, and not judged: U1, Q5.")
+  })
+}

@@ -31,15 +31,27 @@ fn measurement_table(board: Board) -> Text {
   unicode.format_table(rows, [:left, :right, :right, :right, :right])
 }
 
+fn verdict_line(board: Board, verdict: Str) -> Text {
+  var line = "{verdict}: {wording.reason(board)}"
+  if wording.loose_names(board) is some(names) { line.add(" {names}") }
+  line
+}
+
+fn tightest_line(board: Board) -> Text? {
+  "Tightest: {wording.finding(board, try board.tightest())}."
+}
+
 // The verdict, the table and the tightest measurement.
 fn summary(board: Board, verdict: Str) -> Text {
-  var out = "{verdict}: {wording.reason(board)}"
-  if wording.loose_names(board) is some(names) { out.add(" {names}") }
-  out.add("\n\n{measurement_table(board)}\n")
-  if board.tightest() is some(tightest) {
-    out.add("Tightest: {wording.finding(board, tightest)}.\n")
-  }
+  var out = "{verdict_line(board, verdict)}\n\n{measurement_table(board)}\n"
+  if tightest_line(board) is some(line) { out.add("{line}\n") }
+  out
+}
 
+// The verdict and the tightest measurement, on a line that isn't ended yet.
+fn brief_summary(board: Board, verdict: Str) -> Text {
+  var out = verdict_line(board, verdict)
+  if tightest_line(board) is some(line) { out.add(" {line}") }
   out
 }
 
@@ -50,6 +62,16 @@ pub fn text(board: Board) -> Text {
   }
 
   out
+}
+
+// Returns the report as one line.
+pub fn brief_text(board: Board) -> Text {
+  var out = brief_summary(board, wording.verdict(board))
+  for probe in board.probes {
+    for note in wording.essential_notes(probe) { out.add(" {note}") }
+  }
+
+  out + "\n"
 }
 
 // Returns what follows the report, starting with a blank line.

@@ -1,3 +1,4 @@
+import ./logs
 import ./samples { board_of, good_run, loose_run, run_with_peak }
 
 test "the report marks what failed, and names the tightest and the loose" {
@@ -47,4 +48,22 @@ test "a line says why there's no prediction" {
   expect forecast_text(:withheld(:no_usable_probe)) == "\nNo prediction: no probe is usable.\n"
   expect forecast_text(:withheld(:unmeasurable))
     == "\nNo prediction: the run would be too short or too extreme to measure.\n"
+}
+
+test "the brief report says what the log doesn't cover, which may be all that failed" {
+  // C4 starts above 50 °C, and the log ends while both are molten.
+  warm_start = samples.logged([(0, 60), (60, 150)]) + good_run()[61..]
+  columns = [
+    logs.Column { name: "U1", readings: copy good_run()[..244] },
+    logs.Column { name: "C4", readings: copy warm_start[..244] },
+  ]
+  log = logs.TemperatureLog { rows: samples.rows_until(243), columns }
+  expect brief_text(boards.examine(log, samples.example_setup()))
+    == [
+      "FAIL: 3 of 8 measurements miss their limits.",
+      "Tightest: U1, warming rate 2.00 °C/s, 1.00 °C/s under the maximum of 3 °C/s.",
+      "The log doesn't cover all of the time molten of U1, so that can't pass.",
+      "The log doesn't cover all of the warming rate of C4, so that can't pass.",
+      "The log doesn't cover all of the time molten of C4, so that can't pass.\n",
+    ].join(" ")
 }

@@ -95,6 +95,8 @@ fn when_and_why(fault: Fault) -> Text {
   "{if fault.time > 0 { " at {brief(fault.time)} s" } else { "" }}: {fault.sign.meaning}"
 }
 
+const not_covered: Str = "The log doesn't cover"
+
 // Returns a sentence for each thing about a probe that its numbers don't show.
 pub fn notes(probe: Probe) -> List<Text> {
   var sentences = List<Text>()
@@ -144,7 +146,7 @@ pub fn notes(probe: Probe) -> List<Text> {
   for measurement in profile.measurements {
     if measurement.is_partial {
       sentences.push(
-        "The log doesn't cover all of the {measurement.kind.title} of {probe.name}, so that can't pass."
+        "{not_covered} all of the {measurement.kind.title} of {probe.name}, so that can't pass."
       )
     }
   }
@@ -156,6 +158,12 @@ pub fn notes(probe: Probe) -> List<Text> {
   }
 
   sentences
+}
+
+// Returns the notes that a one-line report can't do without. A partial measurement may be the only
+// reason for a fail.
+pub fn essential_notes(probe: Probe) -> List<Text> {
+  notes(probe).filter(note => note.starts_with(not_covered))
 }
 
 pub fn predicted_settings(oven: Oven) -> Text {
