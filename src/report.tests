@@ -67,3 +67,34 @@ test "the brief report says what the log doesn't cover, which may be all that fa
       "The log doesn't cover all of the time molten of C4, so that can't pass.\n",
     ].join(" ")
 }
+
+test "the brief report names a loose probe that counts, whether or not it's the tightest" {
+  board = board_of([
+    ("Q5", samples.dropped_run(253)),
+    ("J2", samples.dropped_run(256)),
+    ("U1", good_run()),
+  ])
+  expect brief_text(board)
+    == [
+      "FAIL: 2 of 6 measurements miss their limits.",
+      "Tightest: J2, peak ≥ 256.0 °C, 6.0 °C over the maximum of 250 °C.",
+      "Q5 came loose at 280 s: it stopped giving readings. It had already read over a maximum, so that counts.",
+      "J2 came loose at 280 s: it stopped giving readings. It had already read over a maximum, so that counts.\n",
+    ].join(" ")
+}
+
+test "the brief report leaves out the note on a usable probe that came loose after the oven" {
+  board = board_of([("U1", copy good_run()[..325])])
+  expect text(board).contains("U1 came loose at 324 s")
+  expect brief_text(board)
+    == "PASS: The one usable probe meets every limit. Tightest: U1, warming rate 2.00 °C/s, 1.00 °C/s under the maximum of 3 °C/s.\n"
+}
+
+test "the brief report calls each loose probe loose once, and no other" (runs: samples.Runs) {
+  line = brief_text(samples.board_of_runs(runs))
+  listed = (line.cut_text(" Loose, and not judged: ").1 else "").cut('.').0
+  for index, run in runs {
+    mentions = listed.count("P{index}") + line.count("P{index} came loose")
+    expect mentions == if run is :peaking(_) { 0 } else { 1 }
+  }
+}

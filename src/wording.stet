@@ -95,6 +95,19 @@ fn when_and_why(fault: Fault) -> Text {
   "{if fault.time > 0 { " at {brief(fault.time)} s" } else { "" }}: {fault.sign.meaning}"
 }
 
+fn loose_note(probe: Probe) -> Text? {
+  fault = try probe.fault
+  outcome = if probe.profile is not none {
+    "That was after the oven, so it's still judged."
+  } else if probe.is_judged() {
+    "It had already read over a maximum, so that counts."
+  } else {
+    "It isn't judged."
+  }
+
+  "{probe.name} came loose{when_and_why(fault)}. {outcome}"
+}
+
 const not_covered: Str = "The log doesn't cover"
 
 // Returns a sentence for each thing about a probe that its numbers don't show.
@@ -106,18 +119,7 @@ pub fn notes(probe: Probe) -> List<Text> {
     )
   }
 
-  if probe.fault is some(fault) {
-    outcome = if probe.profile is not none {
-      "That was after the oven, so it's still judged."
-    } else if probe.is_judged() {
-      "It had already read over a maximum, so that counts."
-    } else {
-      "It isn't judged."
-    }
-
-    sentences.push("{probe.name} came loose{when_and_why(fault)}. {outcome}")
-  }
-
+  if loose_note(probe) is some(note) { sentences.push(note) }
   profile = probe.profile else return sentences
   if probe.spikes.first() is some(spike) {
     which = if probe.spikes.size == 1 {
@@ -161,9 +163,11 @@ pub fn notes(probe: Probe) -> List<Text> {
 }
 
 // Returns the notes that a one-line report can't do without. A partial measurement may be the only
-// reason for a fail.
+// reason for a fail, and `loose_names` doesn't have a loose probe that counts against the board.
 pub fn essential_notes(probe: Probe) -> List<Text> {
-  notes(probe).filter(note => note.starts_with(not_covered))
+  is_unlisted = probe.profile is none and probe.is_judged()
+  notes(probe)
+    .filter(note => note.starts_with(not_covered) or (is_unlisted and loose_note(probe) == note))
 }
 
 pub fn predicted_settings(oven: Oven) -> Text {
