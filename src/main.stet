@@ -27,7 +27,7 @@ data Options {
   leap_rate: Rate = faults.default_leap_rate,  // a probe that moves faster, in °C/s, is loose
   tried: cli.File?,  // JSON with other oven settings, to predict a run with
   suggest: Bool,  // predict a run with the best settings near the logged ones
-  brief: Bool,  // print the report as one line
+  brief: Bool,  // print the report as one line, and any prediction as one more
 } where tried is none or not suggest, "--try and --suggest can't be used together"
 
 Options is cli.Cli {
@@ -124,8 +124,13 @@ fn run(options: Options) -> Bool {
   board = read_board(options)
   forecast = make_forecast(board, options)
   if options.out is some(out) { save_chart(board, forecast, out, options) }
-  measured_text = if options.brief { report.brief_text(board) } else { report.text(board) }
-  io.write_stdout(measured_text + (forecast.map(report.forecast_text) else ""))
+  output = if options.brief {
+    report.brief_text(board) + (forecast.map(report.brief_forecast_text) else "")
+  } else {
+    report.text(board) + (forecast.map(report.forecast_text) else "")
+  }
+
+  io.write_stdout(output)
   board.passes()
 }
 

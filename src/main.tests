@@ -939,3 +939,59 @@ test "--brief has no tightest if nothing was measured" with scenarios {
     expect_output("log --brief", 1, "FAIL: No probe is usable. Loose, and not judged: U1, Q5.")
   })
 }
+
+test "--brief says what the log doesn't cover, and then why there's no prediction" with scenarios {
+  with_tool(() => {
+    write_run(log_of([("U1", middling_cells), ("C14", quick_cells)], end: 230), four_zones(60, 252))
+    expect_output("log --brief --suggest", 1, """
+      FAIL: 2 of 8 measurements miss their limits. Tightest: U1, time molten ≥ 42.9 s, 2.1 s under the minimum of 45 s. The log doesn't cover all of the time molten of U1, so that can't pass. The log doesn't cover all of the time molten of C14, so that can't pass.
+      No prediction: U1 was only partly measured.
+      """)
+  })
+}
+
+test "--brief gives a suggestion the second line" with scenarios {
+  with_tool(() => {
+    cold = """
+      25 30.3 40.7 52.1 62.9 72.5 80.9 88.2 94.4 99.7 104.2 108.1 111.3 117 124.8 132.8 140.1 146.7
+      152.3 157.1 161.3 164.8 167.8 170.4 172.6 174.4 176 177.3 178.5 179.5 180.3 181 181.6 185 191
+      197.6 203.8 209.3 214.1 218.2 221.7 224.7 227.3 229.5 231.4 233 234.3 226.8 210.8 192.9 176
+      160.7 147.5 136 126.2 117.9 110.7 104.7 99.5 95.1 91.3 85.9 78.7 71.5 65 59.2 54.1
+      """
+    warmer = """
+      25 32 45.3 59.4 72.1 83 92 99.3 105.3 110.1 114 117.1 119.7 125.4 134.1 142.8 150.5 157 162.4
+      166.7 170.3 173.2 175.5 177.3 178.8 180 181 181.8 182.4 182.9 183.3 183.7 183.9 187.9 195.3
+      203.1 210.1 216.1 221.1 225.1 228.4 231.1 233.2 234.9 236.3 237.4 238.3 227.6 206.4 183.8 163.3
+      145.8 131.3 119.4 109.8 102.1 95.8 90.8 86.7 83.4 80.8 75.7 68.3 60.9 54.3 48.8 44.2
+      """
+    write_run(log_of([("U1", cold), ("C14", warmer)], end: 330), four_zones(60, 242))
+    expect_output("log --brief --suggest", 1, """
+      FAIL: 2 of 8 measurements miss their limits. Tightest: U1, peak 234.3 °C, 0.7 °C under the minimum of 235 °C.
+      Predicted for 48 cm/min, with the zones at 110, 165, 247, 70 °C: WOULD PASS: All 2 usable probes meet every limit. Tightest: C14, soak time 105.1 s, 14.9 s under the maximum of 120 s.
+      """)
+  })
+}
+
+test "--brief names a loose probe on both lines, and exits with the measured verdict"
+    with scenarios {
+  with_tool(() => {
+    write_run(log_of([("U1", slow_cells), ("Q5", silenced_cells)], end: 330), four_zones(60, 252))
+    write_file("new", four_zones(72, 252))
+    expect_output("log --brief --try new", 0, """
+      PASS: The one usable probe meets every limit. Loose, and not judged: Q5. Tightest: U1, time molten 52.5 s, 7.5 s over the minimum of 45 s.
+      Predicted for 72 cm/min, with the zones at 130, 185, 252, 70 °C: WOULD FAIL: 1 of 4 measurements misses its limit. Loose, and not judged: Q5. Tightest: U1, time molten 39.5 s, 5.5 s under the minimum of 45 s.
+      """)
+  })
+}
+
+test "--brief says that a predicted run can't be measured" with scenarios {
+  with_tool(() => {
+    oven = `{"belt_cm_per_min": 60, "zones": [{"length_cm": 30, "set_c": 120}]}`
+    write_run(log_of([("U1", "25 38.6 50.2 60.2 68.7 76")], end: 25), oven)
+    write_file("new", oven.replace("60", "120"))
+    expect_output("log --brief --try new", 1, """
+      FAIL: 3 of 4 measurements miss their limits. Tightest: U1, peak 76.0 °C, 159.0 °C under the minimum of 235 °C.
+      No prediction: the run would be too short or too extreme to measure.
+      """)
+  })
+}

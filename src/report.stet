@@ -84,3 +84,14 @@ pub fn forecast_text(forecast: Forecast) -> Text {
     :withheld(obstacle) => "\n{wording.no_prediction(obstacle)}\n"
   }
 }
+
+// Returns the one line that follows a brief report.
+pub fn brief_forecast_text(forecast: Forecast) -> Text {
+  match forecast {
+    :predicted(board) => {
+      settings = wording.predicted_settings(board.setup.oven)
+      "{settings} {brief_summary(board, wording.predicted_verdict(board))}\n"
+    }
+    :withheld(obstacle) => "{wording.no_prediction(obstacle)}\n"
+  }
+}
