@@ -854,6 +854,7 @@ test "any oven that can be compared gets a prediction or a reason, however extre
   forecast = predictions.predict(board, tried)
   text = report.forecast_text(forecast)
   expect text.starts_with("\nNo prediction: ") or text.lines()[2].starts_with("WOULD ")
+  expect "\n{report.brief_forecast_text(forecast)}" == cut_by_hand(text)
   chart = page.svg(board, forecast)
   expect chart.ends_with("</svg>\n") and not chart.contains("NaN")
 }
@@ -993,5 +994,73 @@ test "--brief says that a predicted run can't be measured" with scenarios {
       FAIL: 3 of 4 measurements miss their limits. Tightest: U1, peak 76.0 °C, 159.0 °C under the minimum of 235 °C.
       No prediction: the run would be too short or too extreme to measure.
       """)
+  })
+}
+
+// Cuts the brief output from the full one, as the assembler did by hand.
+fn cut_by_hand(full: Str) -> Text {
+  var out = ""
+  for line in full.lines() {
+    if ["PASS: ", "FAIL: "].any(start => line.starts_with(start)) {
+      out.add(line)
+    } else if ["Predicted for ", "No prediction: "].any(start => line.starts_with(start)) {
+      out.add("\n{line}")
+    } else if ["WOULD ", "Tightest: ", "The log doesn't cover"].any(
+      start => line.starts_with(start)
+    ) or line.ends_with("so that counts.") {
+      out.add(" {line}")
+    }
+  }
+
+  out + "\n"
+}
+
+test "--brief only cuts the output, and leaves the exit code and the chart alone" with scenarios {
+  with_tool(() => {
+    // This log passes, fails, ends too early, has a loose probe that counts, or has odd names.
+    hot = slow_cells.replace("241.4 243 235.2", "246 253 _ _ _ _")
+    log = each(
+      passing_log(),
+      cold_log(),
+      log_of([("U1", slow_cells), ("Q5", silenced_cells)], end: 230),
+      log_of([("U1", slow_cells), ("Q5", hot)], end: 330),
+      log_of([("\"U1\nBGA\"", slow_cells), ("\"Q5.  top\r\nside\"", silenced_cells)], end: 330),
+    )
+    write_run(log, four_zones(60, 252))
+    write_file("new", four_zones(72, 240))
+    prediction = each("", " --try new", " --suggest")
+
+    full = reflow("log --out full.svg{prediction}")
+    brief = reflow("log --out brief.svg --brief{prediction}")
+    expect brief == CommandResult { exit_code: full.exit_code, stdout: cut_by_hand(full.stdout) }
+    expect brief.stdout.count("\n") == if prediction.is_empty() { 1 } else { 2 }
+    expect read_file("brief.svg") is some(chart) and read_file("full.svg") == chart
+  })
+}
+
+test "any board's brief report is cut from its full one" (runs: samples.Runs) {
+  board = samples.board_of_runs(runs)
+  expect report.brief_text(board) == cut_by_hand(report.text(board))
+}
+
+test "--brief leaves refusals as they are" with scenarios {
+  with_tool(() => {
+    write_file("new", four_zones(60, 252))
+    arguments = each(
+      "missing",
+      "oven",
+      "good --leap-rate 3",
+      "good --out good",
+      "good --try new",
+      "good --try oven --suggest",
+    )
+    outcome = reflow("{arguments} --brief")
+    expect outcome.exit_code == 2 and outcome == reflow(arguments)
+  })
+}
+
+test "the help gives --brief" with scenarios {
+  with_tool(() => {
+    expect run_command("--help").stdout.lines().any(line => line.trim().starts_with("--brief "))
   })
 }

@@ -53,6 +53,13 @@ reflow --try oven.json --out chart.svg > tried
 test "$(tail -n 1 chart.svg)" = '</svg>'
 test "$(wc -c < chart.svg)" -lt 800000
 
+# --brief cuts the report and the prediction down to a line each, and saves the same chart.
+reflow --brief --try oven.json --out brief.svg > brief
+line="$(head -n 1 measured) $(grep '^Tightest: ' measured)"
+printf '%s\nPredicted for 60 cm/min, with the zones at 250, 40 °C: WOULD %s\n' "$line" "$line" |
+  cmp - brief
+cmp chart.svg brief.svg
+
 # Trying the suggested oven prints the same as the suggestion.
 write_log "${SUGGEST_ROWS:-4000}"
 reflow --suggest > suggested
