@@ -32,46 +32,96 @@ fn measurement_table(board: Board) -> Text {
 }
 
 fn verdict_line(board: Board, verdict: Str) -> Text {
+  claim if has_plain_names(board) and not verdict.has('\n') { not result.has('\n') }
+
   var line = "{verdict}: {wording.reason(board)}"
   if wording.loose_names(board) is some(names) { line.add(" {names}") }
   line
 }
 
 fn tightest_line(board: Board) -> Text? {
+  claim if has_plain_names(board) and result is some(line) { not line.has('\n') }
+
   "Tightest: {wording.finding(board, try board.tightest())}."
 }
 
 // The verdict, the table and the tightest measurement.
 fn summary(board: Board, verdict: Str) -> Text {
+  claim every line in headlines(board, verdict) { result.contains(line) }
+
   var out = "{verdict_line(board, verdict)}\n\n{measurement_table(board)}\n"
   if tightest_line(board) is some(line) { out.add("{line}\n") }
   out
 }
 
-// The verdict and the tightest measurement, on a line that isn't ended yet.
-fn brief_summary(board: Board, verdict: Str) -> Text {
-  var out = verdict_line(board, verdict)
-  if tightest_line(board) is some(line) { out.add(" {line}") }
-  out
+// The lines of the summary that aren't its table.
+fn headlines(board: Board, verdict: Str) -> List<Text> {
+  claim result.size > 0 and result[0].starts_with("{verdict}: ")
+  claim if has_plain_names(board) and not verdict.has('\n') {
+    every line in result { not line.has('\n') }
+  }
+
+  var lines: List<Text> = [verdict_line(board, verdict)]
+  if tightest_line(board) is some(line) { lines.push(line) }
+  lines
 }
 
 pub fn text(board: Board) -> Text {
+  claim result.starts_with(if board.passes() { "PASS: " } else { "FAIL: " })
+  claim every line in headlines(board, wording.verdict(board)) { result.contains(line) }
+  claim every note in board.probes.flat_map(wording.notes) { result.contains(note) }
+
+  notes = board.probes.flat_map(wording.notes)
   var out = summary(board, wording.verdict(board))
-  for probe in board.probes {
-    for note in wording.notes(probe) { out.add("{note}\n") }
+  spec start = out
+  for at, note in notes {
+    invariant every done in notes[..at] { out.contains(done) }
+
+    spec before = out
+    out.add("{note}\n")
+    prove every done in notes[..at] { out.contains(done) } by { still_contains(before, out, done) }
+    prove out.contains(note) by { contains_at(out, note, before.size) }
+  }
+
+  prove every line in headlines(board, wording.verdict(board)) { out.contains(line) } by {
+    still_contains(start, out, line)
   }
 
   out
+}
+
+// The lines of the report that a brief one keeps.
+fn brief_lines(board: Board) -> List<Text> {
+  // Each is in the full report, word for word.
+  claim if text(board) returns full {
+    every line in result { full.contains(line) }
+  }
+
+  claim result.size > 0 and result[0].starts_with(if board.passes() { "PASS: " } else { "FAIL: " })
+  claim if has_plain_names(board) {
+    every line in result { not line.has('\n') }
+  }
+
+  notes = board.probes.flat_map(wording.essential_notes)
+  prove every note in notes { board.probes.flat_map(wording.notes).has(note) }
+  headlines(board, wording.verdict(board)) + notes
 }
 
 // Returns the report as one line.
 pub fn brief_text(board: Board) -> Text {
-  var out = brief_summary(board, wording.verdict(board))
-  for probe in board.probes {
-    for note in wording.essential_notes(probe) { out.add(" {note}") }
-  }
+  claim result.starts_with(if board.passes() { "PASS: " } else { "FAIL: " })
+  claim if has_plain_names(board) { is_one_line(result) }
 
-  out + "\n"
+  one_line(brief_lines(board))
+}
+
+fn one_line(parts: [Text]) -> Text {
+  require parts.size > 0
+  claim result.starts_with(parts[0])
+  claim if (every part in parts { not part.has('\n') }) { is_one_line(result) }
+
+  proof join_adds_no_break(parts.map(part => part.bytes))
+  "{parts.join(" ")}\n"
 }
 
 // Returns what follows the report, starting with a blank line.
@@ -87,11 +137,48 @@ pub fn forecast_text(forecast: Forecast) -> Text {
 
 // Returns the one line that follows a brief report.
 pub fn brief_forecast_text(forecast: Forecast) -> Text {
+  // It can't be taken for a measured board's line.
+  claim result.starts_with("Predicted for ") or result.starts_with("No prediction: ")
+  claim match forecast {
+    :predicted(board) => if has_plain_names(board) { is_one_line(result) }
+    :withheld(:partly_measured(name)) | :withheld(:off_the_zones(name)) => if not name.has('\n') {
+      is_one_line(result)
+    }
+    :withheld(_) => is_one_line(result)
+  }
+
   match forecast {
     :predicted(board) => {
       settings = wording.predicted_settings(board.setup.oven)
-      "{settings} {brief_summary(board, wording.predicted_verdict(board))}\n"
+      one_line([settings] + headlines(board, wording.predicted_verdict(board)))
     }
     :withheld(obstacle) => "{wording.no_prediction(obstacle)}\n"
   }
+}
+
+// Reading a log replaces any line break in a name.
+spec fn has_plain_names(board: Board) -> Bool {
+  every probe in board.probes { not probe.name.has('\n') }
+}
+
+spec fn is_one_line(text: Str) -> Bool {
+  text.size > 0 and every at, byte in text.bytes { (byte == '\n') == (at == text.size - 1) }
+}
+
+proof fn join_adds_no_break(parts: [[u8]]) {
+  require parts.size > 0
+  claim parts.join(" ").starts_with(parts[0])
+  claim if (every part in parts { not part.has('\n') }) { not parts.join(" ").has('\n') }
+
+  if parts.size > 1 { join_adds_no_break(parts[..parts.size - 1]) }
+}
+
+proof fn contains_at(whole: [u8], part: [u8], at: Int) {
+  require 0 <= at <= whole.size - part.size, whole[at..at + part.size] == part
+  claim whole.contains(part)
+}
+
+proof fn still_contains(start: [u8], whole: [u8], part: [u8]) {
+  require start.contains(part), whole.starts_with(start)
+  claim whole.contains(part)
 }

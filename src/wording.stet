@@ -112,6 +112,10 @@ const not_covered: Str = "The log doesn't cover"
 
 // Returns a sentence for each thing about a probe that its numbers don't show.
 pub fn notes(probe: Probe) -> List<Text> {
+  claim if not probe.name.has('\n') {
+    every note in result { not note.has('\n') }
+  }
+
   var sentences = List<Text>()
   if probe.early_fault is some(fault) {
     sentences.push(
@@ -165,6 +169,16 @@ pub fn notes(probe: Probe) -> List<Text> {
 // Returns the notes that a one-line report can't do without. A partial measurement may be the only
 // reason for a fail, and `loose_names` doesn't have a loose probe that counts against the board.
 pub fn essential_notes(probe: Probe) -> List<Text> {
+  claim every note in result { notes(probe).has(note) }
+  claim every note in notes(probe) {
+    if note.starts_with("The log doesn't cover") { result.has(note) }
+  }
+
+  // A loose probe that fails the board is never passed over in silence.
+  claim if probe.profile is none and not probe.overruns.is_empty() {
+    any note in result { note.starts_with("{probe.name} came loose") }
+  }
+
   is_unlisted = probe.profile is none and probe.is_judged()
   notes(probe)
     .filter(note => note.starts_with(not_covered) or (is_unlisted and loose_note(probe) == note))
