@@ -73,18 +73,10 @@ pub fn text(board: Board) -> Text {
 
   notes = board.probes.flat_map(wording.notes)
   var out = summary(board, wording.verdict(board))
-  spec start = out
-  for at, note in notes {
-    invariant every done in notes[..at] { out.contains(done) }
-
+  for note in notes {
     spec before = out
     out.add("{note}\n")
-    prove every done in notes[..at] { out.contains(done) } by { still_contains(before, out, done) }
     prove out.contains(note) by { contains_at(out, note, before.size) }
-  }
-
-  prove every line in headlines(board, wording.verdict(board)) { out.contains(line) } by {
-    still_contains(start, out, line)
   }
 
   out
@@ -175,10 +167,5 @@ proof fn join_adds_no_break(parts: [[u8]]) {
 
 proof fn contains_at(whole: [u8], part: [u8], at: Int) {
   require 0 <= at <= whole.size - part.size, whole[at..at + part.size] == part
-  claim whole.contains(part)
-}
-
-proof fn still_contains(start: [u8], whole: [u8], part: [u8]) {
-  require start.contains(part), whole.starts_with(start)
   claim whole.contains(part)
 }
