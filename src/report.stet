@@ -89,6 +89,10 @@ fn brief_lines(board: Board) -> List<Text> {
     every line in result { full.contains(line) }
   }
 
+  claim every probe in board.probes {
+    every note in wording.essential_notes(probe) { result.has(note) }
+  }
+
   claim result.size > 0 and result[0].starts_with(if board.passes() { "PASS: " } else { "FAIL: " })
   claim if has_plain_names(board) {
     every line in result { not line.has('\n') }
