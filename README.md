@@ -57,6 +57,15 @@ The chart adds a lighter curve for each usable probe, at the same places in the 
 
 On four cores, `--suggest` takes about a second for 12 probes and 4,000 rows, and half a minute for 100,000 rows.
 
+## One line for the shift's log
+**`--brief`** prints the report as one line, with the verdict, the tightest measurement and any note on what the log doesn't cover. For examples/bad.csv, that's:
+
+    FAIL: 3 of 12 measurements miss their limits. Tightest: U1 BGA, peak 230.2 °C, 4.8 °C under the minimum of 235 °C.
+
+A loose probe that counts against the board keeps its "came loose" note, since nothing else would say that it was loose. The table and the other notes are left out, so the line doesn't say that a probe came loose after the oven and was still judged.
+
+With `--try` or `--suggest`, a second line has the predicted settings, verdict and tightest, or says why there's no prediction. The exit code and the chart are the same as without `--brief`.
+
 ## What it can get wrong
 - **A prediction is only as good as its model.** Each part is taken to follow its zone's setting with one lag, and whatever the model misses in the log is carried over as it was. A real oven's air may not be at its setting, and blends between zones. Loose probes aren't predicted at all. Predictions have only been tried on simulated logs.
 - **The signs of a loose probe can be wrong both ways.** Two noisy samples close together can get a good probe called loose, and so can a part that really warms faster than the leap rate. A loose probe can also go unnoticed, and is then judged like any other. With rows 2 s apart, the one in examples/good.csv fails the board, unless `--leap-rate` is lowered to about 6.
@@ -65,7 +74,7 @@ On four cores, `--suggest` takes about a second for 12 probes and 4,000 rows, an
 - **A very short burst of warming can read low,** since it looks like noise. With a row each second and a 2 s span, 3.6 °C/s for 2 s can pass as 2.95. With one noisy sample, 4 °C/s for 3 s can read as 3.25. Logging more often helps.
 
 ## What's proved
-The proofs start from the log, the limits and the zones' times as they've been read, and stop at the verdict, the exit code and the numbers that the report and the chart are given.
+The proofs start from the log, the limits and the zones' times as they've been read, and stop at the verdict, the exit code and the numbers that the report and the chart are given, except where they speak of what's printed.
 
 **The verdict**
 - The board passes exactly when some probe is usable, all the usable ones meet every limit, and no other had read over a maximum when it came loose. Each measurement is held to the solder's own limits for it. A run that finishes exits with 0 for a pass and 1 for a fail.
@@ -91,11 +100,16 @@ The proofs start from the log, the limits and the zones' times as they've been r
 - Rounding a measurement for display never moves it into or out of its range.
 
 **Predictions**
-- What's printed starts with the whole measured report, and a run that finishes exits with the measured verdict's code.
+- What's printed starts with the whole measured report, or its one line with `--brief`, and a run that finishes exits with the measured verdict's code.
 - Trying the logged oven predicts exactly what was measured, or gives no prediction.
 - There's no prediction if a measurement is partial, or a usable probe doesn't follow the zones. In a prediction, no probe is dropped, and one that isn't usable stays as it was.
 - Each step of the model closes d/(d+lag) of its distance to the air, to the nearest thousandth, and never overshoots. A probe's lag is the one whose model differs least from its readings, the smaller in a tie, and it follows the zones just if it has readings in the oven and that's at most 12 °C on average. Finding each reading's air and adding up the differences are only tested.
 - `--suggest` tries every combination of its three changes. Of those whose run can be measured, none is better than its choice, so if any would pass, the choice would. `--try` accepts that oven and predicts the same run. How a change applies to the belt and the zones, and the order of changes in a tie, are only tested.
+
+**`--brief`**
+- The one line starts with PASS or FAIL just as the full report does, and a run that finishes exits with that verdict's code.
+- Each piece that's chosen for that line is in the full report, word for word. Among them are every note on what the log doesn't cover, and a "came loose" note for each loose probe that counts. Joining them is only tested.
+- If no probe's name has a line break, the report is exactly one line, and so is a prediction, which starts with "Predicted for" or "No prediction". That reading a log replaces such breaks is only tested.
 
 ## What's only tested
 - Reading the files and the options, and working out the zones' times. Generated logs are read back cell by cell, with each row's time.
@@ -103,6 +117,7 @@ The proofs start from the log, the limits and the zones' times as they've been r
 - That one noisy sample leaves the rate of a ramp, or of a 4 s burst over a 2 s span, exactly as it was, and that several which are apart don't raise a ramp's.
 - What's predicted for an oven other than the logged one, that there's a prediction when there should be, which reason is given when there isn't, and which ovens can be compared.
 - That the report and the chart mark a prediction as one, and where its curves and marks are drawn.
+- That `--brief` leaves the measurements, the chart and the refusals as they are, that it keeps no other notes, and that a prediction's line follows the report's, in the full output's words.
 - Which measurement wins a tie for tightest, and that `--out` never replaces an input.
 
 The soak, time molten, the rate and the predicted readings are also compared with slow models on generated traces. slow/suggest.sh, which the gate doesn't run, tries `--suggest` on 100,000 rows.
