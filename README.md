@@ -72,44 +72,48 @@ With `--try` or `--suggest`, a second line has the predicted settings, verdict a
 - **A board can pass with a loose probe.** The probe is named, but nobody knows how its part fared. It only counts against the board for a peak or a time molten that it had already read over the maximum.
 - **A lifted probe can fail a good board.** If it reads hot air before it shows a sign of being loose, that counts as the part's temperature.
 - **A very short burst of warming can read low,** since it looks like noise. With a row each second and a 2 s span, 3.6 °C/s for 2 s can pass as 2.95. With one noisy sample, 4 °C/s for 3 s can read as 3.25. Logging more often helps.
+- **Fast warming at the very start of the log can be missed,** since no span starts at the first reading. With rows and a span of 5 s, 4.6 and then 3.4 °C/s can pass as 2.92. Start the logger a few rows before the board goes in, and give `--entry`.
 
 ## What's proved
-The proofs start from the log, the limits and the zones' times as they've been read, and stop at the verdict, the exit code and the numbers that the report and the chart are given, except where they speak of what's printed.
+The proofs cover the working out of the measurements, the verdict and the exit code. Reading the files, printing the report and drawing the chart are only tested, unless a rule below says otherwise.
+
+A probe's *measured readings* are all but its spikes, any from after it came loose, and any from before the board's entry if it had trouble then. A measurement is *partial* if the log missed some of it, and then it fails.
 
 **The verdict**
 - The board passes exactly when some probe is usable, all the usable ones meet every limit, and no other had read over a maximum when it came loose. Each measurement is held to the solder's own limits for it. A run that finishes exits with 0 for a pass and 1 for a fail.
 - No probe in the log is dropped. One with no sign of coming loose is measured on all of its own column but the spikes, unless that's too little to hold a span.
 - One that came loose in the oven isn't usable. One that came loose afterward, with its solder solid, is usable, and is measured on what came before.
-- A probe that isn't usable counts against the board exactly when its peak or its time molten was over the maximum by the time it came loose, spikes aside, and the first of those readings wasn't molten. Nothing else of its counts.
-- A leap, a rattle or a silence only excuses a probe from the board's entry on. If there's one before that, all the rules here apply to the probe's readings from the entry, in place of its whole column.
-- A probe can't meet its limits if the readings that it's measured on go over the peak's maximum, reach its minimum fewer than two times, start above 50 °C or the soak's lower end, or end while it's molten or has a melting zone still to finish.
+- A probe that isn't usable counts against the board only for a peak or a time molten that was over the maximum by the time it came loose, spikes aside. Those always count, unless its first reading was already molten.
+- A leap, a rattle (three spikes in 10 s) or a silence before the board's entry doesn't make a probe loose. All the rules here then apply to its readings from the entry on.
+- A probe can't meet its limits if its measured readings go over the peak's maximum, reach its minimum fewer than two times, start above 50 °C or the soak's lower end, or end while it's molten or has a melting zone still to finish.
 
 **Spikes and loose probes**
-- A reading is left out as a spike exactly when it leaps away from both its neighbors. Two in a row that are within a second's leap of each other are both kept. Smaller noise is kept too.
+- A reading is left out as a spike exactly when it's far above both its neighbors, or far below both. Far is 10 °C at the default leap rate, or 10 °C for each second to a neighbor that's over a second away. So smaller noise is kept, as are two wild readings in a row that agree. **A wild reading next to blank cells can be kept too, and can change the verdict** ([REVIEWS.md](REVIEWS.md)).
 - A leap, a rattle, a silence or never warming is only reported if the readings show it at that time. If they're in time order, no such sign is missed or passed over for a later one. The signs are those in NOTES.md. That a real loose probe shows one isn't proved, and has only been tried on simulated logs.
 
 **The measurements**
 - Time molten is all the time above the melting point, and the soak is all the time in its range up to the first molten reading, or the highest if there's none. Both take straight lines between readings, with each crossing to the nearest millisecond.
-- A usable probe's peak is its highest reading. If that alone reaches the minimum, and isn't over the maximum, the peak is the next highest. So one noisy sample can't pass a cold joint, but two can, and one can still break the maximum.
-- The warming rate is the rise over exactly the stated span, to the nearest thousandth, with the spikes and at most one other reading left out. Spans keep clear of the first and last readings.
+- A usable probe's peak is its highest measured reading. If that alone reaches the minimum, and isn't over the maximum, the peak is the next highest. So one noisy sample can't meet the minimum, but two can, and one can still break the maximum.
+- The warming rate is the rise over exactly the stated span, to the nearest thousandth, with the spikes and at most one other reading left out. No span starts at the first measured reading or ends at the last, so a fast rise there can be missed.
 - No one reading sets it: whichever is left out, some span is still as steep.
-- It isn't too low: in each group of neighboring spans, leaving out a single reading removes all that's steeper. So if two spans of a group share no reading, it's at least the gentler one's rate. A very short burst can still read low.
+- If any of those spans is steeper than the rate, a single reading accounts for that: without it, neither that span nor its neighbors are steeper. So a very short burst can read low.
 - From the board's entry to the last reading that's measured, every gap in a probe's readings that's longer than the span is found. It's bridged with a straight line, which can hide a faster rise.
-- The warming rate is partial, and fails, exactly when the first measured reading is above 50 °C, or such a gap lies between two measured readings, with two or more rows between them and a rise of more than the maximum rate times the span.
-- The board's tightest measurement belongs to the probe that's named with it. No measurement that counts is tighter, so if any is out of range, that one is.
+- The warming rate is partial, and fails, exactly when the first measured reading is above 50 °C, or the probe rose too far across such a gap. That's by more than the maximum rate times the span, with two or more rows missed.
+- The board's tightest measurement belongs to the probe that's named with it. No measurement that counts is tighter, so if any is out of range, that one is. A board that fails only for a partial measurement can have a tightest that's fine.
 - Rounding a measurement for display never moves it into or out of its range.
 
 **Predictions**
-- What's printed starts with the whole measured report, or its one line with `--brief`, and a run that finishes exits with the measured verdict's code.
+- What's printed starts with the whole measured report, or its one line with `--brief`, and a run that finishes exits with the measured verdict's code. The other rules here are about the prediction that's worked out, and printing it is only tested.
 - Trying the logged oven predicts exactly what was measured, or gives no prediction.
 - There's no prediction if a measurement is partial, or a usable probe doesn't follow the zones. In a prediction, no probe is dropped, and one that isn't usable stays as it was.
-- Each step of the model closes d/(d+lag) of its distance to the air, to the nearest thousandth, and never overshoots. A probe's lag is the one whose model differs least from its readings, the smaller in a tie, and it follows the zones just if it has readings in the oven and that's at most 12 °C on average. Finding each reading's air and adding up the differences are only tested.
-- `--suggest` tries every combination of its three changes. Of those whose run can be measured, none is better than its choice, so if any would pass, the choice would. `--try` accepts that oven and predicts the same run. How a change applies to the belt and the zones, and the order of changes in a tie, are only tested.
+- In d seconds, the model of a part closes d/(d+lag) of its distance to the air's temperature, to the nearest thousandth, and never overshoots.
+- A probe gets the lag, from 1 to 200 s, whose model differs least from its readings in the oven, or the smaller in a tie. It follows the zones exactly when it has such readings and they differ by at most 12 °C on average. Finding each reading's air and adding up the differences are only tested.
+- `--suggest` tries every combination of its three changes. Of those whose run can be measured, none is better than its choice: one that would pass comes first, and then the most room at the tightest measurement. `--try` accepts that oven and predicts the same run. How a change applies to the belt and the zones, and the order of changes in a tie, are only tested.
 
 **`--brief`**
 - The one line starts with PASS or FAIL just as the full report does, and a run that finishes exits with that verdict's code.
 - Each piece that's chosen for that line is in the full report, word for word. Among them are every note on what the log doesn't cover, and a "came loose" note for each loose probe that counts. Joining them is only tested.
-- If no probe's name has a line break, the report is exactly one line, and so is a prediction, which starts with "Predicted for" or "No prediction". That reading a log replaces such breaks is only tested.
+- If no probe's name has a line break, the report is exactly one line, and so is a prediction, which starts with "Predicted for" or "No prediction". That reading a log replaces such breaks, and that nothing else is printed, are only tested.
 
 ## What's only tested
 - Reading the files and the options, and working out the zones' times. Generated logs are read back cell by cell, with each row's time.
