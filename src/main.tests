@@ -226,10 +226,10 @@ const cool_down: Str = "207 197 187 177 167 157 147 137 127 117 107 97"
 const good_cells: Text = "{warm_up} {good_reflow} {cool_down}"
 
 // The log ends at `end` seconds, and a probe that runs out of cells is blank from then on.
-fn log_of(columns: [(Str, Text)], end: Int = 300) -> Text {
+fn log_of(columns: [(Str, Text)], end: Int = 300, pause: Int = 5) -> Text {
   var log = "s,{columns.map(column => column.0).join(",")}\n"
-  for row in 0..=end / 5 {
-    log.add("{5 * row}")
+  for row in 0..=end / pause {
+    log.add("{pause * row}")
     for (_, cells) in columns {
       log.add(",{(cells.words().get(row) else "").replace("_", "")}")
     }
@@ -1062,5 +1062,90 @@ test "--brief leaves refusals as they are" with scenarios {
 test "the help gives --brief" with scenarios {
   with_tool(() => {
     expect run_command("--help").stdout.lines().any(line => line.trim().starts_with("--brief "))
+  })
+}
+
+// A part that passes, as pairs of seconds and degrees.
+const good_part: List<(Int, Int)> = [
+  (0, 25),
+  (50, 150),
+  (150, 200),
+  (180, 242),
+  (220, 242),
+  (340, 62),
+]
+
+// Returns a part's cells to a tenth of a degree, one every `pause` seconds. From the second `from`,
+// the cells in `odd` take their place.
+fn cells_of(part: [(Int, Int)], pause: Int, from: Int = 0, odd: Str = "") -> Text {
+  var cells = List<Text>()
+  for second, reading in samples.logged(part) {
+    if second % pause == 0 { cells.push(F64(reading.temperature).to_fixed(1)) }
+  }
+
+  for index, cell in odd.words().list() { cells[from / pause + index] = cell }
+  cells.join(" ")
+}
+
+// The board takes 310 s to go through this oven.
+fn write_three_zone_run(log: Str, span: Int) {
+  write_file("log", log)
+  write_file("solder", solder_json.replace(`"span_s": 2`, `"span_s": ` + "{span}"))
+  write_file(
+    "oven",
+    """
+      \{"belt_cm_per_min": 60, "zones": [
+        \{"length_cm": 180, "set_c": 190},
+        \{"length_cm": 60, "set_c": 260},
+        \{"length_cm": 70, "set_c": 60}
+      ]}
+      """,
+  )
+}
+
+fn fast_start_cells() -> Text {
+  cells_of(
+    [(0, 24), (60, 150), (160, 200), (190, 242), (220, 242), (340, 62)],
+    5,
+    odd: "24 47.1 64 76.3 84.5 92.7 100.9 109.1 117.2 125.4 133.6 141.8",
+  )
+}
+
+test "fast warming from the first reading fails, but a noisy first or second reading doesn't"
+    with scenarios {
+  with_tool(() => {
+    columns = [
+      ("U1", fast_start_cells()),
+      ("U2", cells_of(good_part, 5, odd: "10")),
+      ("U3", cells_of(good_part, 5, odd: "25 47")),
+    ]
+    write_three_zone_run(log_of(columns, end: 340), span: 5)
+    expect_output("log", 1, """
+      FAIL: 1 of 12 measurements misses its limit.
+
+      probe    warming rate    soak time           peak  time molten
+      allowed  up to 3 °C/s  60 to 120 s  235 to 250 °C   45 to 90 s
+      U1        ! 3.38 °C/s      100.0 s       242.0 °C       64.5 s
+      U2          2.50 °C/s      100.0 s       242.0 °C       74.5 s
+      U3          2.50 °C/s      100.0 s       242.0 °C       74.5 s
+
+      Tightest: U1, warming rate 3.38 °C/s, 0.38 °C/s over the maximum of 3 °C/s.
+      """)
+  })
+}
+
+test "fast warming from the entry fails, though the probe had trouble before it" with scenarios {
+  with_tool(() => {
+    write_three_zone_run(log_of([("U1", "_ _ _ 24 24 24 {fast_start_cells()}")], end: 370), span: 5)
+    expect_output("log --entry 30", 1, """
+      FAIL: 1 of 4 measurements misses its limit.
+
+      probe    warming rate    soak time           peak  time molten
+      allowed  up to 3 °C/s  60 to 120 s  235 to 250 °C   45 to 90 s
+      U1        ! 3.38 °C/s      100.0 s       242.0 °C       64.5 s
+
+      Tightest: U1, warming rate 3.38 °C/s, 0.38 °C/s over the maximum of 3 °C/s.
+      U1 had trouble: it stopped giving readings. That was before the oven, so its readings count from when the board went in.
+      """)
   })
 }
