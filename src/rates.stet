@@ -395,6 +395,15 @@ pub fn fastest_warming(trace: Trace, span: Span) -> Warming? {
     }
   }
 
+  // No warming goes unweighed, however early: each reading starts a span, if there's room for one.
+  claim if result is not none {
+    every reading in trace {
+      if reading.time.units + span.units <= trace[trace.size - 2].time.units {
+        any ends in spans_of(trace, span) { ends.from.time == reading.time }
+      }
+    }
+  }
+
   spans = spans_of(trace, span)
   prove if holds_span(trace, span) {
     trace[0].time <= spans[0].from.time <= trace[trace.size - 1].time

@@ -48,6 +48,22 @@ test "one noisy or missing sample, anywhere, neither lowers nor raises a short b
   }
 }
 
+// What a part gains in each second, in degrees.
+type Rises = List<Rise> where 3 <= it.size <= 12
+type Rise = Int where -3 <= it <= 8
+
+test "warming that two spans in a row both show is never missed, wherever it is" (rises: Rises) {
+  trace = List.filled_by(rises.size + 1, second => Reading {
+    time: Amount(second),
+    temperature: Amount(25 + rises[..second].sum()),
+  })
+
+  warming = fastest_warming(trace, 1) else panic("it holds a span")
+
+  // The last rise ends on the last reading, so it isn't a span.
+  for i in 1..rises.size - 1 { expect warming.rate >= Amount(min(rises[i - 1], rises[i])) }
+}
+
 test "the span is a time, however unevenly the readings come" {
   trace = trace_of([(0, 20), (0.1, 20.2), (0.3, 20.6), (1.9, 23.8), (2, 24), (3.7, 27.4), (4, 28)])
   expect fastest_warming(trace, 2)?.rate == 2
