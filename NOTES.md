@@ -7,7 +7,7 @@
 1. A board passes only if it has a usable probe, and every usable probe meets every limit.
 2. A loose probe is always named, and never helps a board pass. It counts against one only for a peak or a time molten that it had already read over the maximum.
 3. Time molten adds up every spell above the melting point.
-4. A rate is measured over the stated span, and one noisy sample can't set it. It's lower than a span's own rate only by what one nearby reading accounts for.
+4. A rate is measured over the stated span, and no one reading sets it, even the first. It's lower than a span's own rate only by what one nearby reading accounts for.
 5. The measurement that's pointed to is the tightest, so if any is out of range, that one is.
 6. The chart shows every measurement where it lies in its range, and no number is rounded across a limit.
 7. A board passes only if each usable probe has two measured readings at or above the peak's minimum, and none over its maximum.
@@ -22,11 +22,11 @@
 ## Other rules
 - A usable probe's measured readings are all but its spikes, any from before the entry if it had trouble then, and any from after it came loose.
 - A value that's exactly on a limit meets it. A range with no minimum is as wide as from zero to its maximum, but zero isn't a limit. A tie for tightest goes to the earlier probe, and then the earlier column.
-- The warming rate is the steepest rise anywhere on the trace, among spans that start or end at a reading and keep clear of the first and last. Spans are weighed in overlapping groups, of those that start from one reading to the second after it, and each group leaves out the one reading that lowers its steepest span the most. So two noisy readings in one group can raise the rate. It's taken to the nearest thousandth before it's judged. Cooling has no limit.
+- The warming rate is the steepest rise anywhere on the trace, among spans that start or end at a reading, from the first measured one on, and keep clear of the last. Spans are weighed in overlapping groups, of those that start from one reading to the second after it, and each group leaves out the one reading that lowers its steepest span the most. If that's the first reading, the spans that start before the second go with it. So two noisy readings in one group can raise the rate. It's taken to the nearest thousandth before it's judged. Cooling has no limit.
 - The soak is all the time from `from_c` to `to_c` before the solder first melts, or before the highest reading if it never does.
 - The peak is the highest measured reading. If that's the only one at or above the peak's minimum, and it isn't over the maximum, the peak is the next highest, on the chart too. The probe's last note says so, and the other measurements still use that reading.
 - A spike is one reading that leaps away from both its neighbors, by more than the leap rate allows in a second (or between rows, if they're further apart). It's left out, and noted.
-- A probe is loose if it moves faster than the leap rate over a second whichever reading is left out, has three spikes in 10 s, gives no reading for over 5 s and over two spans, peaks less than 10 °C above its lowest reading, or has too few readings for a rate.
+- A probe is loose if it moves faster than the leap rate over a second whichever reading is left out, has three spikes in 10 s, gives no reading for over 5 s and over two spans, peaks less than 10 °C above its lowest reading, or has too few readings for a rate. A leap's second keeps clear of the first and last readings, and there are too few if no span fits between the second and the second last.
 - A wait for a probe's reading that's too short to make it loose is bridged with a straight line. If it's longer than the span, counting from the board's entry and with spikes left out, the report and the chart note it as a gap.
 - A probe rose too far across a gap if that lies between two measured readings, with two or more of the log's rows between them (blank or spikes), and it rose from one to the other by more than the maximum rate times the span. If the board went in between those readings, the rows and the rise still count from the earlier one. Any other gap is only noted.
 - A leap, a rattle or a silence that starts before the board goes in is noted. The probe is then examined from the entry on, and is only loose if those readings show a sign.

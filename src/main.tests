@@ -426,7 +426,7 @@ test "a log that starts partway up the ramp can't pass" with scenarios {
 
       probe     warming rate    soak time           peak  time molten
       allowed   up to 3 °C/s  60 to 120 s  235 to 250 °C   45 to 90 s
-      U1       ! ≥ 0.94 °C/s      105.0 s       240.0 °C       66.3 s
+      U1       ! ≥ 0.95 °C/s      105.0 s       240.0 °C       66.3 s
 
       Tightest: U1, soak time 105.0 s, 15.0 s under the maximum of 120 s.
       The log doesn't cover all of the warming rate of U1, so that can't pass.

@@ -100,11 +100,16 @@ fn change_between(trace: Trace, from: Place, to: Place) -> Change {
   Change { spell: Spell { start: from.time, end: to.time }, least, most }
 }
 
-// Whether a rate is taken over the span from `start`, which has to start or end at a reading. It
-// keeps clear of the first and last readings, which have no neighbor to stand in for them.
-spec fn is_span_start(trace: Trace, span: Span, start: Int) -> Bool {
-  trace.size >= 4
-    and trace[1].time.units <= start
+// The position of the reading that spans may start at. A rate's start at the first reading. A
+// change's start at the second, since it's worked out without each reading at its ends, and the
+// first has no neighbor to stand in for it.
+type Earliest = Int where 0 <= it <= 1
+
+// Whether the span from `start` is measured. It has to start or end at a reading, and keep clear of
+// the last.
+spec fn is_span_start(trace: Trace, span: Span, earliest: Earliest, start: Int) -> Bool {
+  holds_span(trace, span)
+    and trace[earliest].time.units <= start
     and start + span.units <= trace[trace.size - 2].time.units
     and any reading in trace {
       reading.time.units == start or reading.time.units == start + span.units
@@ -117,8 +122,11 @@ pub spec fn holds_span(trace: [Reading], span: Span) -> Bool {
 }
 
 // Returns when each span that's measured starts, in order.
-fn span_starts(trace: Trace, span: Span) -> List<Amount> {
-  claim every start: Amount { result.has(start) == is_span_start(trace, span, start.units) }
+fn span_starts(trace: Trace, span: Span, earliest: Earliest) -> List<Amount> {
+  claim every start: Amount {
+    result.has(start) == is_span_start(trace, span, earliest, start.units)
+  }
+
   claim every j in 0..result.size {
     every i in 0..j { result[i] < result[j] }
   }
@@ -126,11 +134,11 @@ fn span_starts(trace: Trace, span: Span) -> List<Amount> {
   claim result.is_empty() == not holds_span(trace, span)
 
   if trace.size < 4 { return [] }
-  earliest = trace[1].time
   latest = trace[trace.size - 2].time - span
+  if latest < trace[1].time { return [] }
   var starts: List<Amount> = trace.map(reading => Amount(reading.time))
   starts.extend(trace.map(reading => reading.time - span))
-  starts.retain(start => earliest <= start <= latest)
+  starts.retain(start => trace[earliest].time <= start <= latest)
   starts.sort()
   starts.dedup()
   starts
@@ -138,8 +146,11 @@ fn span_starts(trace: Trace, span: Span) -> List<Amount> {
 
 // Returns the change over each span, in order.
 pub fn changes(trace: Trace, span: Span) -> List<Change> {
-  claim result.size == spans_of(trace, span).size
-  claim every i, ends in spans_of(trace, span) { result[i].spell.start == ends.from.time }
+  claim result.size == spans_of(trace, span, earliest: 1).size
+  claim every i, ends in spans_of(trace, span, earliest: 1) {
+    result[i].spell.start == ends.from.time
+  }
+
   claim every j in 0..result.size {
     every i in 0..j { result[i].spell.start < result[j].spell.start }
   }
@@ -154,7 +165,7 @@ pub fn changes(trace: Trace, span: Span) -> List<Change> {
     )
   }
 
-  spans_of(trace, span).map(ends => change_between(trace, ends.from, ends.to))
+  spans_of(trace, span, earliest: 1).map(ends => change_between(trace, ends.from, ends.to))
 }
 
 // The two ends of a span.
@@ -164,11 +175,23 @@ fn ends_of(trace: Trace, span: Span, start: Amount) -> Ends {
   Ends { from: place_of(trace, start), to: place_of(trace, start + span) }
 }
 
+// Whether a span is still there with one reading left out. Nothing can stand in for the first, so
+// the spans that start before the second go with it.
+fn Ends.remains_without(self, left_out: Int) -> Bool { left_out != 0 or @from.index > 0 }
+
 // The thousandths of a degree that the trace gains over a span, with one reading left out, or with
 // none if `left_out` is -1.
 spec fn gain(trace: Trace, ends: Ends, left_out: Int) -> Int {
   opaque
   level_without(trace, ends.to, left_out) - level_without(trace, ends.from, left_out)
+}
+
+spec fn gains_at_most(trace: Trace, ends: Ends, left_out: Int, rise: Int) -> Bool {
+  if ends.remains_without(left_out) { gain(trace, ends, left_out) <= rise }
+}
+
+spec fn gains_at_least(trace: Trace, ends: Ends, left_out: Int, rise: Int) -> Bool {
+  ends.remains_without(left_out) and gain(trace, ends, left_out) >= rise
 }
 
 // Only the readings on each side of a span's ends make any difference to it.
@@ -191,15 +214,17 @@ fn climb_without(trace: Trace, ends: Ends, left_out: Int) -> Climb {
 
 // Returns the steepest of `spans` with one reading left out, or the last of them if there's a tie.
 fn steepest_without(trace: Trace, spans: [Ends], left_out: Int) -> Climb {
-  require not spans.is_empty()
+  proved require spans.size > 0 and spans[spans.size - 1].remains_without(left_out)
   claim spans.has(result.ends) and result.left_out == left_out
+  claim result.ends.remains_without(left_out)
   claim result.rise.units == gain(trace, result.ends, left_out)
-  claim every ends in spans { gain(trace, ends, left_out) <= result.rise.units }
+  claim every ends in spans { gains_at_most(trace, ends, left_out, result.rise.units) }
 
-  var steepest = climb_without(trace, spans[0], left_out)
-  for at in 1..spans.size {
+  var steepest = climb_without(trace, spans[spans.size - 1], left_out)
+  for at in reverse 0..spans.size - 1 {
+    if not spans[at].remains_without(left_out) { continue }
     climb = climb_without(trace, spans[at], left_out)
-    if climb.rise >= steepest.rise { steepest = climb }
+    if climb.rise > steepest.rise { steepest = climb }
   }
 
   steepest
@@ -209,10 +234,13 @@ fn steepest_without(trace: Trace, spans: [Ends], left_out: Int) -> Climb {
 // without the same one. If each had its own choice, a noisy reading could spoil the one span that's
 // wholly inside a short burst, while the others were let off a good reading at its corners.
 fn believed_climb(trace: Trace, spans: [Ends]) -> Climb {
-  require not spans.is_empty()
-  claim spans.has(result.ends)
+  proved require spans.size > 0 and spans[spans.size - 1].from.index > 0
+  claim spans.has(result.ends) and result.ends.remains_without(result.left_out)
   claim result.rise.units == gain(trace, result.ends, result.left_out)
-  claim every ends in spans { gain(trace, ends, result.left_out) <= result.rise.units }
+  claim every ends in spans {
+    gains_at_most(trace, ends, result.left_out, result.rise.units)
+  }
+
   claim survives_noise(trace, spans, result.rise.units)
 
   whole = steepest_without(trace, spans, -1)  // This leaves nothing out.
@@ -222,7 +250,9 @@ fn believed_climb(trace: Trace, spans: [Ends]) -> Climb {
   for at, left_out in suspects {
     invariant spans.has(believed.ends) and believed.rise <= whole.rise
     invariant every i in 0..at {
-      any ends in spans { gain(trace, ends, suspects[i]) >= believed.rise.units }
+      any ends in spans {
+        gains_at_least(trace, ends, suspects[i], believed.rise.units)
+      }
     }
 
     other = steepest_without(trace, spans, left_out)
@@ -237,7 +267,7 @@ fn believed_climb(trace: Trace, spans: [Ends]) -> Climb {
 // Whichever reading is left out, one of the spans still gains `rise`.
 spec fn survives_noise(trace: Trace, spans: [Ends], rise: Int) -> Bool {
   every noisy in 0..trace.size {
-    any ends in spans { gain(trace, ends, noisy) >= rise }
+    any ends in spans { gains_at_least(trace, ends, noisy, rise) }
   }
 }
 
@@ -251,7 +281,7 @@ spec fn is_capped_without(
 ) -> Bool {
   2 <= last < trace.size and every ends in spans {
     if trace[last - 2].time <= ends.from.time <= trace[last].time {
-      gain(trace, ends, left_out) <= rise
+      gains_at_most(trace, ends, left_out, rise)
     }
   }
 }
@@ -301,8 +331,16 @@ fn steepest_climb(trace: Trace, spans: [Ends]) -> Climb? {
     every i in 0..j { spans[i].from.time < spans[j].from.time }
   }
 
+  // The first group has a span that remains without the first reading, as all of the others do.
+  proved require spans.size == 0
+    or (trace.size > 1 and any ends in spans { ends.from.time == trace[1].time })
+  proved require every ends in spans {
+    ends.from.index > 0 or (trace.size > 1 and ends.from.time < trace[1].time)
+  }
+
   claim if result is some(climb) {
     spans.has(climb.ends)
+      and climb.ends.remains_without(climb.left_out)
       and climb.rise.units == gain(trace, climb.ends, climb.left_out)
       and survives_noise(trace, spans, climb.rise.units)
       and every last in 2..trace.size { is_capped(trace, spans, last, climb.rise.units) }
@@ -351,21 +389,21 @@ fn steepest_climb(trace: Trace, spans: [Ends]) -> Climb? {
 }
 
 // Returns every span that's measured, in order.
-fn spans_of(trace: Trace, span: Span) -> List<Ends> {
+fn spans_of(trace: Trace, span: Span, earliest: Earliest) -> List<Ends> {
   claim every j in 0..result.size {
     every i in 0..j { result[i].from.time < result[j].from.time }
   }
 
-  claim result.size == span_starts(trace, span).size
-  claim every i, start in span_starts(trace, span) { result[i].from.time == start }
+  claim result.size == span_starts(trace, span, earliest).size
+  claim every i, start in span_starts(trace, span, earliest) { result[i].from.time == start }
   claim every ends in result {
     ends.to.time - ends.from.time == span
-      and is_span_start(trace, span, ends.from.time.units)
+      and is_span_start(trace, span, earliest, ends.from.time.units)
       and ends.from == place_of(trace, ends.from.time)
       and ends.to == place_of(trace, ends.to.time)
   }
 
-  span_starts(trace, span).map(start => ends_of(trace, span, start))
+  span_starts(trace, span, earliest).map(start => ends_of(trace, span, start))
 }
 
 // The steepest part of a trace, and its rate in degrees a second.
@@ -384,10 +422,11 @@ pub fn fastest_warming(trace: Trace, span: Span) -> Warming? {
   // No one reading sets the rate: without it, some span is still as steep. Nor is the rate too low:
   // all that's steeper in a group of spans can be put down to a single reading.
   claim if result is some(warming) {
-    spans = spans_of(trace, span)
+    spans = spans_of(trace, span, earliest: 0)
     any climb: Climb {
       is_rate_of(warming.rate, climb.rise, span)
         and spans.has(climb.ends)
+        and climb.ends.remains_without(climb.left_out)
         and climb.ends.from.time == warming.spell.start
         and climb.rise.units == gain(trace, climb.ends, climb.left_out)
         and survives_noise(trace, spans, climb.rise.units)
@@ -399,12 +438,20 @@ pub fn fastest_warming(trace: Trace, span: Span) -> Warming? {
   claim if result is not none {
     every reading in trace {
       if reading.time.units + span.units <= trace[trace.size - 2].time.units {
-        any ends in spans_of(trace, span) { ends.from.time == reading.time }
+        any ends in spans_of(trace, span, earliest: 0) { ends.from.time == reading.time }
       }
     }
   }
 
-  spans = spans_of(trace, span)
+  spans = spans_of(trace, span, earliest: 0)
+  prove if holds_span(trace, span) { span_starts(trace, span, earliest: 0).has(trace[1].time) }
+  prove every reading in trace {
+    if holds_span(trace, span)
+        and reading.time.units + span.units <= trace[trace.size - 2].time.units {
+      span_starts(trace, span, earliest: 0).has(reading.time)
+    }
+  }
+
   prove if holds_span(trace, span) {
     trace[0].time <= spans[0].from.time <= trace[trace.size - 1].time
   }

@@ -75,11 +75,10 @@ test "the rate agrees with leaving out every reading in turn" (steps: List<Step>
   trace = trace_of_steps(steps.first_items(12))
   span = Amount.units(150 * step.tenths_of_a_second)
   var best: F64? = none
+  has_room = trace.size >= 4 and trace[1].time + span <= trace[trace.size - 2].time
   starts = trace
     .flat_map(reading => [Amount(reading.time), reading.time - span])
-    .filter(
-      start => trace.size >= 4 and trace[1].time <= start <= trace[trace.size - 2].time - span
-    )
+    .filter(start => has_room and trace[0].time <= start <= trace[trace.size - 2].time - span)
   for last in 2..trace.size {
     group = starts.filter(start => trace[last - 2].time <= start <= trace[last].time)
     if group.is_empty() { continue }
@@ -88,7 +87,7 @@ test "the rate agrees with leaving out every reading in turn" (steps: List<Step>
       var rest: List<Reading> = copy trace
       _ = rest.remove(left_out)
       var steepest = -F64.infinity()
-      for start in group {
+      for start in group.filter(each => each >= rest[0].time) {
         rise = degrees_at(rest, F64(start + span)) - degrees_at(rest, F64(start))
         steepest = max(steepest, rise / F64(span))
       }
