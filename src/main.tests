@@ -1075,6 +1075,16 @@ const good_part: List<(Int, Int)> = [
   (340, 62),
 ]
 
+// A part that soaks for 130 s, which is too long.
+const long_soak_part: List<(Int, Int)> = [
+  (0, 25),
+  (50, 150),
+  (180, 200),
+  (210, 242),
+  (240, 242),
+  (340, 42),
+]
+
 // Returns a part's cells to a tenth of a degree, one every `pause` seconds. From the second `from`,
 // the cells in `odd` take their place.
 fn cells_of(part: [(Int, Int)], pause: Int, from: Int = 0, odd: Str = "") -> Text {
@@ -1146,6 +1156,51 @@ test "fast warming from the entry fails, though the probe had trouble before it"
 
       Tightest: U1, warming rate 3.38 °C/s, 0.38 °C/s over the maximum of 3 °C/s.
       U1 had trouble: it stopped giving readings. That was before the oven, so its readings count from when the board went in.
+      """)
+  })
+}
+
+test "a spike next to blank cells doesn't cut a long soak short" with scenarios {
+  with_tool(() => {
+    columns = [("U1", cells_of(long_soak_part, 1, from: 160, odd: "220 _ _"))]
+    write_three_zone_run(log_of(columns, end: 340, pause: 1), span: 2)
+    expect_output("log", 1, """
+      FAIL: 1 of 4 measurements misses its limit.
+
+      probe    warming rate    soak time           peak  time molten
+      allowed  up to 3 °C/s  60 to 120 s  235 to 250 °C   45 to 90 s
+      U1          2.50 °C/s    ! 130.0 s       242.0 °C       60.4 s
+
+      Tightest: U1, soak time 130.0 s, 10.0 s over the maximum of 120 s.
+      U1 had a spike of 220 °C at 160 s, left out as noise.
+      U1 had a gap in its readings from 159 to 163 s. That's longer than the span, so it could hide a faster rise.
+      """)
+  })
+}
+
+test "a spike next to blank cells doesn't fail a good board, even on a loose probe" with scenarios {
+  with_tool(() => {
+    columns = [
+      ("U1", cells_of(good_part, 1, from: 200, odd: "266.8 _ _ _ _")),
+      ("U2", cells_of(good_part, 1, from: 197, odd: "_ _ _ 266.8")),
+      ("U3", cells_of(good_part, 1, from: 290, odd: "400" + " _".repeat(44))),
+    ]
+    write_three_zone_run(log_of(columns, end: 340, pause: 1), span: 2)
+    expect_output("log", 0, """
+      PASS: All 2 usable probes meet every limit. Loose, and not judged: U3.
+
+      probe    warming rate    soak time           peak  time molten
+      allowed  up to 3 °C/s  60 to 120 s  235 to 250 °C   45 to 90 s
+      U1          2.50 °C/s      100.0 s       242.0 °C       74.5 s
+      U2          2.50 °C/s      100.0 s       242.0 °C       74.5 s
+      U3              loose        loose          loose        loose
+
+      Tightest: U1, warming rate 2.50 °C/s, 0.50 °C/s under the maximum of 3 °C/s.
+      U1 had a spike of 266.8 °C at 200 s, left out as noise.
+      U1 had a gap in its readings from 199 to 205 s. That's longer than the span, so it could hide a faster rise.
+      U2 had a spike of 266.8 °C at 200 s, left out as noise.
+      U2 had a gap in its readings from 196 to 201 s. That's longer than the span, so it could hide a faster rise.
+      U3 came loose at 290 s: it stopped giving readings. It isn't judged.
       """)
   })
 }
