@@ -97,6 +97,15 @@ spec fn picked(readings: [Reading], count: Int, leap_rate: Rate, are_spikes: Boo
   }
 }
 
+// Whether a reading is within a second of a neighbor, and beyond both by more than a second allows.
+// No part could do that, however long ago the other neighbor was.
+spec fn is_sudden(before: Reading, reading: Reading, after: Reading, leap_rate: Rate) -> Bool {
+  (a, b, level) = (before.temperature.units, after.temperature.units, reading.temperature.units)
+  ((reading.time.units - before.time.units).abs() <= 1000
+      or (after.time.units - reading.time.units).abs() <= 1000)
+    and (level > max(a, b) + leap_rate.units or level < min(a, b) - leap_rate.units)
+}
+
 // Sets spikes aside, so that electrical noise can't be taken for the peak.
 pub fn sift(readings: [Reading], leap_rate: Rate) -> Sifted {
   claim result.believed == picked(readings, readings.size, leap_rate, are_spikes: false)
@@ -108,6 +117,13 @@ pub fn sift(readings: [Reading], leap_rate: Rate) -> Sifted {
   claim every reading in result.believed { readings.has(reading) }
   claim every reading in result.spikes { readings.has(reading) }
   claim if is_in_order(readings) { is_in_order(result.spikes) }
+
+  // Blank cells on one side of a wild reading don't get it believed.
+  claim every i in 1..readings.size - 1 {
+    if is_sudden(readings[i - 1], readings[i], readings[i + 1], leap_rate) {
+      result.spikes.has(readings[i])
+    }
+  }
 
   var sifted = Sifted { believed: [], spikes: [] }
   for index, reading in readings {

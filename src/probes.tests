@@ -91,6 +91,29 @@ test "a spike hides a row as a blank does" {
     == [:warming]
 }
 
+type WildTime = Int where 10 <= it <= 330
+type Wildness = Int where 16 <= it <= 200
+type Blanks = Int where 0 <= it <= 3
+
+test "a wild reading with blanks on one side is measured as one more blank" (
+  second: WildTime,
+  wildness: Wildness,
+  blanks: Blanks,
+) {
+  (first, last) = each((second - blanks, second), (second, second + blanks))
+  (before, after) = (good_run()[..first], good_run()[last + 1..])
+  var wild = good_run()[second]
+  wild.temperature += Amount(each(wildness, -wildness))
+  clean = examine(Column { name: "U1", readings: before + after }, rows_until(340), example_setup())
+  noisy = examine(
+    Column { name: "U1", readings: before + [wild] + after },
+    rows_until(340),
+    example_setup(),
+  )
+  expect noisy.spikes == [wild]
+  expect noisy.profile is not none and noisy.profile == clean.profile
+}
+
 test "a probe that comes loose in the oven isn't usable" {
   var readings = good_run()
   for edit reading in readings[281..] { reading.temperature = 60 }
