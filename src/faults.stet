@@ -29,15 +29,19 @@ spec fn is_found_by(fault: Fault?, time: Seconds) -> Bool {
   fault is some(found) and found.time <= time
 }
 
-// Whether `to` is above `from` by more than the leap rate allows in a second, or in the time
-// between them if that's longer.
-spec fn is_far_above(to: Reading, from: Reading, leap_rate: Rate) -> Bool {
-  rise = to.temperature.units - from.temperature.units
-  rise > leap_rate.units and 1000 * rise > leap_rate.units * (to.time.units - from.time.units).abs()
+// Whether `reading` is above both `a` and `b`, or below both, by more than the leap rate allows in
+// the time to the nearer one, or in a second if that's longer.
+spec fn is_far_from(reading: Reading, a: Reading, b: Reading, leap_rate: Rate) -> Bool {
+  opaque
+  nearer = min((reading.time.units - a.time.units).abs(), (reading.time.units - b.time.units).abs())
+  above = reading.temperature.units - max(a.temperature.units, b.temperature.units)
+  below = min(a.temperature.units, b.temperature.units) - reading.temperature.units
+  beyond = max(above, below)
+  beyond > leap_rate.units and 1000 * beyond > leap_rate.units * nearer
 }
 
-// Whether a reading is far above both of its neighbors, or far below both. The first and the last
-// are compared with the two that are nearest.
+// Whether a reading is far from its neighbors. The first and the last are compared with the two
+// that are nearest.
 pub spec fn stands_out(readings: [Reading], index: Int, leap_rate: Rate) -> Bool {
   opaque
   if readings.size < 3 or not (0 <= index < readings.size) { return false }
@@ -49,17 +53,18 @@ pub spec fn stands_out(readings: [Reading], index: Int, leap_rate: Rate) -> Bool
     (readings[index - 1], readings[index + 1])
   }
 
-  reading = readings[index]
-  (is_far_above(reading, a, leap_rate) and is_far_above(reading, b, leap_rate))
-    or (is_far_above(a, reading, leap_rate) and is_far_above(b, reading, leap_rate))
+  is_far_from(readings[index], a, b, leap_rate)
 }
 
-fn is_leap(a: Reading, b: Reading, leap_rate: Rate) -> Bool {
-  claim result == (is_far_above(a, b, leap_rate) or is_far_above(b, a, leap_rate))
+// The nearer neighbor sets the time for both, so that blank cells can't excuse a wild reading.
+fn leaps_away(reading: Reading, a: Reading, b: Reading, leap_rate: Rate) -> Bool {
+  claim result == is_far_from(reading, a, b, leap_rate)
 
-  rise = a.temperature - b.temperature
-  time = a.time - b.time
-  i128(rise.units.abs()) * 1000 > i128(leap_rate.units) * i128(max(time.abs(), leap_span).units)
+  (from_a, from_b) = (reading.temperature - a.temperature, reading.temperature - b.temperature)
+  if (from_a > 0) != (from_b > 0) { return false }
+  distance = min(from_a.abs(), from_b.abs())
+  time = min((reading.time - a.time).abs(), (reading.time - b.time).abs())
+  i128(distance.units) * 1000 > i128(leap_rate.units) * i128(max(time, leap_span).units)
 }
 
 // A spike is one reading that leaps away, in the same direction, from the two that are next to it.
@@ -67,12 +72,9 @@ fn is_spike(readings: [Reading], index: Size, leap_rate: Rate) -> Bool {
   claim if index < readings.size { result == stands_out(readings, index, leap_rate) }
 
   if readings.size < 3 { return false }
-  reading = readings[index]
   a = readings[if index == 0 { 2 } else { index - 1 }]
   b = readings[if index == readings.size - 1 { index - 2 } else { index + 1 }]
-  (reading.temperature > a.temperature) == (reading.temperature > b.temperature)
-    and is_leap(reading, a, leap_rate)
-    and is_leap(reading, b, leap_rate)
+  leaps_away(readings[index], a, b, leap_rate)
 }
 
 // However hot two readings in a row are, neither is dropped if they agree with each other.

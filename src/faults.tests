@@ -41,6 +41,21 @@ test "a spike has to be further from both neighbors than the leap rate allows" {
   expect sift(readings, default_leap_rate).spikes == [readings[2]]
 }
 
+test "the nearer neighbor sets how far a spike has to be, from either" {
+  (before, after) = each((2, 7), (7, 2))
+  (first, last) = each((100, 95), (95, 100))
+  var readings = samples.trace_of([
+    (0, Amount(first)),
+    (Amount(10 - before), Amount(first)),
+    (10, 120),
+    (Amount(10 + after), Amount(last)),
+    (20, Amount(last)),
+  ])
+  expect sift(readings, default_leap_rate).believed == readings
+  readings[2].temperature += 0.001
+  expect sift(readings, default_leap_rate).spikes == [readings[2]]
+}
+
 test "three spikes in ten seconds are a rattle" {
   var readings = good_run()
   for index in [100, 104, 111] { readings[index].temperature += 30 }
