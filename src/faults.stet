@@ -120,6 +120,9 @@ pub fn sift(readings: [Reading], leap_rate: Rate) -> Sifted {
   claim every reading in result.spikes { readings.has(reading) }
   claim if is_in_order(readings) { is_in_order(result.spikes) }
 
+  // No reading that's kept is a spike among the others that are kept.
+  claim every i in 0..result.believed.size { not stands_out(result.believed, i, leap_rate) }
+
   // Blank cells on one side of a wild reading don't get it believed.
   claim every i in 1..readings.size - 1 {
     if is_sudden(readings[i - 1], readings[i], readings[i + 1], leap_rate) {
