@@ -4,6 +4,7 @@ import ./limits { Kind, Measurement }
 import ./logs { Column, RowTimes, end_time }
 import ./ovens { Oven, Passage }
 import ./rates { Warming }
+import ./sifting
 import ./solders { PeakLimits, Rate, Solder, WarmingLimits }
 import ./traces { Reading, Spell, Trace, milliseconds_above, total_time }
 import ./units { Amount, Seconds }
@@ -66,7 +67,7 @@ pub spec fn read_until(probe: Probe, time: Seconds, setup: Setup) -> [Reading] {
     probe.readings.filter(reading => reading.time >= ovens.entry_time(setup.passage))
   }
 
-  faults.sift(readings, setup.leap_rate).believed.filter(reading => reading.time <= time)
+  sifting.sift(readings, setup.leap_rate).believed.filter(reading => reading.time <= time)
 }
 
 // Whether the solder may have been molten at some time after `last`.
@@ -300,7 +301,7 @@ fn examine_from(column: Column, since: Seconds, rows: RowTimes, setup: Setup) ->
   }
 
   claim result.readings == column.readings and result.early_fault is none
-  claim result.spikes == faults.sift(column.readings, setup.leap_rate).spikes
+  claim result.spikes == sifting.sift(column.readings, setup.leap_rate).spikes
 
   // A probe with no sign of coming loose is measured on all of its own readings but the spikes,
   // unless they're too few for a rate.
@@ -311,7 +312,7 @@ fn examine_from(column: Column, since: Seconds, rows: RowTimes, setup: Setup) ->
     setup.solder.warming.span_s,
     setup.leap_rate,
   ) is none {
-    believed = faults.sift(column.readings, setup.leap_rate).believed
+    believed = sifting.sift(column.readings, setup.leap_rate).believed
     if rates.holds_span(believed, setup.solder.warming.span_s) {
       result.fault is none
         and result.profile is not none
@@ -329,7 +330,7 @@ fn examine_from(column: Column, since: Seconds, rows: RowTimes, setup: Setup) ->
     setup.solder.warming.span_s,
     setup.leap_rate,
   ) is some(fault) {
-    before = faults.sift(column.readings, setup.leap_rate).believed
+    before = sifting.sift(column.readings, setup.leap_rate).believed
       .filter(reading => reading.time <= fault.time)
     is_solid = before.last() is some(last) and last.temperature <= setup.solder.melting_c
     result.fault == fault
@@ -342,7 +343,7 @@ fn examine_from(column: Column, since: Seconds, rows: RowTimes, setup: Setup) ->
 
   // One that isn't usable only counts for what it had read by the time it came loose.
   claim if result.profile is none and result.fault is some(fault) {
-    before = faults.sift(column.readings, setup.leap_rate).believed
+    before = sifting.sift(column.readings, setup.leap_rate).believed
       .filter(reading => reading.time <= fault.time)
     result.overruns == find_overruns(before, setup.solder)
   } else {
@@ -355,11 +356,11 @@ fn examine_from(column: Column, since: Seconds, rows: RowTimes, setup: Setup) ->
       and profile.measurements.all(each => each.is_met()) {
     every index, reading in column.readings {
       reading.temperature <= setup.solder.peak.max_c
-        or faults.stands_out(column.readings, index, setup.leap_rate)
+        or sifting.stands_out(column.readings, index, setup.leap_rate)
     }
   }
 
-  sifted = faults.sift(column.readings, setup.leap_rate)
+  sifted = sifting.sift(column.readings, setup.leap_rate)
   var fault = faults.find_fault(
     column.readings,
     since,
