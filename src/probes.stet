@@ -354,9 +354,8 @@ fn examine_from(column: Column, since: Seconds, rows: RowTimes, setup: Setup) ->
   claim if result.fault is none
       and result.profile is some(profile)
       and profile.measurements.all(each => each.is_met()) {
-    every index, reading in column.readings {
-      reading.temperature <= setup.solder.peak.max_c
-        or sifting.stands_out(column.readings, index, setup.leap_rate)
+    every reading in column.readings {
+      reading.temperature <= setup.solder.peak.max_c or result.spikes.has(reading)
     }
   }
 

@@ -114,6 +114,15 @@ test "a wild reading with blanks on one side is measured as one more blank" (
   expect noisy.profile is not none and noisy.profile == clean.profile
 }
 
+test "two wild readings in a row hide their rows as two blanks do" {
+  var readings = logged([(0, 30), (10, 50), (13, 57), (60, 150)]) + good_run()[61..]
+  (first, second) = each((400, 200), (200, 400))
+  readings[11].temperature = Amount(first)
+  readings[12].temperature = Amount(second)
+  expect examined(readings).spikes == readings[11..13]
+  expect missed(examined(readings)) == [:warming]
+}
+
 test "a probe that comes loose in the oven isn't usable" {
   var readings = good_run()
   for edit reading in readings[281..] { reading.temperature = 60 }

@@ -1,4 +1,5 @@
 // Tells spikes, which are electrical noise, from the readings that can be believed.
+import ./chains { Chain, rank }
 import ./rates { Span }
 import ./solders { Rate }
 import ./traces { Reading, is_in_order }
@@ -19,7 +20,7 @@ spec fn is_far_from(reading: Reading, a: Reading, b: Reading, leap_rate: Rate) -
 
 // Whether a reading is far from its neighbors. The first and the last are compared with the two
 // that are nearest.
-pub spec fn stands_out(readings: [Reading], index: Int, leap_rate: Rate) -> Bool {
+spec fn stands_out(readings: [Reading], index: Int, leap_rate: Rate) -> Bool {
   opaque
   if readings.size < 3 or not (0 <= index < readings.size) { return false }
   (a, b) = if index == 0 {
@@ -33,47 +34,28 @@ pub spec fn stands_out(readings: [Reading], index: Int, leap_rate: Rate) -> Bool
   is_far_from(readings[index], a, b, leap_rate)
 }
 
-// The nearer neighbor sets the time for both, so that blank cells can't excuse a wild reading.
-fn leaps_away(reading: Reading, a: Reading, b: Reading, leap_rate: Rate) -> Bool {
-  claim result == is_far_from(reading, a, b, leap_rate)
-
-  (from_a, from_b) = (reading.temperature - a.temperature, reading.temperature - b.temperature)
-  if (from_a > 0) != (from_b > 0) { return false }
-  distance = min(from_a.abs(), from_b.abs())
-  time = min((reading.time - a.time).abs(), (reading.time - b.time).abs())
-  i128(distance.units) * 1000 > i128(leap_rate.units) * i128(max(time, leap_span).units)
-}
-
-// A spike is one reading that leaps away, in the same direction, from the two that are next to it.
-fn is_spike(readings: [Reading], index: Size, leap_rate: Rate) -> Bool {
-  claim if index < readings.size { result == stands_out(readings, index, leap_rate) }
-
-  if readings.size < 3 { return false }
-  a = readings[if index == 0 { 2 } else { index - 1 }]
-  b = readings[if index == readings.size - 1 { index - 2 } else { index + 1 }]
-  leaps_away(readings[index], a, b, leap_rate)
-}
-
-// However hot two readings in a row are, neither is dropped if they agree with each other.
-pub proof fn agreeing_readings_are_kept(readings: [Reading], index: Int, leap_rate: Rate) {
-  require 1 <= index < readings.size
-  require (readings[index].temperature.units - readings[index - 1].temperature.units).abs()
-    <= leap_rate.units
-  claim not stands_out(readings, index - 1, leap_rate)
-    and not stands_out(readings, index, leap_rate)
-}
-
-pub data Sifted { believed: List<Reading>, spikes: List<Reading> }
-
-// Those of the first `count` readings that stand out, or else those that don't, in order.
-spec fn picked(readings: [Reading], count: Int, leap_rate: Rate, are_spikes: Bool) -> [Reading] {
-  if count < 1 or count > readings.size { return [] }
-  earlier = picked(readings, count - 1, leap_rate, are_spikes)
-  if stands_out(readings, count - 1, leap_rate) == are_spikes {
-    earlier + [readings[count - 1]]
-  } else {
-    earlier
+// Those of the first `count` readings that don't stand out, in order.
+spec fn searched(readings: [Reading], count: Int, leap_rate: Rate) -> [Reading] {
+  claim result.size <= max(count, 0)
+  claim every i in 0..count {
+    if stands_out(readings, i, leap_rate) { result.size < count }
   }
+
+  if count < 1 or count > readings.size { return [] }
+  earlier = searched(readings, count - 1, leap_rate)
+  if stands_out(readings, count - 1, leap_rate) { earlier } else { earlier + [readings[count - 1]] }
+}
+
+spec fn has_spike(readings: [Reading], leap_rate: Rate) -> Bool {
+  any i in 0..readings.size { stands_out(readings, i, leap_rate) }
+}
+
+// What's left when all that stand out are left out together, again and again until none does.
+spec fn settled(readings: [Reading], leap_rate: Rate) -> [Reading] {
+  decreases readings.size
+
+  if not has_spike(readings, leap_rate) { return readings }
+  settled(searched(readings, readings.size, leap_rate), leap_rate)
 }
 
 // Whether a reading is within a second of a neighbor, and beyond both by more than a second allows.
@@ -85,14 +67,87 @@ spec fn is_sudden(before: Reading, reading: Reading, after: Reading, leap_rate: 
     and (level > max(a, b) + leap_rate.units or level < min(a, b) - leap_rate.units)
 }
 
-// Sets spikes aside, so that electrical noise can't be taken for the peak.
-pub fn sift(readings: [Reading], leap_rate: Rate) -> Sifted {
-  claim result.believed == picked(readings, readings.size, leap_rate, are_spikes: false)
-  claim result.spikes == picked(readings, readings.size, leap_rate, are_spikes: true)
-  claim every index, reading in readings {
-    stands_out(readings, index, leap_rate) or result.believed.has(reading)
+// Whether two readings are no further apart than the leap rate allows in a second.
+spec fn agree(a: Reading, b: Reading, leap_rate: Rate) -> Bool {
+  (a.temperature.units - b.temperature.units).abs() <= leap_rate.units
+}
+
+// However hot two readings in a row are, neither is dropped if they agree with each other.
+pub proof fn agreeing_readings_are_kept(readings: [Reading], index: Int, leap_rate: Rate) {
+  require 1 <= index < readings.size
+  require agree(readings[index - 1], readings[index], leap_rate)
+  claim not stands_out(readings, index - 1, leap_rate)
+    and not stands_out(readings, index, leap_rate)
+}
+
+// The nearer neighbor sets the time for both, so that blank cells can't excuse a wild reading.
+fn leaps_away(reading: Reading, a: Reading, b: Reading, leap_rate: Rate) -> Bool {
+  claim result == is_far_from(reading, a, b, leap_rate)
+
+  (from_a, from_b) = (reading.temperature - a.temperature, reading.temperature - b.temperature)
+  if (from_a > 0) != (from_b > 0) { return false }
+  distance = min(from_a.abs(), from_b.abs())
+  time = min((reading.time - a.time).abs(), (reading.time - b.time).abs())
+  i128(distance.units) * 1000 > i128(leap_rate.units) * i128(max(time, leap_span).units)
+}
+
+// Those of the first `count` readings that are left, in order.
+spec fn those_left(readings: [Reading], is_left: [Bool], count: Int) -> [Reading] {
+  claim if 0 <= count <= readings.size and is_left.size == readings.size {
+    result.size == rank(is_left, count) and every at in 0..count {
+      if is_left[at] {
+        rank(is_left, at) < result.size and result[rank(is_left, at)] == readings[at]
+      }
+    }
   }
 
+  if count < 1 or count > readings.size or count > is_left.size { return [] }
+  earlier = those_left(readings, is_left, count - 1)
+  if is_left[count - 1] { earlier + [readings[count - 1]] } else { earlier }
+}
+
+// Whether the reading at `at` is left, and stands out among those that are.
+spec fn stands_out_among(readings: [Reading], is_left: [Bool], at: Int, leap_rate: Rate) -> Bool {
+  0 <= at < is_left.size
+    and is_left[at]
+    and stands_out(those_left(readings, is_left, readings.size), rank(is_left, at), leap_rate)
+}
+
+fn is_spike(readings: [Reading], chain: Chain, at: Int, leap_rate: Rate) -> Bool {
+  proved require chain.is_left.size == readings.size
+  claim result == stands_out_among(readings, chain.is_left, at, leap_rate)
+
+  (a, b) = chain.neighbors(at) else return false
+  leaps_away(readings[at], readings[a], readings[b], leap_rate)
+}
+
+// Leaves out all the spikes at once, and searches what's left until there are none. A reading only
+// becomes a spike when its neighbors change, so however many searches that takes, all of them
+// together cost no more than a few passes.
+fn drop_spikes(readings: [Reading], leap_rate: Rate) -> Chain {
+  claim result.is_left.size == readings.size
+  claim those_left(readings, result.is_left, readings.size) == settled(readings, leap_rate)
+
+  var chain = Chain(readings.size), suspects = List.filled_by(readings.size, at => at)
+  loop {
+    spikes = suspects.filter(at => is_spike(readings, chain, at, leap_rate))
+    if spikes.is_empty() { return chain }
+    suspects.clear()
+    for at in spikes {
+      if chain.has(at) { suspects.append(chain.drop(at)) }
+    }
+  }
+}
+
+pub data Sifted { believed: List<Reading>, spikes: List<Reading> }
+
+// Sets spikes aside, so that electrical noise can't be taken for the peak.
+pub fn sift(readings: [Reading], leap_rate: Rate) -> Sifted {
+  claim result.believed == settled(readings, leap_rate)
+
+  // All the others are spikes, and they're in time order, whichever search found them.
+  claim is_permutation(result.believed + result.spikes, readings)
+  claim every reading in readings { result.believed.has(reading) or result.spikes.has(reading) }
   claim every reading in result.believed { readings.has(reading) }
   claim every reading in result.spikes { readings.has(reading) }
   claim if is_in_order(readings) { is_in_order(result.spikes) }
@@ -107,6 +162,14 @@ pub fn sift(readings: [Reading], leap_rate: Rate) -> Sifted {
     }
   }
 
+  // However hot two readings in a row are, no search drops either if they agree with each other.
+  claim every i in 1..readings.size {
+    if agree(readings[i - 1], readings[i], leap_rate) {
+      result.believed.has(readings[i - 1]) and result.believed.has(readings[i])
+    }
+  }
+
+  chain = drop_spikes(readings, leap_rate)
   var sifted = Sifted { believed: [], spikes: [] }
   for index, reading in readings {
     invariant if is_in_order(readings) {
@@ -114,11 +177,7 @@ pub fn sift(readings: [Reading], leap_rate: Rate) -> Sifted {
         and every spike in sifted.spikes { index > 0 and spike.time <= readings[index - 1].time }
     }
 
-    if is_spike(readings, index, leap_rate) {
-      sifted.spikes.push(reading)
-    } else {
-      sifted.believed.push(reading)
-    }
+    if chain.has(index) { sifted.believed.push(reading) } else { sifted.spikes.push(reading) }
   }
 
   sifted

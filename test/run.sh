@@ -34,3 +34,21 @@ grep -q '^P12  *1.00 °C/s  *50.0 s  *246.0 °C  *58.0 s$' report
 # The chart is whole, and doesn't grow with the number of rows.
 test "$(tail -n 1 chart.svg)" = '</svg>'
 test "$(wc -c < chart.svg)" -lt 400000
+
+# Each probe climbs by 11 °C a row to 99,000 °C and comes back down, five times over. A search for
+# spikes only finds the tops, so it takes thousands of searches to find them all.
+LC_ALL=C awk 'BEGIN {
+  printf "s"
+  for (probe = 1; probe <= 12; probe++) printf ",P%d", probe
+  for (row = 0; row < 100000; row++) {
+    step = row % 20000 - 10000
+    height = 9000 - (step < 0 ? -step : step)
+    printf "\n%.3f", row * 0.004
+    for (probe = 1; probe <= 12; probe++) printf ",%d", 25 + (height > 0 ? 11 * height : 0)
+  }
+}' > wild.csv
+
+code=0
+timeout 30 "$PROGRAM" wild.csv --oven oven.json --solder solder.json > report || code=$?
+test "$code" -eq 1
+grep -q '^FAIL: No probe is usable' report
