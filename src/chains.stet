@@ -99,7 +99,7 @@ pub fn Chain.neighbors(self, at: Int) -> (Int, Int)? {
 }
 
 // Returns the positions whose neighbors may have changed, which are the two on each side.
-pub fn Chain.drop(edit self, at: Int) -> List<Int> {
+fn Chain.drop(edit self, at: Int) -> List<Int> {
   proved require @has(at)
   claim @is_left.size == old @is_left.size
   claim every other in 0..@is_left.size {
@@ -123,5 +123,33 @@ pub fn Chain.drop(edit self, at: Int) -> List<Int> {
   }
 
   @is_left[at] = false
+  nearby
+}
+
+// Drops each of `positions` that's left, and returns those whose neighbors may have changed.
+pub fn Chain.drop_all(edit self, positions: [Int]) -> List<Int> {
+  claim @is_left.size == old @is_left.size
+  claim every at in 0..@is_left.size {
+    @is_left[at] == ((old @is_left)[at] and not positions.has(at))
+  }
+
+  claim every at in 0..@is_left.size {
+    not @is_left[at] or result.has(at) or @neighbors(at) == (old self).neighbors(at)
+  }
+
+  var nearby = List<Int>()
+  for done, position in positions {
+    invariant @is_left.size == old @is_left.size
+    invariant every at in 0..@is_left.size {
+      @is_left[at] == ((old @is_left)[at] and not positions[..done].has(at))
+    }
+
+    invariant every at in 0..@is_left.size {
+      not @is_left[at] or nearby.has(at) or @neighbors(at) == (old self).neighbors(at)
+    }
+
+    if @has(position) { nearby.append(@drop(position)) }
+  }
+
   nearby
 }

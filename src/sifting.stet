@@ -1,4 +1,6 @@
 // Tells spikes, which are electrical noise, from the readings that can be believed.
+part lemmas/sifting
+
 import ./chains { Chain, rank }
 import ./rates { Span }
 import ./solders { Rate }
@@ -53,6 +55,7 @@ spec fn has_spike(readings: [Reading], leap_rate: Rate) -> Bool {
 // What's left when all that stand out are left out together, again and again until none does.
 spec fn settled(readings: [Reading], leap_rate: Rate) -> [Reading] {
   decreases readings.size
+  claim not has_spike(result, leap_rate)
 
   if not has_spike(readings, leap_rate) { return readings }
   settled(searched(readings, readings.size, leap_rate), leap_rate)
@@ -113,12 +116,32 @@ spec fn stands_out_among(readings: [Reading], is_left: [Bool], at: Int, leap_rat
     and stands_out(those_left(readings, is_left, readings.size), rank(is_left, at), leap_rate)
 }
 
-fn is_spike(readings: [Reading], chain: Chain, at: Int, leap_rate: Rate) -> Bool {
+// Returns those of `suspects` that are spikes among the readings that are left.
+fn find_spikes(readings: [Reading], chain: Chain, suspects: [Int], leap_rate: Rate) -> List<Int> {
   proved require chain.is_left.size == readings.size
-  claim result == stands_out_among(readings, chain.is_left, at, leap_rate)
+  claim every at: Int {
+    result.has(at)
+      == (suspects.has(at) and stands_out_among(readings, chain.is_left, at, leap_rate))
+  }
 
-  (a, b) = chain.neighbors(at) else return false
-  leaps_away(readings[at], readings[a], readings[b], leap_rate)
+  var spikes = List<Int>()
+  for done, suspect in suspects {
+    invariant every at: Int {
+      spikes.has(at)
+        == (suspects[..done].has(at) and stands_out_among(readings, chain.is_left, at, leap_rate))
+    }
+
+    (a, b) = chain.neighbors(suspect) else continue
+    if leaps_away(readings[suspect], readings[a], readings[b], leap_rate) { spikes.push(suspect) }
+  }
+
+  spikes
+}
+
+spec fn keeps_agreeing(readings: [Reading], is_left: [Bool], leap_rate: Rate) -> Bool {
+  is_left.size == readings.size and every i in 1..readings.size {
+    if agree(readings[i - 1], readings[i], leap_rate) { is_left[i - 1] and is_left[i] }
+  }
 }
 
 // Leaves out all the spikes at once, and searches what's left until there are none. A reading only
@@ -127,14 +150,63 @@ fn is_spike(readings: [Reading], chain: Chain, at: Int, leap_rate: Rate) -> Bool
 fn drop_spikes(readings: [Reading], leap_rate: Rate) -> Chain {
   claim result.is_left.size == readings.size
   claim those_left(readings, result.is_left, readings.size) == settled(readings, leap_rate)
+  claim keeps_agreeing(readings, result.is_left, leap_rate)
+  claim every at in 0..readings.size {
+    if stands_out(readings, at, leap_rate) { not result.is_left[at] }
+  }
 
   var chain = Chain(readings.size), suspects = List.filled_by(readings.size, at => at)
+  proof all_are_left(readings, chain.is_left, readings.size)
   loop {
-    spikes = suspects.filter(at => is_spike(readings, chain, at, leap_rate))
-    if spikes.is_empty() { return chain }
-    suspects.clear()
-    for at in spikes {
-      if chain.has(at) { suspects.append(chain.drop(at)) }
+    invariant chain.is_left.size == readings.size
+    invariant settled(those_left(readings, chain.is_left, readings.size), leap_rate)
+      == settled(readings, leap_rate)
+    invariant keeps_agreeing(readings, chain.is_left, leap_rate)
+    invariant every at in 0..readings.size {
+      if stands_out_among(readings, chain.is_left, at, leap_rate) { suspects.has(at) }
+    }
+
+    invariant every at in 0..readings.size {
+      if stands_out(readings, at, leap_rate) and chain.is_left[at] {
+        stands_out_among(readings, chain.is_left, at, leap_rate)
+      }
+    }
+
+    spikes = find_spikes(readings, chain, suspects, leap_rate)
+    prove every at in 0..readings.size {
+      spikes.has(at) == stands_out_among(readings, chain.is_left, at, leap_rate)
+    }
+
+    if spikes.is_empty() {
+      proof no_spike_is_left(readings, chain.is_left, readings.size, leap_rate)
+      return chain
+    }
+
+    prove has_spike(those_left(readings, chain.is_left, readings.size), leap_rate) by {
+      prove stands_out_among(readings, chain.is_left, spikes[0], leap_rate)
+    }
+
+    prove every i in 1..readings.size {
+      if agree(readings[i - 1], readings[i], leap_rate) {
+        not spikes.has(i - 1) and not spikes.has(i)
+      }
+    } by {
+      if agree(readings[i - 1], readings[i], leap_rate) {
+        agreeing_readings_are_kept(
+          those_left(readings, chain.is_left, readings.size),
+          rank(chain.is_left, i),
+          leap_rate,
+        )
+      }
+    }
+
+    spec before = chain
+    suspects = chain.drop_all(spikes)
+    proof drops_make_a_search(readings, before.is_left, chain.is_left, readings.size, leap_rate)
+    prove every at in 0..readings.size {
+      if stands_out_among(readings, chain.is_left, at, leap_rate) { suspects.has(at) }
+    } by {
+      same_neighbors_same_spike(readings, before, chain, at, leap_rate)
     }
   }
 }
@@ -169,9 +241,25 @@ pub fn sift(readings: [Reading], leap_rate: Rate) -> Sifted {
     }
   }
 
+  prove every i in 1..readings.size - 1 {
+    if is_sudden(readings[i - 1], readings[i], readings[i + 1], leap_rate) {
+      stands_out(readings, i, leap_rate)
+    }
+  }
+
   chain = drop_spikes(readings, leap_rate)
   var sifted = Sifted { believed: [], spikes: [] }
   for index, reading in readings {
+    invariant sifted.believed == those_left(readings, chain.is_left, index)
+    invariant is_permutation(sifted.believed + sifted.spikes, readings[..index])
+    invariant every at in 0..index {
+      if chain.is_left[at] {
+        sifted.believed.has(readings[at])
+      } else {
+        sifted.spikes.has(readings[at])
+      }
+    }
+
     invariant if is_in_order(readings) {
       is_in_order(sifted.spikes)
         and every spike in sifted.spikes { index > 0 and spike.time <= readings[index - 1].time }
