@@ -1254,3 +1254,35 @@ test "two wild readings don't fail a good board, and two that agree are kept" wi
       """)
   })
 }
+
+test "one noisy sample doesn't end the soak, but two molten readings in a row do" with scenarios {
+  with_tool(() => {
+    melts_twice = [
+      (0, 25),
+      (50, 150),
+      (140, 200),
+      (150, 220),
+      (155, 220),
+      (165, 195),
+      (185, 195),
+      (210, 242),
+      (240, 242),
+      (340, 42),
+    ]
+    columns = [
+      ("U1", cells_of(long_soak_part, 5, from: 160, odd: "220")),
+      ("U2", cells_of(melts_twice, 5)),
+    ]
+    write_three_zone_run(log_of(columns, end: 340), span: 5)
+    expect_output("log", 1, """
+      FAIL: 1 of 8 measurements misses its limit.
+
+      probe    warming rate    soak time           peak  time molten
+      allowed  up to 3 °C/s  60 to 120 s  235 to 250 °C   45 to 90 s
+      U1          2.50 °C/s    ! 122.7 s       242.0 °C       61.4 s
+      U2          2.50 °C/s       90.0 s       242.0 °C       63.5 s
+
+      Tightest: U1, soak time 122.7 s, 2.7 s over the maximum of 120 s.
+      """)
+  })
+}
