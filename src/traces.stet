@@ -208,6 +208,13 @@ spec fn is_top(trace: [Reading], top: Int, melting_point: Celsius) -> Bool {
 pub fn find_top(trace: Trace, melting_point: Celsius) -> Size {
   claim is_top(trace, result, melting_point)
 
+  // No one reading ends the soak of a part that goes on to melt: the next one bears it out.
+  claim every i in 1..trace.size {
+    if min(trace[i - 1].temperature, trace[i].temperature) > melting_point {
+      result < i and trace[result + 1].temperature > melting_point
+    }
+  }
+
   trace.find_where(reading => reading.temperature > melting_point) else find_peak(trace)
 }
 

@@ -21,6 +21,18 @@ test "the soak of a probe that never melts ends at its peak" {
   expect soak_spells(trace, 150, 200, 217) == [Spell { start: 50, end: 80 }]
 }
 
+type Second = Int where 0 <= it <= 340
+type Degrees = Int where 0 <= it <= 400
+
+test "one noisy sample, anywhere, only changes the soak by the two steps beside it" (
+  second: Second,
+  degrees: Degrees,
+) {
+  var readings = samples.good_run()
+  readings[second].temperature = Amount(degrees)
+  expect 98 <= total_time(soak_spells(readings, 150, 200, 217)) <= 102
+}
+
 test "one step can cross the whole soak" {
   expect soak_spells(trace_of([(0, 100), (15, 250)]), 150, 200, 217)
     == [Spell { start: 5, end: 10 }]
