@@ -19,12 +19,13 @@
 13. Every sentence that `--brief` prints is in the full output, word for word.
 14. With `--brief`, the measured report takes one line, and a prediction takes one more.
 15. No reading that's kept is a spike among the others that are kept.
+16. No one reading ends the soak of a part that goes on to melt.
 
 ## Other rules
 - A usable probe's measured readings are all but its spikes, any from before the entry if it had trouble then, and any from after it came loose.
 - A value that's exactly on a limit meets it. A range with no minimum is as wide as from zero to its maximum, but zero isn't a limit. A tie for tightest goes to the earlier probe, and then the earlier column.
 - The warming rate is the steepest rise anywhere on the trace, among spans that start or end at a reading, from the first measured one on, and keep clear of the last. Spans are weighed in overlapping groups, of those that start from one reading to the second after it, and each group leaves out the one reading that lowers its steepest span the most. If that's the first reading, the spans that start before the second go with it. So two noisy readings in one group can raise the rate. It's taken to the nearest thousandth before it's judged. Cooling has no limit.
-- The soak is all the time from `from_c` to `to_c` before the solder first melts, or before the highest reading if it never does.
+- The soak is all the time from `from_c` to `to_c` up to the first of two measured readings in a row that are above the melting point, or up to the highest reading if no two are.
 - The peak is the highest measured reading. If that's the only one at or above the peak's minimum, and it isn't over the maximum, the peak is the next highest, on the chart too. The probe's last note says so, and the other measurements still use that reading.
 - A spike is a reading that's above both its neighbors, or below both, by more than the leap rate allows in the time to the nearer one, or in a second if that's longer. Its neighbors are the readings on each side, however many blanks lie between, or the two nearest for the first and last. All the spikes are left out at once, and what remains is searched again until none is found. They're noted in time order, and each is a spike for every rule, whichever search found it.
 - A probe is loose if it moves faster than the leap rate over a second whichever reading is left out, has three spikes in 10 s, gives no reading for over 5 s and over two spans, peaks less than 10 °C above its lowest reading, or has too few readings for a rate. A leap's second keeps clear of the first and last readings, and there are too few if no span fits between the second and the second last.

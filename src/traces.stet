@@ -194,15 +194,24 @@ pub spec fn milliseconds_between(trace: [Reading], top: Int, low: Celsius, high:
     + step_between(trace[top - 1], trace[top], low, high)
 }
 
-// Whether the way up ends at `top`: at the first molten reading, or if there's none, the first
-// peak.
+// Whether the reading at `at` and the next are both molten.
+spec fn melts_at(trace: [Reading], at: Int, melting_point: Celsius) -> Bool {
+  0 <= at < trace.size - 1
+    and trace[at].temperature > melting_point
+    and trace[at + 1].temperature > melting_point
+}
+
+// Whether the way up ends at `top`: at the first of two molten readings in a row, or if no two are,
+// at the first peak.
 spec fn is_top(trace: [Reading], top: Int, melting_point: Celsius) -> Bool {
   0 <= top < trace.size
-    and (every i in 0..top {
-      trace[i].temperature <= melting_point and trace[i].temperature < trace[top].temperature
-    })
-    and (trace[top].temperature > melting_point
-      or every reading in trace { reading.temperature <= trace[top].temperature })
+    and if (any i in 0..trace.size { melts_at(trace, i, melting_point) }) {
+      melts_at(trace, top, melting_point)
+        and every i in 0..top { not melts_at(trace, i, melting_point) }
+    } else {
+      (every i in 0..top { trace[i].temperature < trace[top].temperature })
+        and every reading in trace { reading.temperature <= trace[top].temperature }
+    }
 }
 
 pub fn find_top(trace: Trace, melting_point: Celsius) -> Size {
@@ -215,11 +224,16 @@ pub fn find_top(trace: Trace, melting_point: Celsius) -> Size {
     }
   }
 
-  trace.find_where(reading => reading.temperature > melting_point) else find_peak(trace)
+  for at in 0..trace.size - 1 {
+    if min(trace[at].temperature, trace[at + 1].temperature) > melting_point { return at }
+  }
+
+  find_peak(trace)
 }
 
-// Returns every spell from `low` to `high` on the way up, which ends when the solder first melts,
-// or at the peak if it never does. Cooling through the same temperatures isn't a soak.
+// Returns every spell from `low` to `high` on the way up, which ends when the solder first melts
+// for two readings in a row, or at the peak if it never does. Cooling through the same temperatures
+// isn't a soak.
 pub fn soak_spells(
   trace: Trace,
   low: Celsius,

@@ -12,8 +12,15 @@ test "resting on the melting point isn't being above it" {
 }
 
 test "the soak leaves out cooling, and a dip after the solder has melted" {
-  trace = trace_of([(0, 100), (100, 200), (110, 220), (120, 180), (130, 240), (200, 100)])
+  trace =
+    trace_of([(0, 100), (100, 200), (110, 220), (111, 220), (120, 180), (130, 240), (200, 100)])
   expect soak_spells(trace, 150, 200, 217) == [Spell { start: 50, end: 100 }]
+}
+
+test "the soak runs to the peak if no two readings in a row are molten" {
+  trace = trace_of([(0, 100), (100, 200), (110, 220), (120, 180), (130, 240), (200, 100)])
+  expect soak_spells(trace, 150, 200, 217)
+    == [Spell { start: 50, end: 100 }, Spell { start: 115, end: 123.333 }]
 }
 
 test "the soak of a probe that never melts ends at its peak" {
@@ -42,17 +49,18 @@ expect find_peak(trace_of([(0, 20), (1, 240), (2, 240), (3, 20)])) == 1
 
 test "the spells agree with looking at every millisecond" (steps: List<Step>) {
   trace = trace_of_steps(steps.first_items(12))
-  peak_time = F64(trace[find_peak(trace)].time)
-  var molten = 0, soak = 0, has_melted = false
+  var soak_end = trace[find_peak(trace)].time, molten = 0, soak = 0
+  for i in reverse 1..trace.size {
+    if trace[i - 1].temperature > 210 and trace[i].temperature > 210 {
+      soak_end = trace[i - 1].time
+    }
+  }
+
   for ms in 0..trace[trace.size - 1].time.units {
     seconds = (F64(ms) + 0.5) / 1000.0
     degrees = degrees_at(trace, seconds)
-    if degrees > 210.0 {
-      molten += 1
-      has_melted = true
-    }
-
-    if not has_melted and seconds < peak_time and 150.0 <= degrees <= 200.0 { soak += 1 }
+    if degrees > 210.0 { molten += 1 }
+    if seconds < F64(soak_end) and 150.0 <= degrees <= 200.0 { soak += 1 }
   }
 
   // A crossing that's halfway through a millisecond may be counted on either side.
