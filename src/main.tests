@@ -1286,3 +1286,19 @@ test "one noisy sample doesn't end the soak, but two molten readings in a row do
       """)
   })
 }
+
+test "--brief names a probe that came loose after the oven" with scenarios {
+  with_tool(() => {
+    columns = [
+      ("U1", cells_of(good_part, 5, from: 325, odd: "_ _ _ _")),
+      ("U2", cells_of(good_part, 5, from: 100, odd: "_ ".repeat(49))),
+      ("U3", cells_of(good_part, 5)),
+    ]
+    write_three_zone_run(log_of(columns, end: 340), span: 5)
+    expect_output(
+      "log --brief",
+      0,
+      "PASS: All 2 usable probes meet every limit. Loose, and not judged: U2. Tightest: U1, warming rate 2.50 °C/s, 0.50 °C/s under the maximum of 3 °C/s. U1 came loose at 320 s: it stopped giving readings. That was after the oven, so it's still judged.",
+    )
+  })
+}
