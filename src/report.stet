@@ -82,6 +82,14 @@ pub fn text(board: Board) -> Text {
   out
 }
 
+// Whether `lines` call a probe loose, in the verdict's list or in a note of its own.
+spec fn calls_loose(lines: [Text], board: Board, name: Str) -> Bool {
+  lines.any(line => line.starts_with("{name} came loose"))
+    or (wording.loose_names(board) is some(list)
+      and list.contains(name)
+      and lines.any(line => line.ends_with(list)))
+}
+
 // The lines of the report that a brief one keeps.
 fn brief_lines(board: Board) -> List<Text> {
   // Each is in the full report, word for word.
@@ -91,6 +99,11 @@ fn brief_lines(board: Board) -> List<Text> {
 
   claim every probe in board.probes {
     every note in wording.essential_notes(probe) { result.has(note) }
+  }
+
+  // Every probe that came loose is named, whenever that was and whatever it had read.
+  claim every probe in board.probes {
+    if probe.fault is not none { calls_loose(result, board, probe.name) }
   }
 
   claim result.size > 0 and result[0].starts_with(if board.passes() { "PASS: " } else { "FAIL: " })

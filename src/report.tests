@@ -98,3 +98,25 @@ test "the brief report calls each loose probe loose once, and no other" (runs: s
     expect mentions == if run is :peaking(_) { 0 } else { 1 }
   }
 }
+
+// A probe's last reading may be in the oven, after it, or at the log's end.
+type LastSecond = Int where 290 <= it <= 340
+type Peak = Int where 245 <= it <= 255
+type Endings = List<(Peak, LastSecond)> where 1 <= it.size <= 4
+
+test "both reports name just the probes that came loose, whenever that was" (endings: Endings) {
+  columns = List.filled_by(endings.size, i => logs.Column {
+    name: "P{i}",
+    readings: copy run_with_peak(endings[i].0)[..endings[i].1 + 1],
+  })
+
+  log = logs.TemperatureLog { rows: samples.rows_until(340), columns }
+  board = boards.examine(log, samples.example_setup())
+  for output in [text(board), brief_text(board)] {
+    listed = (output.cut_text(" Loose, and not judged: ").1 else "").cut('.').0
+    for index, (_, last_second) in endings {
+      expect (listed.contains("P{index}") or output.contains("P{index} came loose"))
+        == (340 - last_second > 5)
+    }
+  }
+}
