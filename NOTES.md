@@ -1,7 +1,7 @@
 # Notes
 
 ## Open questions
-1. Should `--brief` name every loose probe? The ticket leaves out the notes that say a probe came loose, but rule 2 says that one is always named, and the verdict line doesn't list one that counts against the board. For now rule 2 wins, and the line keeps that probe's "came loose" note, even if it's the tightest. A probe that came loose after the oven and is still usable is outside rule 2, so its note is left out, as the ticket says.
+None.
 
 ## Rules that must always hold
 1. A board passes only if it has a usable probe, and every usable probe meets every limit.
@@ -20,6 +20,7 @@
 14. With `--brief`, the measured report takes one line, and a prediction takes one more.
 15. No reading that's kept is a spike among the others that are kept.
 16. No one reading ends the soak of a part that goes on to melt.
+17. Every probe that came loose is named, with or without `--brief`.
 
 ## Other rules
 - A usable probe's measured readings are all but its spikes, any from before the entry if it had trouble then, and any from after it came loose.
@@ -32,7 +33,7 @@
 - A wait for a probe's reading that's too short to make it loose is bridged with a straight line. If it's longer than the span, counting from the board's entry and with spikes left out, the report and the chart note it as a gap.
 - A probe rose too far across a gap if that lies between two measured readings, with two or more of the log's rows between them (blank or spikes), and it rose from one to the other by more than the maximum rate times the span. If the board went in between those readings, the rows and the rise still count from the earlier one. Any other gap is only noted.
 - A leap, a rattle or a silence that starts before the board goes in is noted. The probe is then examined from the entry on, and is only loose if those readings show a sign.
-- A probe that comes loose after the oven, with its solder solid, is named (except with `--brief`) but is still usable, and is judged in full on what came before. Rule 2 is about the other loose probes, including one that still reads as molten after the oven.
+- A probe that comes loose after the oven, with its solder solid, is named but is still usable, and is judged in full on what came before. Rule 2 is about the other loose probes, including one that still reads as molten after the oven.
 - What a loose probe had already read is its readings up to and including the time it came loose, without spikes, and from the entry if it had trouble before the oven. Nothing counts if the first of them is molten. A probe that never warmed, or has too few readings, came loose at 0 s.
 - A loose probe's peak or time molten that counts is shown with ≥, and the rest of its row as `loose`. It's in the verdict's totals and on the gauges, and can be the tightest. The probe's note says that it counts, and it isn't listed as "Loose, and not judged". It still isn't usable.
 - A measurement that the log only partly covers is shown with ≥, and fails. That's the warming rate under rule 8, the soak if the first measured reading is above `from_c`, and time molten if the last is molten or comes before the end of a zone that's set above the melting point.
@@ -41,7 +42,7 @@
 - A log may use commas, semicolons, tabs or bars, and decimal commas with the last three. It's read as Latin-1 if it isn't UTF-8.
 - Times count from the log's first row, for up to 10,000,000 s. The log's numbers are rounded to thousandths, and the JSON files' can't have more places than that.
 - `--leap-rate` has to be above the solder's maximum warming rate, and `--out` can't be an input, the tried oven included. Without `--out`, only the report is printed.
-- `--brief` joins, with single spaces, the verdict line, any "Tightest:" line, and these notes in the full report's order: each that begins "The log doesn't cover", and the "came loose" note of each loose probe that counts. A prediction's line joins its "Predicted for", verdict and "Tightest:" lines, or is the "No prediction" line.
+- `--brief` joins, with single spaces, the verdict line, any "Tightest:" line, and these notes in the full report's order: each that begins "The log doesn't cover", and the "came loose" note of each probe that the verdict line doesn't list. A prediction's line joins its "Predicted for", verdict and "Tightest:" lines, or is the "No prediction" line.
 
 ### Predictions
 Times and temperatures are rounded to thousandths at each step, halves up.

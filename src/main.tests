@@ -1007,7 +1007,9 @@ fn cut_by_hand(full: Str) -> Text {
       out.add("\n{line}")
     } else if ["WOULD ", "Tightest: ", "The log doesn't cover"].any(
       start => line.starts_with(start)
-    ) or line.ends_with("so that counts.") {
+    )
+        or line.ends_with("so that counts.")
+        or line.ends_with("so it's still judged.") {
       out.add(" {line}")
     }
   }
@@ -1017,13 +1019,15 @@ fn cut_by_hand(full: Str) -> Text {
 
 test "--brief only cuts the output, and leaves the exit code and the chart alone" with scenarios {
   with_tool(() => {
-    // This log passes, fails, ends too early, has a loose probe that counts, or has odd names.
+    // This log passes, fails, ends too early, has a loose probe that counts or that came loose
+    // after the oven, or has odd names.
     hot = slow_cells.replace("241.4 243 235.2", "246 253 _ _ _ _")
     log = each(
       passing_log(),
       cold_log(),
       log_of([("U1", slow_cells), ("Q5", silenced_cells)], end: 230),
       log_of([("U1", slow_cells), ("Q5", hot)], end: 330),
+      log_of([("U1", slow_cells), ("Q5", silenced_cells)], end: 360),
       log_of([("\"U1\nBGA\"", slow_cells), ("\"Q5.  top\r\nside\"", silenced_cells)], end: 330),
     )
     write_run(log, four_zones(60, 252))

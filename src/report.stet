@@ -33,6 +33,7 @@ fn measurement_table(board: Board) -> Text {
 
 fn verdict_line(board: Board, verdict: Str) -> Text {
   claim if has_plain_names(board) and not verdict.has('\n') { not result.has('\n') }
+  claim if wording.loose_names(board) is some(names) { result.ends_with(names) }
 
   var line = "{verdict}: {wording.reason(board)}"
   if wording.loose_names(board) is some(names) { line.add(" {names}") }
@@ -57,6 +58,7 @@ fn summary(board: Board, verdict: Str) -> Text {
 // The lines of the summary that aren't its table.
 fn headlines(board: Board, verdict: Str) -> List<Text> {
   claim result.size > 0 and result[0].starts_with("{verdict}: ")
+  claim if wording.loose_names(board) is some(names) { result[0].ends_with(names) }
   claim if has_plain_names(board) and not verdict.has('\n') {
     every line in result { not line.has('\n') }
   }

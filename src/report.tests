@@ -83,11 +83,11 @@ test "the brief report names a loose probe that counts, whether or not it's the 
     ].join(" ")
 }
 
-test "the brief report leaves out the note on a usable probe that came loose after the oven" {
+test "the brief report keeps the note on a usable probe that came loose after the oven" {
   board = board_of([("U1", copy good_run()[..325])])
   expect text(board).contains("U1 came loose at 324 s")
   expect brief_text(board)
-    == "PASS: The one usable probe meets every limit. Tightest: U1, warming rate 2.00 °C/s, 1.00 °C/s under the maximum of 3 °C/s.\n"
+    == "PASS: The one usable probe meets every limit. Tightest: U1, warming rate 2.00 °C/s, 1.00 °C/s under the maximum of 3 °C/s. U1 came loose at 324 s: it stopped giving readings. That was after the oven, so it's still judged.\n"
 }
 
 test "the brief report calls each loose probe loose once, and no other" (runs: samples.Runs) {

@@ -87,8 +87,19 @@ pub fn reason(board: Board) -> Text {
 
 // Names the probes that weren't judged, if there are any.
 pub fn loose_names(board: Board) -> Text? {
+  claim every probe in board.probes {
+    probe.is_judged() or (result is some(list) and list.contains(probe.name))
+  }
+
   names = board.probes.filter(probe => not probe.is_judged()).map(probe => probe.name)
+  proof join_keeps_parts(names.map(name => name.bytes))
   if names.is_empty() { none } else { "Loose, and not judged: {names.join(", ")}." }
+}
+
+proof fn join_keeps_parts(parts: [[u8]]) {
+  claim every part in parts { parts.join(", ").contains(part) }
+
+  if parts.size > 1 { join_keeps_parts(parts[..parts.size - 1]) }
 }
 
 fn when_and_why(fault: Fault) -> Text {
@@ -167,21 +178,21 @@ pub fn notes(probe: Probe) -> List<Text> {
 }
 
 // Returns the notes that a one-line report can't do without. A partial measurement may be the only
-// reason for a fail, and `loose_names` doesn't have a loose probe that counts against the board.
+// reason for a fail, and `loose_names` doesn't have a loose probe that's judged.
 pub fn essential_notes(probe: Probe) -> List<Text> {
   claim every note in result { notes(probe).has(note) }
   claim every note in notes(probe) {
     if note.starts_with("The log doesn't cover") { result.has(note) }
   }
 
-  // A loose probe that fails the board is never passed over in silence.
-  claim if probe.profile is none and not probe.overruns.is_empty() {
+  // A loose probe that has a say in the verdict is never passed over in silence.
+  claim if probe.fault is not none and probe.is_judged() {
     any note in result { note.starts_with("{probe.name} came loose") }
   }
 
-  is_unlisted = probe.profile is none and probe.is_judged()
-  notes(probe)
-    .filter(note => note.starts_with(not_covered) or (is_unlisted and loose_note(probe) == note))
+  notes(probe).filter(
+    note => note.starts_with(not_covered) or (probe.is_judged() and loose_note(probe) == note)
+  )
 }
 
 pub fn predicted_settings(oven: Oven) -> Text {
