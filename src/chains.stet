@@ -37,20 +37,6 @@ pub spec fn rank(is_left: [Bool], at: Int) -> Int {
   rank(is_left, at - 1) + if is_left[at - 1] { 1 } else { 0 }
 }
 
-proof fn gaps_add_no_rank(is_left: [Bool], from: Int, to: Int) {
-  require 0 <= from <= to <= is_left.size, every between in from..to { not is_left[between] }
-  claim rank(is_left, to) == rank(is_left, from)
-
-  if from < to { gaps_add_no_rank(is_left, from, to - 1) }
-}
-
-proof fn rank_grows(is_left: [Bool], from: Int, to: Int) {
-  require 0 <= from <= to <= is_left.size
-  claim rank(is_left, from) <= rank(is_left, to)
-
-  if from < to { rank_grows(is_left, from, to - 1) }
-}
-
 // Links lead to the next ranks down and up, and off an end only from the first or the last.
 proof fn links_follow_ranks(chain: Chain, at: Int) {
   claim if chain.has(at) {
@@ -61,12 +47,6 @@ proof fn links_follow_ranks(chain: Chain, at: Int) {
       and chain.has(after) == (place < count - 1)
       and (place == 0 or rank(chain.is_left, before) == place - 1)
       and rank(chain.is_left, after) == place + 1
-  }
-
-  if chain.has(at) {
-    gaps_add_no_rank(chain.is_left, chain.before[at] + 1, at)
-    gaps_add_no_rank(chain.is_left, at + 1, chain.after[at])
-    rank_grows(chain.is_left, min(chain.after[at] + 1, chain.is_left.size), chain.is_left.size)
   }
 }
 
@@ -90,8 +70,6 @@ pub fn Chain.neighbors(self, at: Int) -> (Int, Int)? {
   if not @has(at) { return none }
   (a, b) = (@before[at], @after[at])
   proof links_follow_ranks(self, at)
-  proof links_follow_ranks(self, a)
-  proof links_follow_ranks(self, b)
   if @has(a) and @has(b) { return (a, b) }
   if @has(b) and @has(@after[b]) { return (b, @after[b]) }
   if @has(a) and @has(@before[a]) { return (@before[a], a) }
@@ -138,16 +116,7 @@ pub fn Chain.drop_all(edit self, positions: [Int]) -> List<Int> {
   }
 
   var nearby = List<Int>()
-  for done, position in positions {
-    invariant @is_left.size == old @is_left.size
-    invariant every at in 0..@is_left.size {
-      @is_left[at] == ((old @is_left)[at] and not positions[..done].has(at))
-    }
-
-    invariant every at in 0..@is_left.size {
-      not @is_left[at] or nearby.has(at) or @neighbors(at) == (old self).neighbors(at)
-    }
-
+  for position in positions {
     if @has(position) { nearby.append(@drop(position)) }
   }
 

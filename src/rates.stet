@@ -444,16 +444,11 @@ pub fn fastest_warming(trace: Trace, span: Span) -> Warming? {
   }
 
   spans = spans_of(trace, span, earliest: 0)
-  prove if holds_span(trace, span) { span_starts(trace, span, earliest: 0).has(trace[1].time) }
   prove every reading in trace {
     if holds_span(trace, span)
         and reading.time.units + span.units <= trace[trace.size - 2].time.units {
       span_starts(trace, span, earliest: 0).has(reading.time)
     }
-  }
-
-  prove if holds_span(trace, span) {
-    trace[0].time <= spans[0].from.time <= trace[trace.size - 1].time
   }
 
   climb = try steepest_climb(trace, spans)

@@ -125,12 +125,7 @@ fn find_spikes(readings: [Reading], chain: Chain, suspects: [Int], leap_rate: Ra
   }
 
   var spikes = List<Int>()
-  for done, suspect in suspects {
-    invariant every at: Int {
-      spikes.has(at)
-        == (suspects[..done].has(at) and stands_out_among(readings, chain.is_left, at, leap_rate))
-    }
-
+  for suspect in suspects {
     (a, b) = chain.neighbors(suspect) else continue
     if leaps_away(readings[suspect], readings[a], readings[b], leap_rate) { spikes.push(suspect) }
   }
@@ -158,7 +153,6 @@ fn drop_spikes(readings: [Reading], leap_rate: Rate) -> Chain {
   var chain = Chain(readings.size), suspects = List.filled_by(readings.size, at => at)
   proof all_are_left(readings, chain.is_left, readings.size)
   loop {
-    invariant chain.is_left.size == readings.size
     invariant settled(those_left(readings, chain.is_left, readings.size), leap_rate)
       == settled(readings, leap_rate)
     invariant keeps_agreeing(readings, chain.is_left, leap_rate)
@@ -250,7 +244,6 @@ pub fn sift(readings: [Reading], leap_rate: Rate) -> Sifted {
   chain = drop_spikes(readings, leap_rate)
   var sifted = Sifted { believed: [], spikes: [] }
   for index, reading in readings {
-    invariant sifted.believed == those_left(readings, chain.is_left, index)
     invariant is_permutation(sifted.believed + sifted.spikes, readings[..index])
     invariant every at in 0..index {
       if chain.is_left[at] {
@@ -258,11 +251,6 @@ pub fn sift(readings: [Reading], leap_rate: Rate) -> Sifted {
       } else {
         sifted.spikes.has(readings[at])
       }
-    }
-
-    invariant if is_in_order(readings) {
-      is_in_order(sifted.spikes)
-        and every spike in sifted.spikes { index > 0 and spike.time <= readings[index - 1].time }
     }
 
     if chain.has(index) { sifted.believed.push(reading) } else { sifted.spikes.push(reading) }

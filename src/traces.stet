@@ -255,6 +255,7 @@ pub fn soak_spells(
   top = find_top(trace, melting_point)
   var spells = List<Spell>()
   for i in 0..top {
+    // The spells so far add up to the time in range so far.
     invariant milliseconds_in(spells) == milliseconds_between(trace, i, low, high)
 
     if part_between(trace[i], trace[i + 1], low, high) is some(part) {

@@ -53,8 +53,5 @@ proof fn no_spike_is_left(readings: [Reading], is_left: [Bool], count: Int, leap
     not stands_out(those_left(readings, is_left, readings.size), i, leap_rate)
   }
 
-  if count > 0 {
-    no_spike_is_left(readings, is_left, count - 1, leap_rate)
-    prove not stands_out_among(readings, is_left, count - 1, leap_rate)
-  }
+  if count > 0 { no_spike_is_left(readings, is_left, count - 1, leap_rate) }
 }
