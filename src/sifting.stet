@@ -153,13 +153,15 @@ fn drop_spikes(readings: [Reading], leap_rate: Rate) -> Chain {
   var chain = Chain(readings.size), suspects = List.filled_by(readings.size, at => at)
   proof all_are_left(readings, chain.is_left, readings.size)
   loop {
+    // Each time around is one search of all that's left, since every spike is a suspect.
     invariant settled(those_left(readings, chain.is_left, readings.size), leap_rate)
       == settled(readings, leap_rate)
-    invariant keeps_agreeing(readings, chain.is_left, leap_rate)
     invariant every at in 0..readings.size {
       if stands_out_among(readings, chain.is_left, at, leap_rate) { suspects.has(at) }
     }
 
+    // No search drops readings that agree, and the first drops all that stand out in the log.
+    invariant keeps_agreeing(readings, chain.is_left, leap_rate)
     invariant every at in 0..readings.size {
       if stands_out(readings, at, leap_rate) and chain.is_left[at] {
         stands_out_among(readings, chain.is_left, at, leap_rate)
@@ -180,20 +182,7 @@ fn drop_spikes(readings: [Reading], leap_rate: Rate) -> Chain {
       prove stands_out_among(readings, chain.is_left, spikes[0], leap_rate)
     }
 
-    prove every i in 1..readings.size {
-      if agree(readings[i - 1], readings[i], leap_rate) {
-        not spikes.has(i - 1) and not spikes.has(i)
-      }
-    } by {
-      if agree(readings[i - 1], readings[i], leap_rate) {
-        agreeing_readings_are_kept(
-          those_left(readings, chain.is_left, readings.size),
-          rank(chain.is_left, i),
-          leap_rate,
-        )
-      }
-    }
-
+    proof agreeing_readings_stay(readings, chain.is_left, leap_rate)
     spec before = chain
     suspects = chain.drop_all(spikes)
     proof drops_make_a_search(readings, before.is_left, chain.is_left, readings.size, leap_rate)

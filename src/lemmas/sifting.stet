@@ -55,3 +55,22 @@ proof fn no_spike_is_left(readings: [Reading], is_left: [Bool], count: Int, leap
 
   if count > 0 { no_spike_is_left(readings, is_left, count - 1, leap_rate) }
 }
+
+// Two readings that agree stay next to each other, so neither ever comes to stand out.
+proof fn agreeing_readings_stay(readings: [Reading], is_left: [Bool], leap_rate: Rate) {
+  require keeps_agreeing(readings, is_left, leap_rate)
+  claim every i in 1..readings.size {
+    if agree(readings[i - 1], readings[i], leap_rate) {
+      not stands_out_among(readings, is_left, i - 1, leap_rate)
+        and not stands_out_among(readings, is_left, i, leap_rate)
+    }
+  } by {
+    if agree(readings[i - 1], readings[i], leap_rate) {
+      agreeing_readings_are_kept(
+        those_left(readings, is_left, readings.size),
+        rank(is_left, i),
+        leap_rate,
+      )
+    }
+  }
+}
