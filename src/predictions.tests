@@ -82,6 +82,21 @@ test "a slower belt doesn't turn the wait between readings into a gap that fails
   expect warming?.is_partial == false
 }
 
+test "a prediction weighs the first span, and its soak outlasts one noisy sample" {
+  var setup = samples.example_setup()
+  setup.solder.warming.span_s = 5
+  var readings = lagging_run(10).filter(reading => reading.time.units % 5000 == 0)
+  readings[26].temperature = 218  // This is at 130 s, in the soak.
+  predicted = predicted_board(board_with(readings, setup), example_oven_with(70, 5))
+  profile = predicted.probes[0].profile else panic("it's usable")
+  expect profile.trace[26].temperature > 217
+  expect profile.soak.any(spell => spell.start > 130)
+
+  // The first span is the steepest, so the second is believed.
+  second_rise = profile.trace[2].temperature - profile.trace[1].temperature
+  expect profile.warming.rate.units >= second_rise.units / 5
+}
+
 test "a part that would still be molten when its readings end would fail" {
   board = board_of([("U1", lagging_run(30))])
   predicted = predicted_board(board, example_oven_with(70, 500))
