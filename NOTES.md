@@ -1,7 +1,8 @@
 # Notes
 
 ## Open questions
-None.
+1. Should a loose probe's readings be searched for spikes again once they're cut off at the time it came loose? For now they aren't, so rule 15 is about all of its readings, and two wild ones that agree are kept. A probe that reads 400 °C after the oven, goes silent for over a minute and then reads 400 again fails a good board with "peak ≥ 400.0 °C".
+2. Has a part melted, for rule 16, if no two of its readings in a row are molten? For now it hasn't, so its soak ends at the highest reading, even if that one is noise.
 
 ## Rules that must always hold
 1. A board passes only if it has a usable probe, and every usable probe meets every limit.

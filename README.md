@@ -62,7 +62,7 @@ On four cores, `--suggest` takes about a second for 12 probes and 4,000 rows, an
 
     FAIL: 3 of 12 measurements miss their limits. Tightest: U1 BGA, peak 230.2 °C, 4.8 °C under the minimum of 235 °C.
 
-A loose probe that counts against the board keeps its "came loose" note, since nothing else would say that it was loose. The table and the other notes are left out, so the line doesn't say that a probe came loose after the oven and was still judged.
+Every probe that came loose is named. One that the verdict doesn't list keeps its "came loose" note, whether it counts against the board or came loose after the oven. The table and the other notes are left out.
 
 With `--try` or `--suggest`, a second line has the predicted settings, verdict and tightest, or says why there's no prediction. The exit code and the chart are the same as without `--brief`.
 
@@ -72,7 +72,11 @@ With `--try` or `--suggest`, a second line has the predicted settings, verdict a
 - **A board can pass with a loose probe.** The probe is named, but nobody knows how its part fared. It only counts against the board for a peak or a time molten that it had already read over the maximum.
 - **A lifted probe can fail a good board.** If it reads hot air before it shows a sign of being loose, that counts as the part's temperature.
 - **A very short burst of warming can read low,** since it looks like noise. With a row each second and a 2 s span, 3.6 °C/s for 2 s can pass as 2.95. With one noisy sample, 4 °C/s for 3 s can read as 3.25. Logging more often helps.
-- **Fast warming at the very start of the log can be missed,** since no span starts at the first reading. With rows and a span of 5 s, 4.6 and then 3.4 °C/s can pass as 2.92. Start the logger a few rows before the board goes in, and give `--entry`.
+- **A rise that only the first span shows is missed,** since it looks like a noisy first reading. With rows and a span of 5 s, 5 and then 2.5 °C/s passes as 2.50. Logging more often helps.
+- **A start that's faster than the leap rate looks like spikes.** The first readings are left out one after another. With rows 1 s apart, 22, 34 and 46 °C can pass with a note on two spikes, and a third makes the probe loose. Start the logger a few rows before the board goes in, and give `--entry`.
+- **A wild reading with blanks on both sides can be believed.** With rows 1 s apart and two blanks on each side, it has to be over 30 °C from both neighbors to be a spike. A smaller one can fail a good board on its peak.
+- **Two wild readings in a row that agree are believed,** even with blanks between them. They may make the probe loose. If not, they can end the soak and pass a bad board, or fail a good one on its peak.
+- **Noise that's too small for a spike still moves the soak and the time molten,** by up to the time from the reading before it to the one after. With rows 5 s apart, one reading of 220 °C can get a 125 s soak passed as 117.3, with no note.
 
 ## What's proved
 The proofs cover the working out of the measurements, the verdict and the exit code. Reading the files, printing the report and drawing the chart are only tested, unless a rule below says otherwise.
@@ -88,15 +92,18 @@ A probe's *measured readings* are all but its spikes, any from after it came loo
 - A probe can't meet its limits if its measured readings go over the peak's maximum, reach its minimum fewer than two times, start above 50 °C or the soak's lower end, or end while it's molten or has a melting zone still to finish.
 
 **Spikes and loose probes**
-- A reading is left out as a spike exactly when it's far above both its neighbors, or far below both. Far is 10 °C at the default leap rate, or 10 °C for each second to a neighbor that's over a second away. So smaller noise is kept, as are two wild readings in a row that agree. **A wild reading next to blank cells can be kept too, and can change the verdict** ([REVIEWS.md](REVIEWS.md)).
+- The spikes are exactly what's found by leaving out every reading that's far above both its neighbors, or far below both, and searching what remains again until none is. Far is over 10 °C at the default leap rate, or 10 °C for each second to the nearer neighbor if that's over a second away. They're listed in time order, and every other reading is kept.
+- No reading that's kept is a spike among the others that are kept. That's of all a probe's readings, before any are cut off because it came loose.
+- Blanks on one side of a wild reading don't get it believed, if its other neighbor is within a second. Two readings in a row that are no more than 10 °C apart, at the default leap rate, are always kept.
 - A leap, a rattle, a silence or never warming is only reported if the readings show it at that time. If they're in time order, no such sign is missed or passed over for a later one. The signs are those in NOTES.md. That a real loose probe shows one isn't proved, and has only been tried on simulated logs.
 
 **The measurements**
-- Time molten is all the time above the melting point, and the soak is all the time in its range up to the first molten reading, or the highest if there's none. Both take straight lines between readings, with each crossing to the nearest millisecond.
+- Time molten is all the time above the melting point, and the soak is all the time in its range up to the first of two molten readings in a row, or the highest if no two are. Both take straight lines between readings, with each crossing to the nearest millisecond.
+- No one reading ends the soak of a part that goes on to be molten for two readings in a row.
 - A usable probe's peak is its highest measured reading. If that alone reaches the minimum, and isn't over the maximum, the peak is the next highest. So one noisy sample can't meet the minimum, but two can, and one can still break the maximum.
-- The warming rate is the rise over exactly the stated span, to the nearest thousandth, with the spikes and at most one other reading left out. No span starts at the first measured reading or ends at the last, so a fast rise there can be missed.
-- No one reading sets it: whichever is left out, some span is still as steep.
-- If any of those spans is steeper than the rate, a single reading accounts for that: without it, neither that span nor its neighbors are steeper. So a very short burst can read low.
+- The warming rate is the rise over exactly the stated span, to the nearest thousandth, with the spikes and at most one other reading left out. Every measured reading starts a span, even the first, if that ends by the second last. So a fast rise into the last reading can be missed.
+- No one reading sets it, even the first: whichever is left out, some span is still as steep. The spans that start before the second reading go with the first.
+- If any of those spans is steeper than the rate, a single reading accounts for that: without it, neither that span nor its neighbors are left steeper. So a very short burst, or a rise in the first span alone, can read low.
 - From the board's entry to the last reading that's measured, every gap in a probe's readings that's longer than the span is found. It's bridged with a straight line, which can hide a faster rise.
 - The warming rate is partial, and fails, exactly when the first measured reading is above 50 °C, or the probe rose too far across such a gap. That's by more than the maximum rate times the span, with two or more rows missed.
 - The board's tightest measurement belongs to the probe that's named with it. No measurement that counts is tighter, so if any is out of range, that one is. A board that fails only for a partial measurement can have a tightest that's fine.
@@ -112,19 +119,20 @@ A probe's *measured readings* are all but its spikes, any from after it came loo
 
 **`--brief`**
 - The one line starts with PASS or FAIL just as the full report does, and a run that finishes exits with that verdict's code.
-- Each piece that's chosen for that line is in the full report, word for word. Among them are every note on what the log doesn't cover, and a "came loose" note for each loose probe that counts. Joining them is only tested.
+- Each piece that's chosen for that line is in the full report, word for word. Among them is every note on what the log doesn't cover. They name every probe that came loose, in the verdict's list or in a "came loose" note. Joining them is only tested.
 - If no probe's name has a line break, the report is exactly one line, and so is a prediction, which starts with "Predicted for" or "No prediction". That reading a log replaces such breaks, and that nothing else is printed, are only tested.
 
 ## What's only tested
 - Reading the files and the options, and working out the zones' times. Generated logs are read back cell by cell, with each row's time.
 - The report and the chart, including that they name each loose probe, show what it had read over a maximum, and note each probe with a gap, a partial measurement or a lone high reading, where each mark and the pointer are drawn, and where a phase's bars start and end. The names, the marks and the pointer are read back from generated boards.
 - That one noisy sample leaves the rate of a ramp, or of a 4 s burst over a 2 s span, exactly as it was, and that several which are apart don't raise a ramp's.
+- That a rise which two spans in a row both show is never missed, that one noisy sample only changes a good run's soak by the two steps beside it, and that finding spikes stays quick when it takes thousands of searches.
 - What's predicted for an oven other than the logged one, that there's a prediction when there should be, which reason is given when there isn't, and which ovens can be compared.
 - That the report and the chart mark a prediction as one, and where its curves and marks are drawn.
 - That `--brief` leaves the measurements, the chart and the refusals as they are, that it keeps no other notes, and that a prediction's line follows the report's, in the full output's words.
 - Which measurement wins a tie for tightest, and that `--out` never replaces an input.
 
-The soak, time molten, the rate and the predicted readings are also compared with slow models on generated traces. slow/suggest.sh, which the gate doesn't run, tries `--suggest` on 100,000 rows.
+The spikes, the soak, time molten, the rate and the predicted readings are also compared with slow models on generated traces. slow/suggest.sh, which the gate doesn't run, tries `--suggest` on 100,000 rows.
 
 ## What's checked at run time
 That a trace and the log's rows are in time order, that a tried oven can be compared with the logged one, and overflow and indexes where they aren't proved safe. The proofs cover runs that finish, and don't rule out a panic.
