@@ -177,7 +177,7 @@ fn ends_of(trace: Trace, span: Span, start: Amount) -> Ends {
 
 // Whether a span is still there with one reading left out. Nothing can stand in for the first, so
 // the spans that start before the second go with it.
-fn Ends.remains_without(self, left_out: Int) -> Bool { left_out != 0 or @from.index > 0 }
+spec fn Ends.remains_without(self, left_out: Int) -> Bool { left_out != 0 or @from.index > 0 }
 
 // The thousandths of a degree that the trace gains over a span, with one reading left out, or with
 // none if `left_out` is -1.
@@ -222,7 +222,7 @@ fn steepest_without(trace: Trace, spans: [Ends], left_out: Int) -> Climb {
 
   var steepest = climb_without(trace, spans[spans.size - 1], left_out)
   for at in reverse 0..spans.size - 1 {
-    if not spans[at].remains_without(left_out) { continue }
+    if left_out == 0 and spans[at].from.index == 0 { continue }  // It goes with the first reading.
     climb = climb_without(trace, spans[at], left_out)
     if climb.rise > steepest.rise { steepest = climb }
   }
