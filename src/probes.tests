@@ -92,7 +92,7 @@ test "a spike hides a row as a blank does" {
 }
 
 type WildTime = Int where 10 <= it <= 330
-type Wildness = Int where 16 <= it <= 200
+type Wildness = Int where 11 <= it <= 200  // degrees beyond both neighbors
 type Blanks = Int where 0 <= it <= 3
 
 test "a wild reading with blanks on one side is measured as one more blank" (
@@ -102,8 +102,9 @@ test "a wild reading with blanks on one side is measured as one more blank" (
 ) {
   (first, last) = each((second - blanks, second), (second, second + blanks))
   (before, after) = (good_run()[..first], good_run()[last + 1..])
-  var wild = good_run()[second]
-  wild.temperature += Amount(each(wildness, -wildness))
+  (a, b) = (before[first - 1].temperature, after[0].temperature)
+  temperature = each(max(a, b) + Amount(wildness), min(a, b) - Amount(wildness))
+  wild = Reading { time: Amount(second), temperature }
   clean = examine(Column { name: "U1", readings: before + after }, rows_until(340), example_setup())
   noisy = examine(
     Column { name: "U1", readings: before + [wild] + after },
