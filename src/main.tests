@@ -119,14 +119,9 @@ test "any solder, oven and temperatures that are accepted can be charted" (
     readings.push(traces.Reading { time, temperature })
   }
 
-  rows: List<Seconds> = if readings.is_empty() {
-    [0]
-  } else {
-    readings.map(reading => reading.time)
-  }
-
-  log = logs.TemperatureLog { rows, columns: [logs.Column { name: "U1", readings }] }
-  expect_a_whole_chart(boards.examine(log, Setup { solder, oven, passage, leap_rate }))
+  rows = if readings.is_empty() { samples.rows_until(0) } else { samples.rows_of(readings) }
+  setup = Setup { solder, oven, passage, leap_rate }
+  expect_a_whole_chart(samples.board_of([("U1", readings)], rows, setup))
 }
 
 test "one noisy sample doesn't get a probe that warms too fast past the verdict" (
@@ -163,14 +158,7 @@ test "one noisy sample doesn't get a short burst past the verdict" {
   // 8 °C more at 31 s once made this pass, at 2.5 °C/s.
   var noisy = copy burst
   noisy[each(28..37)].temperature += units.Amount(each(-40, -8, -2, 0, 2, 8, 40))
-  columns = [
-    logs.Column { name: "U1", readings: good },
-    logs.Column { name: "C4", readings: noisy },
-  ]
-  board = boards.examine(
-    logs.TemperatureLog { rows: samples.rows_until(359), columns },
-    samples.example_setup(),
-  )
+  board = samples.board_of([("U1", good), ("C4", noisy)], samples.rows_until(359))
   expect not board.passes()
   expect board.probes[1].profile?.warming.rate == 4
 }
@@ -842,9 +830,7 @@ test "any oven that can be compared gets a prediction or a reason, however extre
   oven = Oven { belt_cm_per_min: belt, zones }
   setup = Setup { ..samples.example_setup(), oven, passage: oven.passage(0) else return }
   readings = samples.logged([(0, 25), (20, 94), (40, 135), (60, 160), (70, 140)])
-  column = logs.Column { name: "U1", readings }
-  board =
-    boards.examine(logs.TemperatureLog { rows: samples.rows_until(70), columns: [column] }, setup)
+  board = samples.board_of([("U1", readings)], samples.rows_until(70), setup)
 
   new_belt = units.Amount.units(belt.units * (85 + Int(speed)) / 170)
   var tried = Oven { ..oven, belt_cm_per_min: ovens.Positive.of(new_belt) else return }

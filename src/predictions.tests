@@ -1,6 +1,5 @@
-import ./logs { Column, TemperatureLog }
 import ./ovens { Zone }
-import ./samples { board_of, example_oven_with, lagging_run, loose_run, trace_of }
+import ./samples { board_of, example_oven_with, lagging_run, loose_run, rows_of, trace_of }
 
 fn predicted_board(board: Board, oven: Oven) -> Board {
   :predicted(predicted) = predict(board, oven) else panic("there's a prediction")
@@ -8,12 +7,6 @@ fn predicted_board(board: Board, oven: Oven) -> Board {
 }
 
 fn first_trace(board: Board) -> Trace { board.probes[0].profile?.trace else panic("it's usable") }
-
-// A board with one probe, which has a reading in every row.
-fn board_with(readings: List<Reading>, setup: Setup) -> Board {
-  rows = readings.map(reading => reading.time)
-  boards.examine(TemperatureLog { rows, columns: [Column { name: "U1", readings }] }, setup)
-}
 
 fn obstacle_to(board: Board, oven: Oven = example_oven_with(60)) -> Obstacle? {
   if predict(board, oven) is :withheld(obstacle) { obstacle } else { none }
@@ -77,7 +70,7 @@ test "a warmer oven never predicts a cooler reading" (lag: Lag, belt: Belt, warm
 test "a slower belt doesn't turn the wait between readings into a gap that fails" {
   // Rows 2 s apart become 4 s apart, and the part rises by more than a span allows between them.
   readings = lagging_run(30).filter(reading => reading.time.units % 2000 == 0)
-  board = board_with(readings, samples.example_setup())
+  board = board_of([("U1", readings)], rows_of(readings))
   warming = predicted_board(board, example_oven_with(35)).probes[0].measurement_of(:warming)
   expect warming?.is_partial == false
 }
@@ -87,7 +80,8 @@ test "a prediction weighs the first span, and its soak outlasts one noisy sample
   setup.solder.warming.span_s = 5
   var readings = lagging_run(10).filter(reading => reading.time.units % 5000 == 0)
   readings[26].temperature = 218  // This is at 130 s, in the soak.
-  predicted = predicted_board(board_with(readings, setup), example_oven_with(70, 5))
+  board = board_of([("U1", readings)], rows_of(readings), setup)
+  predicted = predicted_board(board, example_oven_with(70, 5))
   profile = predicted.probes[0].profile else panic("it's usable")
   expect profile.trace[26].temperature > 217
   expect profile.soak.any(spell => spell.start > 130)
@@ -120,7 +114,7 @@ test "the first obstacle that applies is given, with the first such probe" {
 
 test "a run that would be too short for a rate has no prediction" {
   readings = trace_of([(10, 20), (11, 22), (12, 26), (13, 28), (14, 31)])
-  board = board_with(readings, two_zones(60, 100, 200))
+  board = board_of([("U1", readings)], rows_of(readings), two_zones(60, 100, 200))
   expect obstacle_to(board, two_zones(60, 110, 200).oven) is none
   expect obstacle_to(board, two_zones(61, 100, 200).oven) == :unmeasurable
 }

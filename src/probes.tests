@@ -1,12 +1,7 @@
-import ./samples { example_setup, good_run, logged, rows_until }
+import ./samples { example_setup, good_run, logged, probe_of, rows_until }
 
-fn examined(readings: [Reading]) -> Probe {
-  examine(
-    Column { name: "U1", readings: copy readings },
-    readings.map(reading => reading.time),
-    example_setup(),
-  )
-}
+// The log ends with the last of `readings`, and has no blank rows.
+fn examined(readings: [Reading]) -> Probe { probe_of(readings, samples.rows_of(readings)) }
 
 fn values(probe: Probe) -> List<Amount> {
   profile = probe.profile else return []
@@ -84,11 +79,9 @@ test "a log that misses part of a phase can't meet that limit" {
 test "a spike hides a row as a blank does" {
   var readings = logged([(0, 30), (10, 50), (13, 57), (60, 150)]) + good_run()[61..]
   _ = readings.remove(11)
-  expect not missed(examine(Column { name: "U1", readings }, rows_until(340), example_setup()))
-    .has(:warming)
+  expect not missed(probe_of(readings)).has(:warming)
   readings[11].temperature = 400
-  expect missed(examine(Column { name: "U1", readings }, rows_until(340), example_setup()))
-    == [:warming]
+  expect missed(probe_of(readings)) == [:warming]
 }
 
 type WildTime = Int where 10 <= it <= 330
@@ -105,12 +98,8 @@ test "a wild reading with blanks on one side is measured as one more blank" (
   (a, b) = (before[first - 1].temperature, after[0].temperature)
   temperature = each(max(a, b) + Amount(wildness), min(a, b) - Amount(wildness))
   wild = Reading { time: Amount(second), temperature }
-  clean = examine(Column { name: "U1", readings: before + after }, rows_until(340), example_setup())
-  noisy = examine(
-    Column { name: "U1", readings: before + [wild] + after },
-    rows_until(340),
-    example_setup(),
-  )
+  clean = probe_of(before + after)
+  noisy = probe_of(before + [wild] + after)
   expect noisy.spikes == [wild]
   expect noisy.profile is not none and noisy.profile == clean.profile
 }
@@ -141,13 +130,11 @@ test "a probe that's pulled off after the oven is still judged" {
 test "a spike isn't an overrun, and nor is anything after a molten start" {
   var readings = samples.dropped_run(240)
   readings[210].temperature = 300
-  expect examine(Column { name: "U1", readings }, rows_until(340), example_setup()).overruns
-    .is_empty()
+  expect probe_of(readings).overruns.is_empty()
 
   (start, overruns) = each((217, 2), (218, 0))
   readings = logged([(0, start), (100, 262)])
-  expect examine(Column { name: "U1", readings }, rows_until(340), example_setup()).overruns.size
-    == overruns
+  expect probe_of(readings).overruns.size == overruns
 }
 
 test "a probe that's still molten when it comes loose after the oven has overruns" {
@@ -167,7 +154,7 @@ fn examined_after(waiting: [Amount?], run: [Reading]) -> Probe {
   }
 
   readings.extend(run.map(reading => Reading { ..reading, time: reading.time + 30 }))
-  examine(Column { name: "U1", readings }, rows_until(370), setup)
+  probe_of(readings, rows_until(370), setup)
 }
 
 // A reading, or none, that's repeated for some seconds.

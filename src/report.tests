@@ -1,4 +1,3 @@
-import ./logs
 import ./samples { board_of, good_run, loose_run, run_with_peak }
 
 test "the report marks what failed, and names the tightest and the loose" {
@@ -53,12 +52,11 @@ test "a line says why there's no prediction" {
 test "the brief report says what the log doesn't cover, which may be all that failed" {
   // C4 starts above 50 °C, and the log ends while both are molten.
   warm_start = samples.logged([(0, 60), (60, 150)]) + good_run()[61..]
-  columns = [
-    logs.Column { name: "U1", readings: copy good_run()[..244] },
-    logs.Column { name: "C4", readings: copy warm_start[..244] },
-  ]
-  log = logs.TemperatureLog { rows: samples.rows_until(243), columns }
-  expect brief_text(boards.examine(log, samples.example_setup()))
+  board = board_of(
+    [("U1", copy good_run()[..244]), ("C4", copy warm_start[..244])],
+    samples.rows_until(243),
+  )
+  expect brief_text(board)
     == [
       "FAIL: 3 of 8 measurements miss their limits.",
       "Tightest: U1, warming rate 2.00 °C/s, 1.00 °C/s under the maximum of 3 °C/s.",
@@ -105,13 +103,9 @@ type Peak = Int where 245 <= it <= 255
 type Endings = List<(Peak, LastSecond)> where 1 <= it.size <= 4
 
 test "both reports name just the probes that came loose, whenever that was" (endings: Endings) {
-  columns = List.filled_by(endings.size, i => logs.Column {
-    name: "P{i}",
-    readings: copy run_with_peak(endings[i].0)[..endings[i].1 + 1],
-  })
-
-  log = logs.TemperatureLog { rows: samples.rows_until(340), columns }
-  board = boards.examine(log, samples.example_setup())
+  board = samples.numbered_board(
+    endings.map(((peak, last_second)) => copy run_with_peak(peak)[..last_second + 1])
+  )
   for output in [text(board), brief_text(board)] {
     listed = (output.cut_text(" Loose, and not judged: ").1 else "").cut('.').0
     for index, (_, last_second) in endings {

@@ -3,7 +3,7 @@ import ./boards { Board }
 import ./faults
 import ./logs { Column, RowTimes, TemperatureLog }
 import ./ovens { Oven }
-import ./probes { Setup }
+import ./probes { Probe, Setup }
 import ./solders
 import ./traces { Reading, Trace }
 import ./units { Amount }
@@ -64,6 +64,9 @@ pub fn logged(corners: [(Int, Int)]) -> List<Reading> {
 // A log's rows, one each second from 0 to `end`.
 pub fn rows_until(end: Int) -> RowTimes { List.filled_by(end + 1, second => Amount(second)) }
 
+// The rows of a log that has no blank among `readings`.
+pub fn rows_of(readings: [Reading]) -> RowTimes { readings.map(reading => reading.time) }
+
 // Warms at 2 °C/s, soaks for 100 s, peaks at 240 °C, is molten for 69 s, and ends at 340 s.
 pub fn good_run() -> List<Reading> {
   logged([(0, 30), (60, 150), (160, 200), (200, 240), (223, 240), (246, 217), (340, 60)])
@@ -78,6 +81,25 @@ pub fn example_setup() -> Setup {
     passage: oven.passage(0) else panic("it's a short oven"),
     leap_rate: faults.default_leap_rate,
   }
+}
+
+// Examines a log with a column for each run. A run is blank in any row that it has no reading for.
+pub fn board_of(
+  runs: [(Str, List<Reading>)],
+  rows: RowTimes = rows_until(340),
+  setup: Setup = example_setup(),
+) -> Board {
+  columns = runs.map(((name, readings)) => Column { name, readings })
+  boards.examine(TemperatureLog { rows, columns }, setup)
+}
+
+// Examines one probe, which is named U1.
+pub fn probe_of(
+  readings: [Reading],
+  rows: RowTimes = rows_until(340),
+  setup: Setup = example_setup(),
+) -> Probe {
+  probes.examine(Column { name: "U1", readings: copy readings }, rows, setup)
 }
 
 // Like `good_run`, but with another peak.
@@ -109,22 +131,16 @@ pub type Runs = List<Run> where 1 <= it.size <= 5
 
 // The probes are named P0, P1 and so on.
 pub fn board_of_runs(runs: Runs) -> Board {
-  columns = List.filled_by(runs.size, i => Column {
-    name: "P{i}",
-    readings: match runs[i] {
-      :loose => loose_run()
-      :peaking(peak) => run_with_peak(peak)
-      :dropped(peak) => dropped_run(peak)
-    },
-  })
-
-  boards.examine(TemperatureLog { rows: rows_until(340), columns }, example_setup())
+  numbered_board(runs.map(run => match run {
+    :loose => loose_run()
+    :peaking(peak) => run_with_peak(peak)
+    :dropped(peak) => dropped_run(peak)
+  }))
 }
 
-// Each run has to end at 340 s.
-pub fn board_of(runs: [(Str, List<Reading>)]) -> Board {
-  columns = runs.map(((name, readings)) => Column { name, readings })
-  boards.examine(TemperatureLog { rows: rows_until(340), columns }, example_setup())
+pub fn numbered_board(runs: [List<Reading>]) -> Board {
+  names = List.filled_by(runs.size, i => "P{i}")
+  board_of(List.filled_by(runs.size, i => (names[i][..], runs[i])))
 }
 
 // A part that follows the example oven with a lag of `lag` seconds, from 25 °C until 340 s.

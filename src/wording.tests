@@ -1,4 +1,3 @@
-import ./logs
 import ./samples { board_of, good_run, loose_run }
 
 fn timed(seconds: Amount) -> Measurement {
@@ -38,11 +37,7 @@ test "a loose probe is named" {
 test "spikes and a log that ends early are noted" {
   var readings = copy good_run()[..244]
   readings[30].temperature = 400
-  probe = probes.examine(
-    logs.Column { name: "U1", readings },
-    samples.rows_until(243),
-    samples.example_setup(),
-  )
+  probe = samples.probe_of(readings, samples.rows_until(243))
   expect notes(probe) == [
     "U1 had a spike of 400 °C at 30 s, left out as noise.",
     "The log doesn't cover all of the time molten of U1, so that can't pass.",
@@ -52,11 +47,7 @@ test "spikes and a log that ends early are noted" {
 test "a lone reading in the peak's range gets the last note" {
   var readings = copy samples.run_with_peak(229)[..244]
   readings[210].temperature = 235.25
-  probe = probes.examine(
-    logs.Column { name: "U1", readings },
-    samples.rows_until(243),
-    samples.example_setup(),
-  )
+  probe = samples.probe_of(readings, samples.rows_until(243))
   expect notes(probe) == [
     "The log doesn't cover all of the time molten of U1, so that can't pass.",
     "U1 read 235.25 °C at 210 s, but one reading alone can't meet the peak's minimum.",
@@ -82,7 +73,7 @@ test "a probe is only free of notes if it was read in every span" (dropouts: Lis
     }
   }
 
-  sentences = notes(board_of([("U1", readings)]).probes[0])
+  sentences = notes(samples.probe_of(readings))
   expect sentences.size == min(gaps, 1) + if is_unseen { 1 } else { 0 }
   if is_unseen {
     expect sentences[1].contains("doesn't cover all of the warming rate")
