@@ -31,6 +31,45 @@ test "the tightest is the one that's furthest out, and the first in a tie" {
     == "U1 peak"
 }
 
+test "one noisy sample doesn't get a probe that warms too fast past the verdict" (
+  position: u16,
+  noise: i8,
+) {
+  var too_fast = samples.logged([
+    (0, 30),
+    (10, 70),
+    (60, 150),
+    (160, 200),
+    (200, 240),
+    (223, 240),
+    (246, 217),
+    (340, 60),
+  ])
+  too_fast[Int(position) % 20].temperature += Amount(Int(noise))
+  expect not board_of([("U1", good_run()), ("C4", too_fast)]).passes()
+}
+
+test "one noisy sample doesn't get a short burst past the verdict" {
+  burst = samples.logged([
+    (0, 30),
+    (30, 60),
+    (34, 76),
+    (114, 150),
+    (190, 200),
+    (220, 242),
+    (260, 217),
+    (359, 60),
+  ])
+  good = samples.logged([(0, 30), (60, 150), (160, 200), (200, 240), (246, 217), (359, 60)])
+
+  // 8 °C more at 31 s once made this pass, at 2.5 °C/s.
+  var noisy = copy burst
+  noisy[each(28..37)].temperature += Amount(each(-40, -8, -2, 0, 2, 8, 40))
+  board = board_of([("U1", good), ("C4", noisy)], samples.rows_until(359))
+  expect not board.passes()
+  expect board.probes[1].profile?.warming.rate == 4
+}
+
 type Loss = silence | leap | rattle
 type LossTime = Int where 170 <= it <= 300
 type Peak = Int where 245 <= it <= 260

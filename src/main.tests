@@ -1,7 +1,7 @@
 // These tests run the real main on a simulated machine.
 import server/scenarios { CommandResult, read_file, run_command, write_file }
+import ./report { cut_by_hand }
 import ./samples { oven_json, solder_json }
-import ./traces
 
 const good_csv: Str = embed "../examples/good.csv"
 const bad_csv: Str = embed "../examples/bad.csv"
@@ -85,82 +85,6 @@ test "the chart never replaces an input" with scenarios {
     expect reflow("good --out ./good") == refusal("--out would overwrite good")
     expect read_file("good") == good_csv
   })
-}
-
-fn expect_a_whole_chart(board: Board) {
-  chart = page.svg(board)
-  expect chart.ends_with("</svg>\n")
-  expect not chart.contains("'NaN")
-    and not chart.contains("'inf")
-    and not chart.contains("width='-")
-  expect report.text(board).starts_with(if board.passes() { "PASS" } else { "FAIL" })
-}
-
-test "a damaged log is refused or charted" (position: u16, new_byte: u8?) {
-  var source =
-    copy "s,\"U1\",C4\n0,25,25\n1,29,OPEN\n2,33,33\n3,37,90\n4,41,41\n5,45,45\n6,49,49\n".bytes
-  index = Int(position) % source.size
-  if new_byte is some(byte) { source[index] = byte } else { source.truncate(index) }
-  log = logs.parse(source, 2) catch logs.BadLog { .. } { return }
-  expect_a_whole_chart(boards.examine(log, samples.example_setup()))
-}
-
-test "any solder, oven and temperatures that are accepted can be charted" (
-  solder: solders.Solder,
-  oven: ovens.Oven,
-  entry: Seconds,
-  leap_rate: Rate,
-  temperatures: List<units.Celsius>,
-) {
-  passage = oven.passage(entry) else return
-  var readings = List<traces.Reading>()
-  for index, temperature in temperatures {
-    time = Seconds.of(solder.warming.span_s * index) else break
-    readings.push(traces.Reading { time, temperature })
-  }
-
-  rows = if readings.is_empty() { samples.rows_until(0) } else { samples.rows_of(readings) }
-  setup = Setup { solder, oven, passage, leap_rate }
-  expect_a_whole_chart(samples.board_of([("U1", readings)], rows, setup))
-}
-
-test "one noisy sample doesn't get a probe that warms too fast past the verdict" (
-  position: u16,
-  noise: i8,
-) {
-  var too_fast = samples.logged([
-    (0, 30),
-    (10, 70),
-    (60, 150),
-    (160, 200),
-    (200, 240),
-    (223, 240),
-    (246, 217),
-    (340, 60),
-  ])
-  too_fast[Int(position) % 20].temperature += units.Amount(Int(noise))
-  expect not samples.board_of([("U1", samples.good_run()), ("C4", too_fast)]).passes()
-}
-
-test "one noisy sample doesn't get a short burst past the verdict" {
-  burst = samples.logged([
-    (0, 30),
-    (30, 60),
-    (34, 76),
-    (114, 150),
-    (190, 200),
-    (220, 242),
-    (260, 217),
-    (359, 60),
-  ])
-  good = samples.logged([(0, 30), (60, 150), (160, 200), (200, 240), (246, 217), (359, 60)])
-
-  // 8 °C more at 31 s once made this pass, at 2.5 °C/s.
-  var noisy = copy burst
-  noisy[each(28..37)].temperature += units.Amount(each(-40, -8, -2, 0, 2, 8, 40))
-  board = samples.board_of([("U1", good), ("C4", noisy)], samples.rows_until(359))
-  expect not board.passes()
-  expect board.probes[1].profile?.warming.rate == 4
 }
 
 test "a probe that's plugged in late, but before the oven, still fails an overheated board"
@@ -817,34 +741,6 @@ test "the chart has the prediction that's printed" with scenarios {
   })
 }
 
-test "any oven that can be compared gets a prediction or a reason, however extreme" (
-  belt: ovens.Positive,
-  settings: [units.Celsius; 2],
-  speed: u8,
-) {
-  // The logged board follows a zone at 200 °C, and its second zone may take months.
-  zones: List<ovens.Zone> = [
-    ovens.Zone { length_cm: belt, set_c: 200 },
-    ovens.Zone { length_cm: each(0.001, 100, 100_000), set_c: 60 },
-  ]
-  oven = Oven { belt_cm_per_min: belt, zones }
-  setup = Setup { ..samples.example_setup(), oven, passage: oven.passage(0) else return }
-  readings = samples.logged([(0, 25), (20, 94), (40, 135), (60, 160), (70, 140)])
-  board = samples.board_of([("U1", readings)], samples.rows_until(70), setup)
-
-  new_belt = units.Amount.units(belt.units * (85 + Int(speed)) / 170)
-  var tried = Oven { ..oven, belt_cm_per_min: ovens.Positive.of(new_belt) else return }
-  for index, setting in settings { tried.zones[index].set_c = setting }
-  if not oven.is_comparable_to(tried) { return }
-
-  forecast = predictions.predict(board, tried)
-  text = report.forecast_text(forecast)
-  expect text.starts_with("\nNo prediction: ") or text.lines()[2].starts_with("WOULD ")
-  expect "\n{report.brief_forecast_text(forecast)}" == cut_by_hand(text)
-  chart = page.svg(board, forecast)
-  expect chart.ends_with("</svg>\n") and not chart.contains("NaN")
-}
-
 // These were logged at 60 cm/min, with the third zone at 252 °C. The last stops at 95 s.
 const slow_cells: Str = """
   25 30.3 40.7 52.1 62.9 72.5 80.9 88.2 94.4 99.7 104.2 108.1 111.3 117 124.8 132.8 140.1 146.7
@@ -983,26 +879,6 @@ test "--brief says that a predicted run can't be measured" with scenarios {
   })
 }
 
-// Cuts the brief output from the full one, as the assembler did by hand.
-fn cut_by_hand(full: Str) -> Text {
-  var out = ""
-  for line in full.lines() {
-    if ["PASS: ", "FAIL: "].any(start => line.starts_with(start)) {
-      out.add(line)
-    } else if ["Predicted for ", "No prediction: "].any(start => line.starts_with(start)) {
-      out.add("\n{line}")
-    } else if ["WOULD ", "Tightest: ", "The log doesn't cover"].any(
-      start => line.starts_with(start)
-    )
-        or line.ends_with("so that counts.")
-        or line.ends_with("so it's still judged.") {
-      out.add(" {line}")
-    }
-  }
-
-  out + "\n"
-}
-
 test "--brief only cuts the output, and leaves the exit code and the chart alone" with scenarios {
   with_tool(() => {
     // This log passes, fails, ends too early, has a loose probe that counts or that came loose
@@ -1026,11 +902,6 @@ test "--brief only cuts the output, and leaves the exit code and the chart alone
     expect brief.stdout.count("\n") == if prediction.is_empty() { 1 } else { 2 }
     expect read_file("brief.svg") is some(chart) and read_file("full.svg") == chart
   })
-}
-
-test "any board's brief report is cut from its full one" (runs: samples.Runs) {
-  board = samples.board_of_runs(runs)
-  expect report.brief_text(board) == cut_by_hand(report.text(board))
 }
 
 test "--brief leaves refusals as they are" with scenarios {

@@ -114,3 +114,28 @@ test "both reports name just the probes that came loose, whenever that was" (end
     }
   }
 }
+
+// Cuts the brief output from the full one, as the assembler did by hand.
+pub fn cut_by_hand(full: Str) -> Text {
+  var out = ""
+  for line in full.lines() {
+    if ["PASS: ", "FAIL: "].any(start => line.starts_with(start)) {
+      out.add(line)
+    } else if ["Predicted for ", "No prediction: "].any(start => line.starts_with(start)) {
+      out.add("\n{line}")
+    } else if ["WOULD ", "Tightest: ", "The log doesn't cover"].any(
+      start => line.starts_with(start)
+    )
+        or line.ends_with("so that counts.")
+        or line.ends_with("so it's still judged.") {
+      out.add(" {line}")
+    }
+  }
+
+  out + "\n"
+}
+
+test "any board's brief report is cut from its full one" (runs: samples.Runs) {
+  board = samples.board_of_runs(runs)
+  expect brief_text(board) == cut_by_hand(text(board))
+}
