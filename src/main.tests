@@ -2,6 +2,7 @@
 import server/scenarios { CommandResult, read_file, run_command, write_file }
 import ./report { cut_by_hand }
 import ./samples { oven_json, solder_json }
+import ./scenes/inputs { four_zones, json_of, long_oven, oven_of, short_oven }
 
 const good_csv: Str = embed "../examples/good.csv"
 const bad_csv: Str = embed "../examples/bad.csv"
@@ -13,6 +14,17 @@ fn with_tool(scene: fn()) {
 
 fn reflow(arguments: Str) -> CommandResult {
   run_command("--oven oven --solder solder {arguments}")
+}
+
+// Writes the files "log", "oven" and "solder". Rates are measured over `span` seconds.
+fn write_run(log: Str, oven: Oven, span: Int = 10) {
+  write_file("log", log)
+  write_file("oven", json_of(oven))
+  write_file("solder", solder_json.replace(`"span_s": 2`, `"span_s": ` + "{span}"))
+}
+
+fn expect_output(arguments: Str, exit_code: u8, stdout: Str) {
+  expect reflow(arguments) == CommandResult { exit_code, stdout: "{stdout}\n" }
 }
 
 fn refusal(message: Str) -> CommandResult {
@@ -152,30 +164,14 @@ fn log_of(columns: [(Str, Text)], end: Int = 300, pause: Int = 5) -> Text {
   log
 }
 
-// Runs a log through a 300 s oven, with rates measured over 10 s.
-fn expect_report(log: Str, exit_code: u8, stdout: Str) {
-  write_file("log", log)
-  write_file("solder", solder_json.replace(`"span_s": 2`, `"span_s": 10`))
-  write_file(
-    "oven",
-    """
-      \{"belt_cm_per_min": 60, "zones": [
-        \{"length_cm": 160, "set_c": 190},
-        \{"length_cm": 60, "set_c": 260},
-        \{"length_cm": 80, "set_c": 60}
-      ]}
-      """,
-  )
-  expect reflow("log") == CommandResult { exit_code, stdout: "{stdout}\n" }
-}
-
 test "a part that overheated fails the board, though its probe then drops out" with scenarios {
   with_tool(() => {
     hot = """
       {warm_up} 207.8 215.5 223.2 231 238.8 246.5 254.2 262 256.4 250.8 245.1 239.5 233.9 228.2
       222.6 217 207 197 187 177 167 157 147
       """
-    expect_report(log_of([("U1", good_cells), ("Q5", hot)]), 1, """
+    write_run(log_of([("U1", good_cells), ("Q5", hot)]), short_oven())
+    expect_output("log", 1, """
       FAIL: 1 of 5 measurements misses its limit.
 
       probe    warming rate    soak time           peak  time molten
@@ -203,7 +199,8 @@ test "a loose probe's time molten counts, but not a peak on the maximum or a mol
       ("J3", on_maximum),
       ("C14", "1372 ".repeat(61)),
     ])
-    expect_report(log, 1, """
+    write_run(log, short_oven())
+    expect_output("log", 1, """
       FAIL: 1 of 5 measurements misses its limit. Loose, and not judged: J3, C14.
 
       probe    warming rate    soak time           peak  time molten
@@ -227,7 +224,8 @@ test "a loose probe that counts against the board still isn't usable" with scena
       {warm_up} 208.5 217 225.5 234 242.5 251 259.5 268 265.5 263 260.5 258 255.5 253 250.5 248
       245.5 243 240.5 238 235.5 233
       """
-    expect_report(log_of([("Q5", hot)]), 1, """
+    write_run(log_of([("Q5", hot)]), short_oven())
+    expect_output("log", 1, """
       FAIL: No probe is usable.
 
       probe    warming rate    soak time           peak  time molten
@@ -247,7 +245,8 @@ fn cold_cells(noise: Str) -> Text {
 
 test "one noisy sample doesn't pass a cold joint" with scenarios {
   with_tool(() => {
-    expect_report(log_of([("U1", cold_cells("237 229"))]), 1, """
+    write_run(log_of([("U1", cold_cells("237 229"))]), short_oven())
+    expect_output("log", 1, """
       FAIL: 1 of 4 measurements misses its limit.
 
       probe    warming rate    soak time           peak  time molten
@@ -262,7 +261,8 @@ test "one noisy sample doesn't pass a cold joint" with scenarios {
 
 test "two readings can meet the peak's minimum, and one can break its maximum" with scenarios {
   with_tool(() => {
-    expect_report(log_of([("U1", cold_cells("237 235")), ("Q5", cold_cells("251 229"))]), 1, """
+    write_run(log_of([("U1", cold_cells("237 235")), ("Q5", cold_cells("251 229"))]), short_oven())
+    expect_output("log", 1, """
       FAIL: 1 of 8 measurements misses its limit.
 
       probe    warming rate    soak time           peak  time molten
@@ -282,7 +282,8 @@ test "blank cells can't hide a fast rise from the verdict" with scenarios {
       167.9 171.4 175 178.6 182.1 185.7 189.3 192.9 196.4 200 205.7 211.4 217.1 222.9 228.6 234.3
       240 240 240 236.2 232.3 228.5 224.7 220.8 217 {cool_down}
       """
-    expect_report(log_of([("U1", cells)]), 1, """
+    write_run(log_of([("U1", cells)]), short_oven())
+    expect_output("log", 1, """
       FAIL: 1 of 4 measurements misses its limit.
 
       probe     warming rate    soak time           peak  time molten
@@ -309,7 +310,8 @@ test "a gap with a rise on the limit, a gap of one row and a start at 50 °C all
       ("J3", warm_start),
     ])
     rows = log.lines().filter(row => not row.starts_with("35,") and not row.starts_with("45,"))
-    expect_report(rows.join("\n"), 0, """
+    write_run(rows.join("\n"), short_oven())
+    expect_output("log", 0, """
       PASS: All 3 usable probes meet every limit.
 
       probe    warming rate    soak time           peak  time molten
@@ -333,7 +335,8 @@ test "a log that starts partway up the ramp can't pass" with scenarios {
       205 209.4 213.8 218.1 222.5 226.9 231.2 235.6 240 240 240 236.2 232.3 228.5 224.7 220.8 217
       {cool_down}
       """
-    expect_report(log_of([("U1", cells)]), 1, """
+    write_run(log_of([("U1", cells)]), short_oven())
+    expect_output("log", 1, """
       FAIL: 1 of 4 measurements misses its limit.
 
       probe     warming rate    soak time           peak  time molten
@@ -344,29 +347,6 @@ test "a log that starts partway up the ramp can't pass" with scenarios {
       The log doesn't cover all of the warming rate of U1, so that can't pass.
       """)
   })
-}
-
-// An oven of 300 cm, whose third zone is set to `reflow_c`.
-fn four_zones(belt: Int, reflow_c: Int) -> Text {
-  """
-    \{"belt_cm_per_min": {belt}, "zones": [
-      \{"length_cm": 60, "set_c": 130},
-      \{"length_cm": 100, "set_c": 185},
-      \{"length_cm": 70, "set_c": {reflow_c}},
-      \{"length_cm": 70, "set_c": 70}
-    ]}
-    """
-}
-
-// Rates are measured over 10 s.
-fn write_run(log: Str, oven: Str) {
-  write_file("log", log)
-  write_file("oven", oven)
-  write_file("solder", solder_json.replace(`"span_s": 2`, `"span_s": 10`))
-}
-
-fn expect_output(arguments: Str, exit_code: u8, stdout: Str) {
-  expect reflow(arguments) == CommandResult { exit_code, stdout: "{stdout}\n" }
 }
 
 // This was logged at 66 cm/min, with the third zone at 240 °C.
@@ -417,7 +397,7 @@ fn passing_log() -> Text {
 test "a board that would pass in another oven still exits with 1" with scenarios {
   with_tool(() => {
     write_run(cold_log(), four_zones(66, 240))
-    write_file("new", four_zones(60, 252))
+    write_file("new", json_of(four_zones(60, 252)))
     expect_output("log --try new", 1, """
       FAIL: 4 of 8 measurements miss their limits.
 
@@ -477,7 +457,7 @@ test "a prediction names the loose probes, has no notes and doesn't fail the run
     )
 
     write_run(log, four_zones(60, 252))
-    write_file("new", four_zones(75, 252))
+    write_file("new", json_of(four_zones(75, 252)))
     expect_output("log --entry 10 --try new", 0, """
       PASS: All 2 usable probes meet every limit. Loose, and not judged: Q5.
 
@@ -524,7 +504,7 @@ test "trying the logged oven predicts what was measured, with a gap and a lone p
     )
 
     write_run(log, four_zones(60, 240))
-    write_file("new", four_zones(60, 240))
+    write_file("new", json_of(four_zones(60, 240)))
     expect_output("log --try new", 1, """
       FAIL: 2 of 4 measurements miss their limits.
 
@@ -551,7 +531,7 @@ test "trying the logged oven predicts what was measured, with a gap and a lone p
 test "a log that doesn't follow its oven file gets no prediction" with scenarios {
   with_tool(() => {
     write_run(passing_log(), four_zones(90, 252))
-    write_file("new", four_zones(60, 252))
+    write_file("new", json_of(four_zones(60, 252)))
     expect_output("log --try new", 0, """
       PASS: The one usable probe meets every limit.
 
@@ -569,13 +549,13 @@ test "a log that doesn't follow its oven file gets no prediction" with scenarios
 test "a tried oven that can't be used gets no report and no chart" with scenarios {
   with_tool(() => {
     write_run(passing_log(), four_zones(60, 252))
-    write_file("new", four_zones(60, 252).replace(`70, "set_c": 252`, `80, "set_c": 252`))
+    write_file("new", json_of(oven_of(60, [(60, 130), (100, 185), (80, 252), (70, 70)])))
     expect reflow("log --try new --out chart.svg") == refusal(
       "new: the ovens can't be compared, since that needs the same zone lengths in the same order, and a belt from half to twice as fast"
     )
     expect read_file("chart.svg") is none
     expect reflow("log --try missing") == refusal(`"missing": no such file or folder`)
-    write_file("new", four_zones(0, 252))
+    write_file("new", json_of(four_zones(60, 252)).replace(`min": 60`, `min": 0`))
     expect reflow("log --try new")
       == refusal("new: belt_cm_per_min: must be more than 0 and at most 100000")
   })
@@ -714,8 +694,8 @@ test "a loose probe that was over a maximum stops a suggestion" with scenarios {
 test "trying the suggested oven prints the same" with scenarios {
   with_tool(() => {
     write_run(cold_log(), four_zones(66, 240))
-    chosen = four_zones(66, 250).replace("66", "52.8").replace("130", "125").replace("185", "180")
-    write_file("new", chosen)
+    chosen = oven_of(52.8, [(60, 125), (100, 180), (70, 250), (70, 70)])
+    write_file("new", json_of(chosen))
     expect reflow("log --try new") == reflow("log --suggest")
   })
 }
@@ -859,7 +839,7 @@ test "--brief names a loose probe on both lines, and exits with the measured ver
     with scenarios {
   with_tool(() => {
     write_run(log_of([("U1", slow_cells), ("Q5", silenced_cells)], end: 330), four_zones(60, 252))
-    write_file("new", four_zones(72, 252))
+    write_file("new", json_of(four_zones(72, 252)))
     expect_output("log --brief --try new", 0, """
       PASS: The one usable probe meets every limit. Loose, and not judged: Q5. Tightest: U1, time molten 52.5 s, 7.5 s over the minimum of 45 s.
       Predicted for 72 cm/min, with the zones at 130, 185, 252, 70 °C: WOULD FAIL: 1 of 4 measurements misses its limit. Loose, and not judged: Q5. Tightest: U1, time molten 39.5 s, 5.5 s under the minimum of 45 s.
@@ -869,9 +849,8 @@ test "--brief names a loose probe on both lines, and exits with the measured ver
 
 test "--brief says that a predicted run can't be measured" with scenarios {
   with_tool(() => {
-    oven = `{"belt_cm_per_min": 60, "zones": [{"length_cm": 30, "set_c": 120}]}`
-    write_run(log_of([("U1", "25 38.6 50.2 60.2 68.7 76")], end: 25), oven)
-    write_file("new", oven.replace("60", "120"))
+    write_run(log_of([("U1", "25 38.6 50.2 60.2 68.7 76")], end: 25), oven_of(60, [(30, 120)]))
+    write_file("new", json_of(oven_of(120, [(30, 120)])))
     expect_output("log --brief --try new", 1, """
       FAIL: 3 of 4 measurements miss their limits. Tightest: U1, peak 76.0 °C, 159.0 °C under the minimum of 235 °C.
       No prediction: the run would be too short or too extreme to measure.
@@ -893,7 +872,7 @@ test "--brief only cuts the output, and leaves the exit code and the chart alone
       log_of([("\"U1\nBGA\"", slow_cells), ("\"Q5.  top\r\nside\"", silenced_cells)], end: 330),
     )
     write_run(log, four_zones(60, 252))
-    write_file("new", four_zones(72, 240))
+    write_file("new", json_of(four_zones(72, 240)))
     prediction = each("", " --try new", " --suggest")
 
     full = reflow("log --out full.svg{prediction}")
@@ -906,7 +885,7 @@ test "--brief only cuts the output, and leaves the exit code and the chart alone
 
 test "--brief leaves refusals as they are" with scenarios {
   with_tool(() => {
-    write_file("new", four_zones(60, 252))
+    write_file("new", json_of(four_zones(60, 252)))
     arguments = each(
       "missing",
       "oven",
@@ -958,22 +937,6 @@ fn cells_of(part: [(Int, Int)], pause: Int, from: Int = 0, odd: Str = "") -> Tex
   cells.join(" ")
 }
 
-// The board takes 310 s to go through this oven.
-fn write_three_zone_run(log: Str, span: Int) {
-  write_file("log", log)
-  write_file("solder", solder_json.replace(`"span_s": 2`, `"span_s": ` + "{span}"))
-  write_file(
-    "oven",
-    """
-      \{"belt_cm_per_min": 60, "zones": [
-        \{"length_cm": 180, "set_c": 190},
-        \{"length_cm": 60, "set_c": 260},
-        \{"length_cm": 70, "set_c": 60}
-      ]}
-      """,
-  )
-}
-
 fn fast_start_cells() -> Text {
   cells_of(
     [(0, 24), (60, 150), (160, 200), (190, 242), (220, 242), (340, 62)],
@@ -990,7 +953,7 @@ test "fast warming from the first reading fails, but a noisy first or second rea
       ("U2", cells_of(good_part, 5, odd: "10")),
       ("U3", cells_of(good_part, 5, odd: "25 47")),
     ]
-    write_three_zone_run(log_of(columns, end: 340), span: 5)
+    write_run(log_of(columns, end: 340), long_oven(), span: 5)
     expect_output("log", 1, """
       FAIL: 1 of 12 measurements misses its limit.
 
@@ -1007,7 +970,11 @@ test "fast warming from the first reading fails, but a noisy first or second rea
 
 test "fast warming from the entry fails, though the probe had trouble before it" with scenarios {
   with_tool(() => {
-    write_three_zone_run(log_of([("U1", "_ _ _ 24 24 24 {fast_start_cells()}")], end: 370), span: 5)
+    write_run(
+      log_of([("U1", "_ _ _ 24 24 24 {fast_start_cells()}")], end: 370),
+      long_oven(),
+      span: 5,
+    )
     expect_output("log --entry 30", 1, """
       FAIL: 1 of 4 measurements misses its limit.
 
@@ -1024,7 +991,7 @@ test "fast warming from the entry fails, though the probe had trouble before it"
 test "a spike next to blank cells doesn't cut a long soak short" with scenarios {
   with_tool(() => {
     columns = [("U1", cells_of(long_soak_part, 1, from: 160, odd: "220 _ _"))]
-    write_three_zone_run(log_of(columns, end: 340, pause: 1), span: 2)
+    write_run(log_of(columns, end: 340, pause: 1), long_oven(), span: 2)
     expect_output("log", 1, """
       FAIL: 1 of 4 measurements misses its limit.
 
@@ -1046,7 +1013,7 @@ test "a spike next to blank cells doesn't fail a good board, even on a loose pro
       ("U2", cells_of(good_part, 1, from: 197, odd: "_ _ _ 266.8")),
       ("U3", cells_of(good_part, 1, from: 290, odd: "400" + " _".repeat(44))),
     ]
-    write_three_zone_run(log_of(columns, end: 340, pause: 1), span: 2)
+    write_run(log_of(columns, end: 340, pause: 1), long_oven(), span: 2)
     expect_output("log", 0, """
       PASS: All 2 usable probes meet every limit. Loose, and not judged: U3.
 
@@ -1072,7 +1039,7 @@ test "wild readings in a row are all spikes, and three make a probe loose" with 
       ("U1", cells_of(long_soak_part, 1, from: 160, odd: "300 220")),
       ("U2", cells_of(good_part, 1, from: 100, odd: "300 260 220")),
     ]
-    write_three_zone_run(log_of(columns, end: 340, pause: 1), span: 2)
+    write_run(log_of(columns, end: 340, pause: 1), long_oven(), span: 2)
     expect_output("log", 1, """
       FAIL: 1 of 4 measurements misses its limit. Loose, and not judged: U2.
 
@@ -1096,7 +1063,7 @@ test "two wild readings don't fail a good board, and two that agree are kept" wi
       ("U2", cells_of(good_part, 1, from: 325, odd: "400 1372" + " OPEN".repeat(14))),
       ("U3", cells_of(good_part, 1, from: 200, odd: "275 275")),
     ]
-    write_three_zone_run(log_of(columns, end: 340, pause: 1), span: 2)
+    write_run(log_of(columns, end: 340, pause: 1), long_oven(), span: 2)
     expect_output("log", 0, """
       PASS: All 2 usable probes meet every limit. Loose, and not judged: U3.
 
@@ -1134,7 +1101,7 @@ test "one noisy sample doesn't end the soak, but two molten readings in a row do
       ("U1", cells_of(long_soak_part, 5, from: 160, odd: "220")),
       ("U2", cells_of(melts_twice, 5)),
     ]
-    write_three_zone_run(log_of(columns, end: 340), span: 5)
+    write_run(log_of(columns, end: 340), long_oven(), span: 5)
     expect_output("log", 1, """
       FAIL: 1 of 8 measurements misses its limit.
 
@@ -1155,7 +1122,7 @@ test "--brief names a probe that came loose after the oven" with scenarios {
       ("U2", cells_of(good_part, 5, from: 100, odd: "_ ".repeat(49))),
       ("U3", cells_of(good_part, 5)),
     ]
-    write_three_zone_run(log_of(columns, end: 340), span: 5)
+    write_run(log_of(columns, end: 340), long_oven(), span: 5)
     expect_output(
       "log --brief",
       0,
