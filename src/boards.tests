@@ -86,7 +86,7 @@ test "however a probe comes loose, the board fails just if it had read over a ma
     (60, 150),
     (160, 200),
     (177, 217),
-    (200, peak),
+    (200, Amount(peak)),
     (177 + molten, 217),
     (340, 60),
   ])

@@ -1,8 +1,12 @@
 // These tests run the real main on a simulated machine.
 import server/scenarios { CommandResult, read_file, run_command, write_file }
 import ./report { cut_by_hand }
-import ./samples { oven_json, solder_json }
-import ./scenes/inputs { four_zones, json_of, long_oven, oven_of, short_oven }
+import ./samples { logged, oven_json, solder_json }
+import ./traces { Reading }
+import ./scenes/inputs {
+  after_soak, after_wait, column, four_zones, json_of, log_of, long_oven, long_run, oven_of,
+  oversoaked_run, short_oven, short_run,
+}
 
 const good_csv: Str = embed "../examples/good.csv"
 const bad_csv: Str = embed "../examples/bad.csv"
@@ -103,18 +107,12 @@ test "a probe that's plugged in late, but before the oven, still fails an overhe
     with scenarios {
   with_tool(() => {
     // Loggers show a probe that isn't plugged in as an open circuit, or as a number.
-    unplugged = each("OPEN", "0")
-    var log = "s,U1,C4\n"
-    for second in 0..30 {
-      log.add("{second},30,{if second < 8 { unplugged } else { "30" }}\n")
-    }
-
-    hot = samples.run_with_peak(262)
-    for index, good in samples.good_run() {
-      log.add("{30 + index},{good.temperature},{hot[index].temperature}\n")
-    }
-
-    write_file("log", log)
+    unplugged = each("OPEN ", "0 ").repeat(8)
+    columns = [
+      column("U1", after_wait(30, samples.good_run())),
+      column("C4", after_wait(30, samples.run_with_peak(262)), odd: unplugged),
+    ]
+    write_file("log", log_of(columns, pause: 1))
     outcome = reflow("log --entry 30")
     expect outcome.exit_code == 1
     expect outcome.stdout.contains("Tightest: C4, peak 262.0 °C")
@@ -125,32 +123,16 @@ test "a probe that's plugged in late, but before the oven, still fails an overhe
 test "a gap in a probe's readings that could hide a fast rise is pointed out" with scenarios {
   with_tool(() => {
     // It warms at 3.5 °C/s from 30 s to 34 s, just when it gives no readings.
-    burst =
-      samples.logged([(0, 30), (30, 60), (34, 74), (75, 156), (76, 158)]) + samples.good_run()[77..]
-    var log = "s,U1\n"
-    for reading in burst {
-      cell = if 30 <= reading.time < 34 { "" } else { "{reading.temperature}" }
-      log.add("{reading.time},{cell}\n")
-    }
-
-    write_file("log", log)
+    burst = logged([(0, 30), (30, 60), (34, 74), (75, 156), (76, 158)]) + samples.good_run()[77..]
+    write_file("log", log_of([column("U1", burst, from: 30, odd: "_ _ _ _")], pause: 1))
     warning = "U1 had a gap in its readings from 29 to 34 s"
     expect reflow("log --out chart.svg").stdout.contains(warning)
     expect (read_file("chart.svg") else "").contains(warning)
   })
 }
 
-// The logs below have a row every 5 s. A probe's cells are written as words, with _ for a blank.
-const warm_up: Str = """
-  30 40 50 60 70 80 90 100 110 120 130 140 150 152.5 155 157.5 160 162.5 165 167.5 170 172.5 175
-  177.5 180 182.5 185 187.5 190 192.5 195 197.5 200
-  """
-const good_reflow: Str = "205 210 215 220 225 230 235 240 240 240 236.2 232.3 228.5 224.7 220.8 217"
-const cool_down: Str = "207 197 187 177 167 157 147 137 127 117 107 97"
-const good_cells: Text = "{warm_up} {good_reflow} {cool_down}"
-
 // The log ends at `end` seconds, and a probe that runs out of cells is blank from then on.
-fn log_of(columns: [(Str, Text)], end: Int = 300, pause: Int = 5) -> Text {
+fn pasted_log(columns: [(Str, Text)], end: Int, pause: Int = 5) -> Text {
   var log = "s,{columns.map(column => column.0).join(",")}\n"
   for row in 0..=end / pause {
     log.add("{pause * row}")
@@ -166,11 +148,8 @@ fn log_of(columns: [(Str, Text)], end: Int = 300, pause: Int = 5) -> Text {
 
 test "a part that overheated fails the board, though its probe then drops out" with scenarios {
   with_tool(() => {
-    hot = """
-      {warm_up} 207.8 215.5 223.2 231 238.8 246.5 254.2 262 256.4 250.8 245.1 239.5 233.9 228.2
-      222.6 217 207 197 187 177 167 157 147
-      """
-    write_run(log_of([("U1", good_cells), ("Q5", hot)]), short_oven())
+    hot = after_soak([(200, 262), (240, 217), (275, 147)])
+    write_run(log_of([column("U1", short_run()), column("Q5", hot)]), short_oven())
     expect_output("log", 1, """
       FAIL: 1 of 5 measurements misses its limit.
 
@@ -188,18 +167,13 @@ test "a part that overheated fails the board, though its probe then drops out" w
 test "a loose probe's time molten counts, but not a peak on the maximum or a molten start"
     with scenarios {
   with_tool(() => {
-    slow = """
-      {warm_up} 205 210 215 220 225 230 235 240 239 238 237 236 235 234 233 232 231 230 229 228 227
-      226
-      """
-    on_maximum = "{warm_up} 206.2 212.5 218.8 225 231.2 237.5 243.8 250 245.9 241.8 237.6"
-    log = log_of([
-      ("U1", good_cells),
-      ("Q5", slow),
-      ("J3", on_maximum),
-      ("C14", "1372 ".repeat(61)),
-    ])
-    write_run(log, short_oven())
+    columns = [
+      column("U1", short_run()),
+      column("Q5", after_soak([(200, 240), (270, 226)])),
+      column("J3", after_soak([(200, 250), (240, 217)])[..=215]),
+      column("C14", logged([(0, 1372), (300, 1372)])),
+    ]
+    write_run(log_of(columns), short_oven())
     expect_output("log", 1, """
       FAIL: 1 of 5 measurements misses its limit. Loose, and not judged: J3, C14.
 
@@ -220,11 +194,8 @@ test "a loose probe's time molten counts, but not a peak on the maximum or a mol
 
 test "a loose probe that counts against the board still isn't usable" with scenarios {
   with_tool(() => {
-    hot = """
-      {warm_up} 208.5 217 225.5 234 242.5 251 259.5 268 265.5 263 260.5 258 255.5 253 250.5 248
-      245.5 243 240.5 238 235.5 233
-      """
-    write_run(log_of([("Q5", hot)]), short_oven())
+    hot = after_soak([(200, 268), (270, 233)])
+    write_run(log_of([column("Q5", hot)], end: 300), short_oven())
     expect_output("log", 1, """
       FAIL: No probe is usable.
 
@@ -238,14 +209,12 @@ test "a loose probe that counts against the board still isn't usable" with scena
   })
 }
 
-// A joint that levels off at 229 °C, with `noise` for its readings at 205 and 210 s.
-fn cold_cells(noise: Str) -> Text {
-  "{warm_up} 205.8 211.6 217.4 223.2 229 229 229 229 {noise} 229 229 229 225 221 217 {cool_down}"
-}
+// A joint that levels off at 229 °C.
+fn cold_joint() -> List<Reading> { after_soak([(185, 229), (225, 229), (240, 217), (300, 97)]) }
 
 test "one noisy sample doesn't pass a cold joint" with scenarios {
   with_tool(() => {
-    write_run(log_of([("U1", cold_cells("237 229"))]), short_oven())
+    write_run(log_of([column("U1", cold_joint(), from: 205, odd: "237")]), short_oven())
     expect_output("log", 1, """
       FAIL: 1 of 4 measurements misses its limit.
 
@@ -261,7 +230,11 @@ test "one noisy sample doesn't pass a cold joint" with scenarios {
 
 test "two readings can meet the peak's minimum, and one can break its maximum" with scenarios {
   with_tool(() => {
-    write_run(log_of([("U1", cold_cells("237 235")), ("Q5", cold_cells("251 229"))]), short_oven())
+    columns = [
+      column("U1", cold_joint(), from: 205, odd: "237 235"),
+      column("Q5", cold_joint(), from: 205, odd: "251"),
+    ]
+    write_run(log_of(columns), short_oven())
     expect_output("log", 1, """
       FAIL: 1 of 8 measurements misses its limit.
 
@@ -277,12 +250,9 @@ test "two readings can meet the peak's minimum, and one can break its maximum" w
 
 test "blank cells can't hide a fast rise from the verdict" with scenarios {
   with_tool(() => {
-    cells = """
-      30 35 40 45 50 _ _ 90 95 100 105 110 115 120 125 130 135 140 145 150 153.6 157.1 160.7 164.3
-      167.9 171.4 175 178.6 182.1 185.7 189.3 192.9 196.4 200 205.7 211.4 217.1 222.9 228.6 234.3
-      240 240 240 236.2 232.3 228.5 224.7 220.8 217 {cool_down}
-      """
-    write_run(log_of([("U1", cells)]), short_oven())
+    burst =
+      logged([(0, 30), (20, 50), (35, 90), (95, 150), (165, 200), (200, 240)]) + short_run()[201..]
+    write_run(log_of([column("U1", burst, from: 25, odd: "_ _")]), short_oven())
     expect_output("log", 1, """
       FAIL: 1 of 4 measurements misses its limit.
 
@@ -300,14 +270,11 @@ test "blank cells can't hide a fast rise from the verdict" with scenarios {
 test "a gap with a rise on the limit, a gap of one row and a start at 50 °C all pass"
     with scenarios {
   with_tool(() => {
-    warm_start = """
-      50 60 70 80 90 100 110 _ 130 _ 150 152.3 154.5 156.8 159.1 161.4 163.6 165.9 168.2 170.5 172.7
-      175 177.3 179.5 181.8 184.1 186.4 188.6 190.9 193.2 195.5 197.7 200 {good_reflow} {cool_down}
-      """
+    warm_start = logged([(0, 50), (50, 150), (160, 200)]) + short_run()[161..]
     log = log_of([
-      ("U1", good_cells.replace("50 60 70 80", "50 _ _ 80")),
-      ("Q5", good_cells.replace("100 110 120", "100 _ 120")),
-      ("J3", warm_start),
+      column("U1", short_run(), from: 15, odd: "_ _"),
+      column("Q5", short_run(), from: 40, odd: "_"),
+      column("J3", warm_start),
     ])
     rows = log.lines().filter(row => not row.starts_with("35,") and not row.starts_with("45,"))
     write_run(rows.join("\n"), short_oven())
@@ -329,13 +296,8 @@ test "a gap with a rise on the limit, a gap of one row and a start at 50 °C all
 
 test "a log that starts partway up the ramp can't pass" with scenarios {
   with_tool(() => {
-    cells = """
-      131 135.8 140.5 145.2 150 152.4 154.8 157.1 159.5 161.9 164.3 166.7 169 171.4 173.8 176.2
-      178.6 181 183.3 185.7 188.1 190.5 192.9 195.2 197.6 200 200.7 201.4 202.1 202.9 203.6 204.3
-      205 209.4 213.8 218.1 222.5 226.9 231.2 235.6 240 240 240 236.2 232.3 228.5 224.7 220.8 217
-      {cool_down}
-      """
-    write_run(log_of([("U1", cells)]), short_oven())
+    late = logged([(0, 131), (20, 150), (125, 200), (160, 205), (200, 240)]) + short_run()[201..]
+    write_run(log_of([column("U1", late)]), short_oven())
     expect_output("log", 1, """
       FAIL: 1 of 4 measurements misses its limit.
 
@@ -351,7 +313,7 @@ test "a log that starts partway up the ramp can't pass" with scenarios {
 
 // This was logged at 66 cm/min, with the third zone at 240 °C.
 fn cold_log() -> Text {
-  log_of(
+  pasted_log(
     [
       (
         "U1",
@@ -378,7 +340,7 @@ fn cold_log() -> Text {
 
 // This was logged at 60 cm/min, with the third zone at 252 °C.
 fn passing_log() -> Text {
-  log_of(
+  pasted_log(
     [
       (
         "U1",
@@ -423,7 +385,7 @@ test "a board that would pass in another oven still exits with 1" with scenarios
 
 test "a prediction names the loose probes, has no notes and doesn't fail the run" with scenarios {
   with_tool(() => {
-    log = log_of(
+    log = pasted_log(
       [
         (
           "U1",
@@ -488,7 +450,7 @@ test "a prediction names the loose probes, has no notes and doesn't fail the run
 test "trying the logged oven predicts what was measured, with a gap and a lone peak"
     with scenarios {
   with_tool(() => {
-    log = log_of(
+    log = pasted_log(
       [
         (
           "U1",
@@ -597,7 +559,7 @@ test "the best of the ovens that would pass is suggested" with scenarios {
 
 test "the best oven is suggested even if it would fail" with scenarios {
   with_tool(() => {
-    log = log_of(
+    log = pasted_log(
       [
         (
           "L2",
@@ -649,7 +611,7 @@ test "the best oven is suggested even if it would fail" with scenarios {
 
 test "a loose probe that was over a maximum stops a suggestion" with scenarios {
   with_tool(() => {
-    log = log_of(
+    log = pasted_log(
       [
         (
           "U1",
@@ -747,7 +709,7 @@ const silenced_cells: Str = """
 
 test "--brief prints the verdict and the tightest on one line" with scenarios {
   with_tool(() => {
-    write_run(log_of([("U1", slow_cells), ("C14", quick_cells)], end: 330), four_zones(60, 252))
+    write_run(pasted_log([("U1", slow_cells), ("C14", quick_cells)], end: 330), four_zones(60, 252))
     expect_output(
       "log --brief",
       0,
@@ -770,7 +732,7 @@ test "--brief leaves out the notes on a spike and a gap" with scenarios {
       203.8 211 217.1 222 226 229.3 231.9 233.9 235.6 236.9 237.9 238.7 227.5 205.4 182.1 161.1 143.4
       128.8 117 107.5 99.9 93.8 88.9 85.1 82 79.6 74.5 67 59.6 53 47.5 43
       """
-    write_run(log_of([("U1", spiked), ("C14", gapped)], end: 330), four_zones(60, 242))
+    write_run(pasted_log([("U1", spiked), ("C14", gapped)], end: 330), four_zones(60, 242))
     expect_output(
       "log --brief",
       1,
@@ -782,7 +744,7 @@ test "--brief leaves out the notes on a spike and a gap" with scenarios {
 test "--brief names a loose probe that isn't judged" with scenarios {
   with_tool(() => {
     write_run(
-      log_of([("U1", middling_cells), ("Q5", silenced_cells)], end: 330),
+      pasted_log([("U1", middling_cells), ("Q5", silenced_cells)], end: 330),
       four_zones(60, 252),
     )
     expect_output(
@@ -796,7 +758,7 @@ test "--brief names a loose probe that isn't judged" with scenarios {
 test "--brief has no tightest if nothing was measured" with scenarios {
   with_tool(() => {
     write_run(
-      log_of([("U1", "25 ".repeat(67)), ("Q5", silenced_cells)], end: 330),
+      pasted_log([("U1", "25 ".repeat(67)), ("Q5", silenced_cells)], end: 330),
       four_zones(60, 252),
     )
     expect_output("log --brief", 1, "FAIL: No probe is usable. Loose, and not judged: U1, Q5.")
@@ -805,7 +767,10 @@ test "--brief has no tightest if nothing was measured" with scenarios {
 
 test "--brief says what the log doesn't cover, and then why there's no prediction" with scenarios {
   with_tool(() => {
-    write_run(log_of([("U1", middling_cells), ("C14", quick_cells)], end: 230), four_zones(60, 252))
+    write_run(
+      pasted_log([("U1", middling_cells), ("C14", quick_cells)], end: 230),
+      four_zones(60, 252),
+    )
     expect_output("log --brief --suggest", 1, """
       FAIL: 2 of 8 measurements miss their limits. Tightest: U1, time molten ≥ 42.9 s, 2.1 s under the minimum of 45 s. The log doesn't cover all of the time molten of U1, so that can't pass. The log doesn't cover all of the time molten of C14, so that can't pass.
       No prediction: U1 was only partly measured.
@@ -827,7 +792,7 @@ test "--brief gives a suggestion the second line" with scenarios {
       203.1 210.1 216.1 221.1 225.1 228.4 231.1 233.2 234.9 236.3 237.4 238.3 227.6 206.4 183.8 163.3
       145.8 131.3 119.4 109.8 102.1 95.8 90.8 86.7 83.4 80.8 75.7 68.3 60.9 54.3 48.8 44.2
       """
-    write_run(log_of([("U1", cold), ("C14", warmer)], end: 330), four_zones(60, 242))
+    write_run(pasted_log([("U1", cold), ("C14", warmer)], end: 330), four_zones(60, 242))
     expect_output("log --brief --suggest", 1, """
       FAIL: 2 of 8 measurements miss their limits. Tightest: U1, peak 234.3 °C, 0.7 °C under the minimum of 235 °C.
       Predicted for 48 cm/min, with the zones at 110, 165, 247, 70 °C: WOULD PASS: All 2 usable probes meet every limit. Tightest: C14, soak time 105.1 s, 14.9 s under the maximum of 120 s.
@@ -838,7 +803,10 @@ test "--brief gives a suggestion the second line" with scenarios {
 test "--brief names a loose probe on both lines, and exits with the measured verdict"
     with scenarios {
   with_tool(() => {
-    write_run(log_of([("U1", slow_cells), ("Q5", silenced_cells)], end: 330), four_zones(60, 252))
+    write_run(
+      pasted_log([("U1", slow_cells), ("Q5", silenced_cells)], end: 330),
+      four_zones(60, 252),
+    )
     write_file("new", json_of(four_zones(72, 252)))
     expect_output("log --brief --try new", 0, """
       PASS: The one usable probe meets every limit. Loose, and not judged: Q5. Tightest: U1, time molten 52.5 s, 7.5 s over the minimum of 45 s.
@@ -849,7 +817,7 @@ test "--brief names a loose probe on both lines, and exits with the measured ver
 
 test "--brief says that a predicted run can't be measured" with scenarios {
   with_tool(() => {
-    write_run(log_of([("U1", "25 38.6 50.2 60.2 68.7 76")], end: 25), oven_of(60, [(30, 120)]))
+    write_run(pasted_log([("U1", "25 38.6 50.2 60.2 68.7 76")], end: 25), oven_of(60, [(30, 120)]))
     write_file("new", json_of(oven_of(120, [(30, 120)])))
     expect_output("log --brief --try new", 1, """
       FAIL: 3 of 4 measurements miss their limits. Tightest: U1, peak 76.0 °C, 159.0 °C under the minimum of 235 °C.
@@ -866,10 +834,10 @@ test "--brief only cuts the output, and leaves the exit code and the chart alone
     log = each(
       passing_log(),
       cold_log(),
-      log_of([("U1", slow_cells), ("Q5", silenced_cells)], end: 230),
-      log_of([("U1", slow_cells), ("Q5", hot)], end: 330),
-      log_of([("U1", slow_cells), ("Q5", silenced_cells)], end: 360),
-      log_of([("\"U1\nBGA\"", slow_cells), ("\"Q5.  top\r\nside\"", silenced_cells)], end: 330),
+      pasted_log([("U1", slow_cells), ("Q5", silenced_cells)], end: 230),
+      pasted_log([("U1", slow_cells), ("Q5", hot)], end: 330),
+      pasted_log([("U1", slow_cells), ("Q5", silenced_cells)], end: 360),
+      pasted_log([("\"U1\nBGA\"", slow_cells), ("\"Q5.  top\r\nside\"", silenced_cells)], end: 330),
     )
     write_run(log, four_zones(60, 252))
     write_file("new", json_of(four_zones(72, 240)))
@@ -905,55 +873,21 @@ test "the help gives --brief" with scenarios {
   })
 }
 
-// A part that passes, as pairs of seconds and degrees.
-const good_part: List<(Int, Int)> = [
-  (0, 25),
-  (50, 150),
-  (150, 200),
-  (180, 242),
-  (220, 242),
-  (340, 62),
-]
-
-// A part that soaks for 130 s, which is too long.
-const long_soak_part: List<(Int, Int)> = [
-  (0, 25),
-  (50, 150),
-  (180, 200),
-  (210, 242),
-  (240, 242),
-  (340, 42),
-]
-
-// Returns a part's cells to a tenth of a degree, one every `pause` seconds. From the second `from`,
-// the cells in `odd` take their place.
-fn cells_of(part: [(Int, Int)], pause: Int, from: Int = 0, odd: Str = "") -> Text {
-  var cells = List<Text>()
-  for second, reading in samples.logged(part) {
-    if second % pause == 0 { cells.push(F64(reading.temperature).to_fixed(1)) }
-  }
-
-  for index, cell in odd.words().list() { cells[from / pause + index] = cell }
-  cells.join(" ")
-}
-
-fn fast_start_cells() -> Text {
-  cells_of(
-    [(0, 24), (60, 150), (160, 200), (190, 242), (220, 242), (340, 62)],
-    5,
-    odd: "24 47.1 64 76.3 84.5 92.7 100.9 109.1 117.2 125.4 133.6 141.8",
-  )
+// Warms at 4.6 °C/s for 5 s, and at 3.4 for the next 5.
+fn fast_start() -> List<Reading> {
+  logged([(0, 24), (5, 47.1), (10, 64), (15, 76.3), (60, 150), (160, 200), (190, 242)])
+    + long_run()[191..]
 }
 
 test "fast warming from the first reading fails, but a noisy first or second reading doesn't"
     with scenarios {
   with_tool(() => {
     columns = [
-      ("U1", fast_start_cells()),
-      ("U2", cells_of(good_part, 5, odd: "10")),
-      ("U3", cells_of(good_part, 5, odd: "25 47")),
+      column("U1", fast_start()),
+      column("U2", long_run(), odd: "10"),
+      column("U3", long_run(), odd: "25 47"),
     ]
-    write_run(log_of(columns, end: 340), long_oven(), span: 5)
+    write_run(log_of(columns), long_oven(), span: 5)
     expect_output("log", 1, """
       FAIL: 1 of 12 measurements misses its limit.
 
@@ -970,11 +904,8 @@ test "fast warming from the first reading fails, but a noisy first or second rea
 
 test "fast warming from the entry fails, though the probe had trouble before it" with scenarios {
   with_tool(() => {
-    write_run(
-      log_of([("U1", "_ _ _ 24 24 24 {fast_start_cells()}")], end: 370),
-      long_oven(),
-      span: 5,
-    )
+    plugged_in_late = column("U1", after_wait(30, fast_start()), odd: "_ _ _")
+    write_run(log_of([plugged_in_late]), long_oven(), span: 5)
     expect_output("log --entry 30", 1, """
       FAIL: 1 of 4 measurements misses its limit.
 
@@ -990,8 +921,8 @@ test "fast warming from the entry fails, though the probe had trouble before it"
 
 test "a spike next to blank cells doesn't cut a long soak short" with scenarios {
   with_tool(() => {
-    columns = [("U1", cells_of(long_soak_part, 1, from: 160, odd: "220 _ _"))]
-    write_run(log_of(columns, end: 340, pause: 1), long_oven(), span: 2)
+    columns = [column("U1", oversoaked_run(), from: 160, odd: "220 _ _")]
+    write_run(log_of(columns, pause: 1), long_oven(), span: 2)
     expect_output("log", 1, """
       FAIL: 1 of 4 measurements misses its limit.
 
@@ -1009,11 +940,11 @@ test "a spike next to blank cells doesn't cut a long soak short" with scenarios 
 test "a spike next to blank cells doesn't fail a good board, even on a loose probe" with scenarios {
   with_tool(() => {
     columns = [
-      ("U1", cells_of(good_part, 1, from: 200, odd: "266.8 _ _ _ _")),
-      ("U2", cells_of(good_part, 1, from: 197, odd: "_ _ _ 266.8")),
-      ("U3", cells_of(good_part, 1, from: 290, odd: "400" + " _".repeat(44))),
+      column("U1", long_run(), from: 200, odd: "266.8 _ _ _ _"),
+      column("U2", long_run(), from: 197, odd: "_ _ _ 266.8"),
+      column("U3", long_run(), from: 290, odd: "400" + " _".repeat(44)),
     ]
-    write_run(log_of(columns, end: 340, pause: 1), long_oven(), span: 2)
+    write_run(log_of(columns, pause: 1), long_oven(), span: 2)
     expect_output("log", 0, """
       PASS: All 2 usable probes meet every limit. Loose, and not judged: U3.
 
@@ -1036,10 +967,10 @@ test "a spike next to blank cells doesn't fail a good board, even on a loose pro
 test "wild readings in a row are all spikes, and three make a probe loose" with scenarios {
   with_tool(() => {
     columns = [
-      ("U1", cells_of(long_soak_part, 1, from: 160, odd: "300 220")),
-      ("U2", cells_of(good_part, 1, from: 100, odd: "300 260 220")),
+      column("U1", oversoaked_run(), from: 160, odd: "300 220"),
+      column("U2", long_run(), from: 100, odd: "300 260 220"),
     ]
-    write_run(log_of(columns, end: 340, pause: 1), long_oven(), span: 2)
+    write_run(log_of(columns, pause: 1), long_oven(), span: 2)
     expect_output("log", 1, """
       FAIL: 1 of 4 measurements misses its limit. Loose, and not judged: U2.
 
@@ -1059,11 +990,11 @@ test "wild readings in a row are all spikes, and three make a probe loose" with 
 test "two wild readings don't fail a good board, and two that agree are kept" with scenarios {
   with_tool(() => {
     columns = [
-      ("U1", cells_of(good_part, 1, from: 200, odd: "260 320")),
-      ("U2", cells_of(good_part, 1, from: 325, odd: "400 1372" + " OPEN".repeat(14))),
-      ("U3", cells_of(good_part, 1, from: 200, odd: "275 275")),
+      column("U1", long_run(), from: 200, odd: "260 320"),
+      column("U2", long_run(), from: 325, odd: "400 1372" + " OPEN".repeat(14)),
+      column("U3", long_run(), from: 200, odd: "275 275"),
     ]
-    write_run(log_of(columns, end: 340, pause: 1), long_oven(), span: 2)
+    write_run(log_of(columns, pause: 1), long_oven(), span: 2)
     expect_output("log", 0, """
       PASS: All 2 usable probes meet every limit. Loose, and not judged: U3.
 
@@ -1085,7 +1016,7 @@ test "two wild readings don't fail a good board, and two that agree are kept" wi
 
 test "one noisy sample doesn't end the soak, but two molten readings in a row do" with scenarios {
   with_tool(() => {
-    melts_twice = [
+    melts_twice = logged([
       (0, 25),
       (50, 150),
       (140, 200),
@@ -1096,12 +1027,9 @@ test "one noisy sample doesn't end the soak, but two molten readings in a row do
       (210, 242),
       (240, 242),
       (340, 42),
-    ]
-    columns = [
-      ("U1", cells_of(long_soak_part, 5, from: 160, odd: "220")),
-      ("U2", cells_of(melts_twice, 5)),
-    ]
-    write_run(log_of(columns, end: 340), long_oven(), span: 5)
+    ])
+    columns = [column("U1", oversoaked_run(), from: 160, odd: "220"), column("U2", melts_twice)]
+    write_run(log_of(columns), long_oven(), span: 5)
     expect_output("log", 1, """
       FAIL: 1 of 8 measurements misses its limit.
 
@@ -1118,11 +1046,11 @@ test "one noisy sample doesn't end the soak, but two molten readings in a row do
 test "--brief names a probe that came loose after the oven" with scenarios {
   with_tool(() => {
     columns = [
-      ("U1", cells_of(good_part, 5, from: 325, odd: "_ _ _ _")),
-      ("U2", cells_of(good_part, 5, from: 100, odd: "_ ".repeat(49))),
-      ("U3", cells_of(good_part, 5)),
+      column("U1", long_run()[..=320]),
+      column("U2", long_run()[..=95]),
+      column("U3", long_run()),
     ]
-    write_run(log_of(columns, end: 340), long_oven(), span: 5)
+    write_run(log_of(columns), long_oven(), span: 5)
     expect_output(
       "log --brief",
       0,

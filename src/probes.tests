@@ -133,7 +133,7 @@ test "a spike isn't an overrun, and nor is anything after a molten start" {
   expect probe_of(readings).overruns.is_empty()
 
   (start, overruns) = each((217, 2), (218, 0))
-  readings = logged([(0, start), (100, 262)])
+  readings = logged([(0, Amount(start)), (100, 262)])
   expect probe_of(readings).overruns.size == overruns
 }
 

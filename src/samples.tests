@@ -45,15 +45,13 @@ pub fn degrees_at(trace: Trace, seconds: F64) -> F64 {
   F64(trace[trace.size - 1].temperature)
 }
 
-// Follows straight lines between pairs of whole seconds and degrees, with a reading each second.
-pub fn logged(corners: [(Int, Int)]) -> List<Reading> {
-  var readings: List<Reading> = [
-    Reading { time: Amount(corners[0].0), temperature: Amount(corners[0].1) },
-  ]
+// Follows straight lines between pairs of seconds and degrees, with a reading each second.
+pub fn logged(corners: [(Int, Amount)]) -> List<Reading> {
+  var readings: List<Reading> = [Reading { time: Amount(corners[0].0), temperature: corners[0].1 }]
   for i in 1..corners.size {
     ((start, from), (end, to)) = (corners[i - 1], corners[i])
     for second in start + 1..=end {
-      thousandths = 1000 * from + 1000 * (to - from) * (second - start) / (end - start)
+      thousandths = from.units + (to - from).units * (second - start) / (end - start)
       readings.push(Reading { time: Amount(second), temperature: Amount.units(thousandths) })
     }
   }
@@ -109,8 +107,8 @@ pub fn run_with_peak(peak: Int) -> List<Reading> {
     (60, 150),
     (160, 200),
     (177, 217),
-    (200, peak),
-    (223, peak),
+    (200, Amount(peak)),
+    (223, Amount(peak)),
     (246, 217),
     (340, 60),
   ])
