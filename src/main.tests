@@ -4,8 +4,8 @@ import ./report { cut_by_hand }
 import ./samples { logged, oven_json, solder_json }
 import ./traces { Reading }
 import ./scenes/inputs {
-  after_soak, after_wait, column, four_zones, json_of, log_of, long_oven, long_run, oven_of,
-  oversoaked_run, short_oven, short_run,
+  after_soak, after_wait, cold_log, column, four_zones, json_of, log_of, long_oven, long_run,
+  oven_of, oversoaked_run, passing_log, passing_run, short_oven, short_run, simulated_run,
 }
 
 const good_csv: Str = embed "../examples/good.csv"
@@ -129,21 +129,6 @@ test "a gap in a probe's readings that could hide a fast rise is pointed out" wi
     expect reflow("log --out chart.svg").stdout.contains(warning)
     expect (read_file("chart.svg") else "").contains(warning)
   })
-}
-
-// The log ends at `end` seconds, and a probe that runs out of cells is blank from then on.
-fn pasted_log(columns: [(Str, Text)], end: Int, pause: Int = 5) -> Text {
-  var log = "s,{columns.map(column => column.0).join(",")}\n"
-  for row in 0..=end / pause {
-    log.add("{pause * row}")
-    for (_, cells) in columns {
-      log.add(",{(cells.words().get(row) else "").replace("_", "")}")
-    }
-
-    log.add("\n")
-  }
-
-  log
 }
 
 test "a part that overheated fails the board, though its probe then drops out" with scenarios {
@@ -311,51 +296,6 @@ test "a log that starts partway up the ramp can't pass" with scenarios {
   })
 }
 
-// This was logged at 66 cm/min, with the third zone at 240 °C.
-fn cold_log() -> Text {
-  pasted_log(
-    [
-      (
-        "U1",
-        """
-          25 30.1 40.2 51.4 61.9 71.4 79.8 87 93.2 98.5 103.1 107 113.4 121.7 130 137.6 144.3 150.1
-          155.1 159.4 163.1 166.3 169 171.3 173.3 175 176.4 177.7 178.7 179.7 182.8 188.6 195 201.1
-          206.5 211.3 215.4 218.9 222 224.6 226.8 228.7 229.9 220.6 204.7 187.8 171.8 157.5 145.1 134.3
-          125 117.1 110.2 104.4 99.4 94.6 87.5 79.7 72.3 65.7 59.9 54.9 50.6 46.9 43.7 41 38.7
-          """,
-      ),
-      (
-        "C14",
-        """
-          25 31.5 43.9 57.2 69.4 80 88.9 96.3 102.3 107.4 111.5 114.9 121.5 130.4 139.2 147 153.7 159.3
-          163.9 167.7 170.9 173.4 175.5 177.3 178.7 179.8 180.8 181.5 182.2 182.7 186 192.8 200 206.7
-          212.5 217.4 221.5 224.8 227.6 229.8 231.7 233.2 233.8 221.3 201.3 180.7 162 145.9 132.3 121.1
-          111.9 104.3 98.1 93 88.8 84.7 77.5 69.6 62.2 55.7 50.3 45.7 42 38.9 36.4 34.3 32.6
-          """,
-      ),
-    ],
-    end: 330,
-  )
-}
-
-// This was logged at 60 cm/min, with the third zone at 252 °C.
-fn passing_log() -> Text {
-  pasted_log(
-    [
-      (
-        "U1",
-        """
-          25 30.1 40.2 51.4 61.9 71.4 79.8 87 93.2 98.5 103.1 107 110.3 115.9 123.7 131.6 138.9 145.4
-          151.1 156 160.1 163.7 166.8 169.5 171.7 173.6 175.3 176.7 177.9 178.9 179.8 180.6 181.2 185
-          191.9 199.4 206.5 212.9 218.5 223.3 227.4 231 234 236.6 238.8 240.8 242.4 234.9 218.6 200.3
-          182.8 167.1 153.3 141.3 131.1 122.2 114.7 108.2 102.7 97.9 93.9 88.2 80.9 73.6 66.9 61 55.9
-          """,
-      ),
-    ],
-    end: 330,
-  )
-}
-
 test "a board that would pass in another oven still exits with 1" with scenarios {
   with_tool(() => {
     write_run(cold_log(), four_zones(66, 240))
@@ -385,40 +325,13 @@ test "a board that would pass in another oven still exits with 1" with scenarios
 
 test "a prediction names the loose probes, has no notes and doesn't fail the run" with scenarios {
   with_tool(() => {
-    log = pasted_log(
-      [
-        (
-          "U1",
-          """
-            25 25 25 30.1 40.2 51.4 61.9 71.4 79.8 87 93.2 98.5 103.1 107 110.3 115.8 123.6 131.5 138.8
-            145.3 221 155.9 160.1 163.7 166.8 169.4 171.7 173.6 175.3 176.7 177.9 178.9 179.8 180.5
-            181.2 185 191.9 199.4 206.5 212.9 218.5 223.3 227.4 231 234 236.6 238.8 240.8 242.4 234.9
-            218.6 200.3 182.8 167.1 153.3 141.3 131.1 122.2 114.7 108.2 102.7 97.9 93.9 88.2 80.8 73.6
-            66.9
-            """,
-        ),
-        (
-          "C14",
-          """
-            25 25 25 31.5 43.9 57.2 69.4 80 88.9 96.3 102.3 107.4 111.5 114.8 117.6 123.2 131.6 140.1
-            147.7 154.2 159.7 164.3 168 171.1 173.6 175.7 177.4 178.8 179.9 180.8 181.6 182.2 182.7
-            183.1 183.5 187.9 196 204.7 212.6 219.5 225.3 230.1 234 237.3 240 242.1 243.9 245.4 246.6
-            236.4 215.6 193.2 172.6 154.7 139.7 127.2 116.8 108.4 101.4 95.7 91 87.2 84.1 78.7 71.2 63.8
-            57.2
-            """,
-        ),
-        (
-          "Q5",
-          """
-            25 25 25 32.3 46.1 60.5 73.6 84.6 93.6 100.9 106.8 111.5 115.3 118.3 120.7 126.4 135.1 143.9
-            151.7 158.2 163.6 167.9 171.3 174.1 176.3 178.1 179.5 180.6 181.5 182.2
-            """,
-        ),
-      ],
-      end: 330,
-    )
-
-    write_run(log, four_zones(60, 252))
+    oven = four_zones(60, 252)
+    columns = [
+      column("U1", simulated_run(oven, lag: 32, entry: 10), from: 100, odd: "221"),
+      column("C14", simulated_run(oven, lag: 25, entry: 10)),
+      column("Q5", simulated_run(oven, lag: 22, entry: 10)[..=145]),
+    ]
+    write_run(log_of(columns), oven)
     write_file("new", json_of(four_zones(75, 252)))
     expect_output("log --entry 10 --try new", 0, """
       PASS: All 2 usable probes meet every limit. Loose, and not judged: Q5.
@@ -450,23 +363,11 @@ test "a prediction names the loose probes, has no notes and doesn't fail the run
 test "trying the logged oven predicts what was measured, with a gap and a lone peak"
     with scenarios {
   with_tool(() => {
-    log = pasted_log(
-      [
-        (
-          "U1",
-          """
-            25 30.1 40.2 51.4 61.9 71.4 79.8 87 93.2 98.5 103.1 107 110.3 115.9 123.7 131.6 138.9 145.4
-            151.1 156 160.1 163.7 166.8 169.5 _ _ 175.3 176.7 177.9 178.9 179.8 180.6 181.2 184.4 190.2
-            196.4 202.3 207.6 212.2 216.2 219.6 222.6 225.1 227.3 229.1 230.7 237 224.9 209.5 192.3
-            175.9 161.2 148.2 137 127.3 119 111.9 105.9 100.7 96.2 92.4 87 79.9 72.7 66.2 60.4 55.3
-            """,
-        ),
-      ],
-      end: 330,
-    )
-
-    write_run(log, four_zones(60, 240))
-    write_file("new", json_of(four_zones(60, 240)))
+    oven = four_zones(60, 240)
+    var run = simulated_run(oven, lag: 32)
+    run[230].temperature = 237
+    write_run(log_of([column("U1", run, from: 120, odd: "_ _")]), oven)
+    write_file("new", json_of(oven))
     expect_output("log --try new", 1, """
       FAIL: 2 of 4 measurements miss their limits.
 
@@ -559,33 +460,12 @@ test "the best of the ovens that would pass is suggested" with scenarios {
 
 test "the best oven is suggested even if it would fail" with scenarios {
   with_tool(() => {
-    log = pasted_log(
-      [
-        (
-          "L2",
-          """
-            25 27.7 33.3 39.8 46.3 52.6 58.6 64.1 69.2 73.9 78.2 82.2 85.9 90.8 96.9 103.2 109.3 115.1
-            120.5 125.5 130.1 134.3 138.3 141.9 145.2 148.3 151.2 153.8 156.2 158.4 160.5 162.4 164.1
-            167.5 172.6 178.1 183.5 188.7 193.6 198.1 202.2 206.1 209.7 212.9 216 218.8 221.3 219 211.5
-            202.3 192.8 183.6 174.9 166.9 159.4 152.5 146.1 140.2 134.7 129.7 125.1 119.7 113.3 106.9
-            100.7 94.9 89.6
-            """,
-        ),
-        (
-          "C14",
-          """
-            25 32.9 47.8 63.2 76.8 88 97.1 104.3 110 114.4 117.8 120.5 122.6 128.6 137.7 146.7 154.5 161
-            166.2 170.3 173.6 176.1 178.1 179.6 180.8 181.7 182.5 183 183.5 183.8 184.1 184.3 184.4
-            189.6 199.2 209.1 217.8 225.1 230.9 235.5 239.1 242 244.2 245.9 247.3 248.3 249.1 236 210.7
-            184.5 161.2 141.9 126.4 114 104.4 96.8 90.9 86.2 82.6 79.8 77.7 72.6 64.9 57.2 50.6 45.2
-            40.8
-            """,
-        ),
-      ],
-      end: 330,
-    )
-
-    write_run(log, four_zones(60, 252))
+    oven = four_zones(60, 252)
+    columns = [
+      column("L2", simulated_run(oven, lag: 62)),
+      column("C14", simulated_run(oven, lag: 20)),
+    ]
+    write_run(log_of(columns), oven)
     expect_output("log --suggest", 1, """
       FAIL: 2 of 8 measurements miss their limits.
 
@@ -611,32 +491,12 @@ test "the best oven is suggested even if it would fail" with scenarios {
 
 test "a loose probe that was over a maximum stops a suggestion" with scenarios {
   with_tool(() => {
-    log = pasted_log(
-      [
-        (
-          "U1",
-          """
-            25 29.1 37.5 46.8 55.9 64.4 72 78.7 84.7 90.1 94.8 98.9 102.6 108 115.3 122.7 129.7 136
-            141.7 146.8 151.3 155.2 158.7 161.8 164.5 167 169.1 171 172.6 174.1 175.3 176.5 177.5 181.4
-            188.3 195.8 203.1 209.9 215.9 221.3 226.1 230.3 234 237.3 240.2 242.8 245 239.5 226 210.4
-            195.1 180.9 168.1 156.7 146.5 137.5 129.6 122.6 116.4 110.9 106.1 100.1 92.8 85.5 78.6 72.4
-            66.9
-            """,
-        ),
-        (
-          "Q5",
-          """
-            25 32.3 46.1 60.5 73.6 84.6 93.6 100.9 106.8 111.5 115.3 118.3 120.7 126.5 135.3 144 151.8
-            158.3 163.6 167.9 171.4 174.2 176.4 178.1 179.5 180.6 181.5 182.2 182.8 183.2 183.6 183.9
-            184.1 189.6 199.9 210.6 220.3 228.4 235.1 240.5 244.9 248.3 251.1 253.3 255.1 256.5 257.6
-            245.2 220.7 194.8 171.4 151.7
-            """,
-        ),
-      ],
-      end: 330,
-    )
-
-    write_run(log, four_zones(60, 262))
+    oven = four_zones(60, 262)
+    columns = [
+      column("U1", simulated_run(oven, lag: 40)),
+      column("Q5", simulated_run(oven, lag: 22)[..=255]),
+    ]
+    write_run(log_of(columns), oven)
     expect_output("log --suggest", 1, """
       FAIL: 1 of 5 measurements misses its limit.
 
@@ -683,33 +543,13 @@ test "the chart has the prediction that's printed" with scenarios {
   })
 }
 
-// These were logged at 60 cm/min, with the third zone at 252 °C. The last stops at 95 s.
-const slow_cells: Str = """
-  25 30.3 40.7 52.1 62.9 72.5 80.9 88.2 94.4 99.7 104.2 108.1 111.3 117 124.8 132.8 140.1 146.7
-  152.3 157.1 161.3 164.8 167.8 170.4 172.6 174.4 176 177.3 178.5 179.5 180.3 181 181.6 185.5
-  192.5 200.2 207.4 213.8 219.4 224.2 228.3 231.9 234.9 237.4 239.6 241.4 243 235.2 218.3 199.6
-  181.7 165.6 151.6 139.6 129.3 120.4 112.9 106.5 101.1 96.4 92.5 86.9 79.6 72.3 65.6 59.7 54.6
-  """
-const middling_cells: Str = """
-  25 30.4 41.1 52.8 63.8 73.6 82.1 89.4 95.6 100.9 105.4 109.2 112.4 118 125.9 134 141.4 147.9
-  153.5 158.3 162.4 165.9 168.8 171.3 173.4 175.2 176.7 178 179.1 180 180.7 181.4 182 185.9 193.1
-  200.9 208.2 214.7 220.3 225.2 229.3 232.8 235.7 238.2 240.3 242.1 243.6 235.5 218.1 198.8 180.4
-  164.1 149.9 137.7 127.4 118.6 111.1 104.8 99.5 94.9 91.1 85.5 78.2 70.9 64.2 58.3 53.3
-  """
-const quick_cells: Str = """
-  25 31.7 44.6 58.2 70.7 81.4 90.4 97.8 103.8 108.7 112.7 116 118.6 124.4 132.9 141.5 149.1 155.7
-  161.1 165.5 169.2 172.2 174.6 176.5 178.1 179.4 180.5 181.3 182 182.6 183 183.4 183.7 188.2
-  196.6 205.5 213.6 220.6 226.4 231.1 235 238.2 240.8 242.9 244.6 246 247.1 236.4 214.9 191.8
-  170.7 152.5 137.3 124.8 114.5 106.1 99.3 93.8 89.3 85.7 82.7 77.5 70 62.6 55.9 50.3 45.6
-  """
-const silenced_cells: Str = """
-  25 31 42.7 55.3 67 77.2 86 93.4 99.5 104.7 109 112.5 115.5 121.2 129.4 137.7 145.2 151.7 157.3
-  161.9
-  """
+// Its probe stops at 95 s.
+fn silenced_run() -> List<Reading> { copy passing_run(lag: 27)[..=95] }
 
 test "--brief prints the verdict and the tightest on one line" with scenarios {
   with_tool(() => {
-    write_run(pasted_log([("U1", slow_cells), ("C14", quick_cells)], end: 330), four_zones(60, 252))
+    columns = [column("U1", passing_run(lag: 31)), column("C14", passing_run(lag: 24))]
+    write_run(log_of(columns), four_zones(60, 252))
     expect_output(
       "log --brief",
       0,
@@ -720,19 +560,12 @@ test "--brief prints the verdict and the tightest on one line" with scenarios {
 
 test "--brief leaves out the notes on a spike and a gap" with scenarios {
   with_tool(() => {
-    spiked = """
-      25 30.3 40.7 52.1 62.9 72.5 80.9 88.2 94.4 99.7 104.2 108.1 111.3 117 124.8 132.8 140.1 146.7
-      222.3 157.1 161.3 164.8 167.8 170.4 172.6 174.4 176 177.3 178.5 179.5 180.3 181 181.6 185 191
-      197.6 203.8 209.3 214.1 218.2 221.7 224.7 227.3 229.5 231.4 233 234.3 226.8 210.8 192.9 176
-      160.7 147.5 136 126.2 117.9 110.7 104.7 99.5 95.1 91.3 85.9 78.7 71.5 65 59.2 54.1
-      """
-    gapped = """
-      25 32.3 46.1 60.5 73.6 84.6 93.6 100.9 106.8 111.5 115.3 118.3 120.7 126.5 135.3 144 151.8 158.3
-      163.6 167.9 171.4 174.2 176.4 178.1 _ _ 181.5 182.2 182.8 183.2 183.6 183.9 184.1 188.2 195.9
-      203.8 211 217.1 222 226 229.3 231.9 233.9 235.6 236.9 237.9 238.7 227.5 205.4 182.1 161.1 143.4
-      128.8 117 107.5 99.9 93.8 88.9 85.1 82 79.6 74.5 67 59.6 53 47.5 43
-      """
-    write_run(pasted_log([("U1", spiked), ("C14", gapped)], end: 330), four_zones(60, 242))
+    oven = four_zones(60, 242)
+    columns = [
+      column("U1", simulated_run(oven, lag: 31), from: 90, odd: "222.3"),
+      column("C14", simulated_run(oven, lag: 22), from: 120, odd: "_ _"),
+    ]
+    write_run(log_of(columns), oven)
     expect_output(
       "log --brief",
       1,
@@ -743,10 +576,8 @@ test "--brief leaves out the notes on a spike and a gap" with scenarios {
 
 test "--brief names a loose probe that isn't judged" with scenarios {
   with_tool(() => {
-    write_run(
-      pasted_log([("U1", middling_cells), ("Q5", silenced_cells)], end: 330),
-      four_zones(60, 252),
-    )
+    columns = [column("U1", passing_run(lag: 30)), column("Q5", silenced_run())]
+    write_run(log_of(columns), four_zones(60, 252))
     expect_output(
       "log --brief",
       0,
@@ -757,20 +588,16 @@ test "--brief names a loose probe that isn't judged" with scenarios {
 
 test "--brief has no tightest if nothing was measured" with scenarios {
   with_tool(() => {
-    write_run(
-      pasted_log([("U1", "25 ".repeat(67)), ("Q5", silenced_cells)], end: 330),
-      four_zones(60, 252),
-    )
+    columns = [column("U1", logged([(0, 25), (330, 25)])), column("Q5", silenced_run())]
+    write_run(log_of(columns), four_zones(60, 252))
     expect_output("log --brief", 1, "FAIL: No probe is usable. Loose, and not judged: U1, Q5.")
   })
 }
 
 test "--brief says what the log doesn't cover, and then why there's no prediction" with scenarios {
   with_tool(() => {
-    write_run(
-      pasted_log([("U1", middling_cells), ("C14", quick_cells)], end: 230),
-      four_zones(60, 252),
-    )
+    columns = [column("U1", passing_run(lag: 30)), column("C14", passing_run(lag: 24))]
+    write_run(log_of(columns, end: 230), four_zones(60, 252))
     expect_output("log --brief --suggest", 1, """
       FAIL: 2 of 8 measurements miss their limits. Tightest: U1, time molten ≥ 42.9 s, 2.1 s under the minimum of 45 s. The log doesn't cover all of the time molten of U1, so that can't pass. The log doesn't cover all of the time molten of C14, so that can't pass.
       No prediction: U1 was only partly measured.
@@ -780,19 +607,12 @@ test "--brief says what the log doesn't cover, and then why there's no predictio
 
 test "--brief gives a suggestion the second line" with scenarios {
   with_tool(() => {
-    cold = """
-      25 30.3 40.7 52.1 62.9 72.5 80.9 88.2 94.4 99.7 104.2 108.1 111.3 117 124.8 132.8 140.1 146.7
-      152.3 157.1 161.3 164.8 167.8 170.4 172.6 174.4 176 177.3 178.5 179.5 180.3 181 181.6 185 191
-      197.6 203.8 209.3 214.1 218.2 221.7 224.7 227.3 229.5 231.4 233 234.3 226.8 210.8 192.9 176
-      160.7 147.5 136 126.2 117.9 110.7 104.7 99.5 95.1 91.3 85.9 78.7 71.5 65 59.2 54.1
-      """
-    warmer = """
-      25 32 45.3 59.4 72.1 83 92 99.3 105.3 110.1 114 117.1 119.7 125.4 134.1 142.8 150.5 157 162.4
-      166.7 170.3 173.2 175.5 177.3 178.8 180 181 181.8 182.4 182.9 183.3 183.7 183.9 187.9 195.3
-      203.1 210.1 216.1 221.1 225.1 228.4 231.1 233.2 234.9 236.3 237.4 238.3 227.6 206.4 183.8 163.3
-      145.8 131.3 119.4 109.8 102.1 95.8 90.8 86.7 83.4 80.8 75.7 68.3 60.9 54.3 48.8 44.2
-      """
-    write_run(pasted_log([("U1", cold), ("C14", warmer)], end: 330), four_zones(60, 242))
+    oven = four_zones(60, 242)
+    columns = [
+      column("U1", simulated_run(oven, lag: 31)),
+      column("C14", simulated_run(oven, lag: 23)),
+    ]
+    write_run(log_of(columns), oven)
     expect_output("log --brief --suggest", 1, """
       FAIL: 2 of 8 measurements miss their limits. Tightest: U1, peak 234.3 °C, 0.7 °C under the minimum of 235 °C.
       Predicted for 48 cm/min, with the zones at 110, 165, 247, 70 °C: WOULD PASS: All 2 usable probes meet every limit. Tightest: C14, soak time 105.1 s, 14.9 s under the maximum of 120 s.
@@ -803,10 +623,8 @@ test "--brief gives a suggestion the second line" with scenarios {
 test "--brief names a loose probe on both lines, and exits with the measured verdict"
     with scenarios {
   with_tool(() => {
-    write_run(
-      pasted_log([("U1", slow_cells), ("Q5", silenced_cells)], end: 330),
-      four_zones(60, 252),
-    )
+    columns = [column("U1", passing_run(lag: 31)), column("Q5", silenced_run())]
+    write_run(log_of(columns), four_zones(60, 252))
     write_file("new", json_of(four_zones(72, 252)))
     expect_output("log --brief --try new", 0, """
       PASS: The one usable probe meets every limit. Loose, and not judged: Q5. Tightest: U1, time molten 52.5 s, 7.5 s over the minimum of 45 s.
@@ -817,7 +635,8 @@ test "--brief names a loose probe on both lines, and exits with the measured ver
 
 test "--brief says that a predicted run can't be measured" with scenarios {
   with_tool(() => {
-    write_run(pasted_log([("U1", "25 38.6 50.2 60.2 68.7 76")], end: 25), oven_of(60, [(30, 120)]))
+    run = logged([(0, 25), (5, 38.6), (10, 50.2), (15, 60.2), (20, 68.7), (25, 76)])
+    write_run(log_of([column("U1", run)]), oven_of(60, [(30, 120)]))
     write_file("new", json_of(oven_of(120, [(30, 120)])))
     expect_output("log --brief --try new", 1, """
       FAIL: 3 of 4 measurements miss their limits. Tightest: U1, peak 76.0 °C, 159.0 °C under the minimum of 235 °C.
@@ -830,14 +649,14 @@ test "--brief only cuts the output, and leaves the exit code and the chart alone
   with_tool(() => {
     // This log passes, fails, ends too early, has a loose probe that counts or that came loose
     // after the oven, or has odd names.
-    hot = slow_cells.replace("241.4 243 235.2", "246 253 _ _ _ _")
+    (run, silenced) = (passing_run(lag: 31), silenced_run())
     log = each(
       passing_log(),
       cold_log(),
-      pasted_log([("U1", slow_cells), ("Q5", silenced_cells)], end: 230),
-      pasted_log([("U1", slow_cells), ("Q5", hot)], end: 330),
-      pasted_log([("U1", slow_cells), ("Q5", silenced_cells)], end: 360),
-      pasted_log([("\"U1\nBGA\"", slow_cells), ("\"Q5.  top\r\nside\"", silenced_cells)], end: 330),
+      log_of([column("U1", run), column("Q5", silenced)], end: 230),
+      log_of([column("U1", run), column("Q5", run, from: 225, odd: "246 253 _ _ _ _")]),
+      log_of([column("U1", run), column("Q5", silenced)], end: 360),
+      log_of([column("\"U1\nBGA\"", run), column("\"Q5.  top\r\nside\"", silenced)]),
     )
     write_run(log, four_zones(60, 252))
     write_file("new", json_of(four_zones(72, 240)))

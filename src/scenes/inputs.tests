@@ -49,6 +49,47 @@ pub fn oversoaked_run() -> List<Reading> {
   logged([(0, 25), (50, 150), (180, 200), (210, 242), (240, 242), (340, 42)])
 }
 
+// Simulates a part for 330 s, from 25 °C. The air around it follows the zones with a lag of 6 s,
+// and the part follows that air with its own `lag`, so it's near the predictions' model but not on
+// it.
+pub fn simulated_run(oven: Oven, lag: Int, entry: Int = 0) -> List<Reading> {
+  var readings = List<Reading>(), time = 0.0, air = 25.0, part = 25.0
+  for second in 0..=330 {
+    tenths = (part * 10.0).round().to_int() else panic("it's a mild oven")
+    readings.push(Reading { time: Amount(second), temperature: Amount.units(100 * tenths) })
+    for _ in 0..10 {
+      time = min(time + 0.1, F64(second + 1))
+      traveled = (time - F64(entry)) * F64(oven.belt_cm_per_min) / 60.0
+      air += (setting_at(oven, traveled) - air) * 0.1 / 6.0
+      part += (air - part) * 0.1 / F64(lag)
+    }
+  }
+
+  readings
+}
+
+// The setting at `cm` from the oven's mouth, or 25 °C outside it.
+fn setting_at(oven: Oven, cm: F64) -> F64 {
+  var end = 0.0
+  for zone in oven.zones {
+    end += F64(zone.length_cm)
+    if 0.0 < cm < end { return F64(zone.set_c) }
+  }
+
+  25.0
+}
+
+// Two parts that come out too cold from `four_zones(66, 240)`.
+pub fn cold_log() -> Text {
+  oven = four_zones(66, 240)
+  log_of([column("U1", simulated_run(oven, lag: 32)), column("C14", simulated_run(oven, lag: 25))])
+}
+
+// A part that's been through `four_zones(60, 252)`. With a lag from 24 to 32 s, it passes.
+pub fn passing_run(lag: Int) -> List<Reading> { simulated_run(four_zones(60, 252), lag) }
+
+pub fn passing_log() -> Text { log_of([column("U1", passing_run(lag: 32))]) }
+
 // Puts a wait of `seconds` in front of a run, at its first temperature.
 pub fn after_wait(seconds: Int, run: [Reading]) -> List<Reading> {
   List.filled_by(seconds + run.size, second => Reading {
