@@ -31,6 +31,7 @@ test "a mistake is refused with its line" {
     ("t,U1\n", 2),
     ("t,U1\n0,2x5\n", 2),
     ("t,U1\n0,inf\n", 2),
+    ("t,U1\n0,1e999\n", 2),
     ("t,U1\nnoon,25\n", 2),
     ("t,U1\n0,25\n1\n", 3),
     ("t,U1\n0,25\n0,26\n", 3),

@@ -3,7 +3,7 @@
 // subject.
 import server/scenarios { CommandResult, read_file, run_command, write_file }
 import ./samples { oven_json, solder_json }
-import ./scenes/inputs { json_of }
+import ./scenes/inputs { column, json_of, log_of, short_oven, short_run }
 
 const good_csv: Str = embed "../examples/good.csv"
 const bad_csv: Str = embed "../examples/bad.csv"
@@ -82,6 +82,34 @@ test "input that can't be used gets no verdict" with scenarios {
     expect reflow("log") == refusal(`log: line 3: "hot" isn't a temperature`)
     write_file("solder", solder_json.replace(`"span_s": 2`, `"span_s": 0`))
     expect reflow("good") == refusal("solder: warming.span_s: must be more than 0")
+  })
+}
+
+test "a log may have semicolons, decimal commas, its own clock and marks for missing readings"
+    with scenarios {
+  with_tool(() => {
+    cells = "NaN -9999 160 162.5 165 167.5 170 172.5 N/A 9.9E+37 OPEN"
+    log = log_of([column("U1", short_run(), from: 70, odd: cells)], clock: 1000)
+    write_run(log.replace(",", ";").replace(".", ","), short_oven())
+    expect_output("log", 0, """
+      PASS: The one usable probe meets every limit.
+
+      probe    warming rate    soak time           peak  time molten
+      allowed  up to 3 °C/s  60 to 120 s  235 to 250 °C   45 to 90 s
+      U1          2.00 °C/s      100.0 s       240.0 °C       63.0 s
+
+      Tightest: U1, warming rate 2.00 °C/s, 1.00 °C/s under the maximum of 3 °C/s.
+      U1 had 2 gaps in its readings, the longest from 105 to 125 s. That's longer than the span, so it could hide a faster rise.
+      """)
+  })
+}
+
+test "rows that are further apart than the span are refused" with scenarios {
+  with_tool(() => {
+    write_run("s,U1\n0,25\n10,45\n20.001,65\n30,85\n", short_oven())
+    expect reflow("log") == refusal(
+      "log: line 4: this row comes 10.001 s after the one before, which is too long to measure a rate over 10 s"
+    )
   })
 }
 

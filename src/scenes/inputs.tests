@@ -50,8 +50,8 @@ pub fn oversoaked_run() -> List<Reading> {
 }
 
 // Simulates a part for 330 s, from 25 °C. The air around it follows the zones with a lag of 6 s,
-// and the part follows that air with its own `lag`, so it's near the predictions' model but not on
-// it.
+// and the part follows that air with its own `lag`, so the predictions' model only nearly fits it.
+// The scenes' expected numbers depend on each step, down to how the floats round.
 pub fn simulated_run(oven: Oven, lag: Int, entry: Int = 0) -> List<Reading> {
   var readings = List<Reading>(), time = 0.0, air = 25.0, part = 25.0
   for second in 0..=330 {
@@ -113,12 +113,13 @@ fn Column.cell(self, second: Int, pause: Int) -> Text {
   brief(reading.temperature.round(1, :half_even) else panic("it's far from overflowing"))
 }
 
-// Has a row every `pause` seconds, until `end` or else until the longest run ends.
-pub fn log_of(columns: [Column], end: Int? = none, pause: Int = 5) -> Text {
+// Has a row every `pause` seconds, until `end` or else until the longest run ends. The first row's
+// time is `clock`.
+pub fn log_of(columns: [Column], end: Int? = none, pause: Int = 5, clock: Int = 0) -> Text {
   last = end else (columns.map(each => each.run.size - 1).max() else 0)
   var log = "s,{columns.map(each => each.name).join(",")}\n"
   for second in 0..=last by pause {
-    log.add("{second},{columns.map(each => each.cell(second, pause)).join(",")}\n")
+    log.add("{clock + second},{columns.map(each => each.cell(second, pause)).join(",")}\n")
   }
 
   log

@@ -83,3 +83,39 @@ test "a probe that's plugged in late, but before the oven, still fails an overhe
     expect outcome.stdout.contains("C4 had trouble") and not outcome.stdout.contains("loose")
   })
 }
+
+test "a lower --leap-rate finds a leap between rows that are far apart" with scenarios {
+  with_tool(() => {
+    lifted = logged([(0, 30), (60, 150), (100, 170), (105, 210), (160, 215), (200, 240)])
+      + short_run()[201..]
+    write_run(log_of([column("U1", short_run()), column("Q5", lifted)]), short_oven())
+    expect_output("log --leap-rate 3.5", 0, """
+      PASS: The one usable probe meets every limit. Loose, and not judged: Q5.
+
+      probe    warming rate    soak time           peak  time molten
+      allowed  up to 3 °C/s  60 to 120 s  235 to 250 °C   45 to 90 s
+      U1          2.00 °C/s      100.0 s       240.0 °C       63.0 s
+      Q5              loose        loose          loose        loose
+
+      Tightest: U1, warming rate 2.00 °C/s, 1.00 °C/s under the maximum of 3 °C/s.
+      Q5 came loose at 100 s: its temperature leapt faster than a part's can. It isn't judged.
+      """)
+  })
+}
+
+test "a probe with too few readings for a rate is loose, and gets no suggestion" with scenarios {
+  with_tool(() => {
+    write_run(log_of([column("U1", logged([(0, 25), (15, 55)]))]), short_oven())
+    expect_output("log --suggest", 1, """
+      FAIL: No probe is usable. Loose, and not judged: U1.
+
+      probe    warming rate    soak time           peak  time molten
+      allowed  up to 3 °C/s  60 to 120 s  235 to 250 °C   45 to 90 s
+      U1              loose        loose          loose        loose
+
+      U1 came loose: it has too few readings to measure a rate. It isn't judged.
+
+      No prediction: no probe is usable.
+      """)
+  })
+}

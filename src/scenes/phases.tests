@@ -3,7 +3,7 @@ import server/scenarios
 import /src/main { expect_output, with_tool, write_run }
 import /src/samples { logged }
 import /src/traces { Reading }
-import ./inputs { after_soak, column, log_of, long_oven, oversoaked_run, short_oven }
+import ./inputs { after_soak, column, log_of, long_oven, oversoaked_run, short_oven, short_run }
 
 test "one noisy sample doesn't end the soak, but two molten readings in a row do" with scenarios {
   with_tool(() => {
@@ -69,6 +69,52 @@ test "two readings can meet the peak's minimum, and one can break its maximum" w
       Q5          2.00 °C/s      100.0 s     ! 251.0 °C       65.3 s
 
       Tightest: Q5, peak 251.0 °C, 1.0 °C over the maximum of 250 °C.
+      """)
+  })
+}
+
+test "a log that starts in the soak covers neither the warming nor the soak" with scenarios {
+  with_tool(() => {
+    late = logged([(0, 160), (80, 200), (170, 205), (200, 240)]) + short_run()[201..]
+    write_run(log_of([column("U1", late)]), short_oven())
+    expect_output("log", 1, """
+      FAIL: 2 of 4 measurements miss their limits.
+
+      probe     warming rate    soak time           peak  time molten
+      allowed   up to 3 °C/s  60 to 120 s  235 to 250 °C   45 to 90 s
+      U1       ! ≥ 1.17 °C/s   ! ≥ 80.0 s       240.0 °C       59.7 s
+
+      Tightest: U1, time molten 59.7 s, 14.7 s over the minimum of 45 s.
+      The log doesn't cover all of the warming rate of U1, so that can't pass.
+      The log doesn't cover all of the soak time of U1, so that can't pass.
+      """)
+  })
+}
+
+test "two molten spells add up, and a total just over the maximum isn't rounded onto it"
+    with scenarios {
+  with_tool(() => {
+    melts_twice = after_soak([
+      (170, 217),
+      (185, 240),
+      (210, 217),
+      (215, 212),
+      (220, 217),
+      (240, 238),
+      (265, 223),
+      (270, 217.1),
+      (275, 205),
+      (300, 130),
+    ])
+    write_run(log_of([column("U1", melts_twice)]), short_oven())
+    expect_output("log", 1, """
+      FAIL: 1 of 4 measurements misses its limit.
+
+      probe    warming rate    soak time           peak  time molten
+      allowed  up to 3 °C/s  60 to 120 s  235 to 250 °C   45 to 90 s
+      U1          2.00 °C/s      100.0 s       240.0 °C    ! 90.04 s
+
+      Tightest: U1, time molten 90.04 s, 0.04 s over the maximum of 90 s.
       """)
   })
 }

@@ -1,7 +1,8 @@
 // Wild readings are left out, and neither pass a bad board nor fail a good one.
 import server/scenarios
 import /src/main { expect_output, with_tool, write_run }
-import ./inputs { column, log_of, long_oven, long_run, oversoaked_run }
+import /src/samples { logged }
+import ./inputs { after_soak, column, log_of, long_oven, long_run, oversoaked_run, short_oven }
 
 test "a spike next to blank cells doesn't cut a long soak short" with scenarios {
   with_tool(() => {
@@ -94,6 +95,31 @@ test "two wild readings don't fail a good board, and two that agree are kept" wi
       U2 came loose at 326 s: it stopped giving readings. That was after the oven, so it's still judged.
       U2 had 2 spikes, starting with one of 400 °C at 325 s, left out as noise.
       U3 came loose at 199 s: its temperature leapt faster than a part's can. It isn't judged.
+      """)
+  })
+}
+
+test "readings that are cut off aren't searched again, and a lone molten one can end the soak"
+    with scenarios {
+  with_tool(() => {
+    // U1's two wild readings agree across its silence. Q5 never melts, but for one noisy sample.
+    good = after_soak([(200, 240), (210, 240), (240, 217), (300, 97), (400, 30)])
+    cold = logged([(0, 30), (60, 150), (200, 190), (220, 190), (300, 97), (400, 30)])
+    columns = [
+      column("U1", good, from: 310, odd: "400" + " _".repeat(16) + " 400 400"),
+      column("Q5", cold, from: 130, odd: "218"),
+    ]
+    write_run(log_of(columns), short_oven())
+    expect_output("log", 1, """
+      FAIL: 3 of 5 measurements miss their limits.
+
+      probe    warming rate    soak time           peak  time molten
+      allowed  up to 3 °C/s  60 to 120 s  235 to 250 °C   45 to 90 s
+      U1              loose        loose   ! ≥ 400.0 °C        loose
+      Q5          2.00 °C/s       68.2 s     ! 218.0 °C      ! 0.2 s
+
+      Tightest: U1, peak ≥ 400.0 °C, 150.0 °C over the maximum of 250 °C.
+      U1 came loose at 310 s: it stopped giving readings. It had already read over a maximum, so that counts.
       """)
   })
 }

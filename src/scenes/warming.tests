@@ -1,9 +1,11 @@
 // The warming rate, and the starts and gaps that could hide a faster one.
 import server/scenarios { read_file, write_file }
 import /src/main { expect_output, reflow, with_tool, write_run }
-import /src/samples { logged }
+import /src/samples { logged, solder_json }
 import /src/traces { Reading }
-import ./inputs { after_wait, column, log_of, long_oven, long_run, short_oven, short_run }
+import ./inputs {
+  after_soak, after_wait, column, log_of, long_oven, long_run, short_oven, short_run,
+}
 
 // Warms at 4.6 °C/s for 5 s, and at 3.4 for the next 5.
 fn fast_start() -> List<Reading> {
@@ -121,6 +123,25 @@ test "a gap with a rise on the limit, a gap of one row and a start at 50 °C all
       Tightest: J3, soak time 110.0 s, 10.0 s under the maximum of 120 s.
       U1 had a gap in its readings from 10 to 25 s. That's longer than the span, so it could hide a faster rise.
       Q5 had a gap in its readings from 30 to 50 s. That's longer than the span, so it could hide a faster rise.
+      """)
+  })
+}
+
+test "a rate on its minimum and a peak on its maximum pass, and the rate wins the tie"
+    with scenarios {
+  with_tool(() => {
+    hot = after_soak([(200, 250), (210, 250), (240, 217), (300, 97)])
+    write_run(log_of([column("U1", hot), column("Q5", short_run())]), short_oven())
+    write_file("solder", solder_json.replace(`"span_s": 2`, `"span_s": 10, "min_c_per_s": 2`))
+    expect_output("log", 0, """
+      PASS: All 2 usable probes meet every limit.
+
+      probe    warming rate    soak time           peak  time molten
+      allowed   2 to 3 °C/s  60 to 120 s  235 to 250 °C   45 to 90 s
+      U1          2.00 °C/s      100.0 s       250.0 °C       66.4 s
+      Q5          2.00 °C/s      100.0 s       240.0 °C       63.0 s
+
+      Tightest: U1, warming rate 2.00 °C/s, right on the minimum of 2 °C/s.
       """)
   })
 }
