@@ -1,7 +1,8 @@
 // The verdict on a whole board, and its tightest measurement.
 import ./limits { Measurement }
 import ./logs { TemperatureLog }
-import ./probes { Probe, Setup }
+import ./probes { Probe }
+import ./setups { Setup }
 import ./traces
 import ./units { Seconds }
 

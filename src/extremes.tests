@@ -4,9 +4,9 @@ import ./chart/page
 import ./logs
 import ./ovens { Oven }
 import ./predictions
-import ./probes { Setup }
 import ./report { cut_by_hand }
 import ./samples
+import ./setups { Setup }
 import ./solders { Rate }
 import ./traces
 import ./units { Seconds }

@@ -11,8 +11,8 @@ import ./faults
 import ./logs
 import ./ovens { Oven }
 import ./predictions { Forecast }
-import ./probes { Setup }
 import ./report
+import ./setups { Setup }
 import ./solders { Rate }
 import ./suggestions
 import ./units { Seconds }

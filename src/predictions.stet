@@ -3,7 +3,9 @@ import ./boards { Board }
 import ./lags { Exposure, Fit }
 import ./logs { RowTimes, TemperatureLog }
 import ./ovens { Oven }
-import ./probes { Probe, Setup }
+import ./probes { Probe }
+import ./profiles
+import ./setups { Setup }
 import ./traces { Reading, Trace }
 import ./units { Amount, Celsius, Seconds, nearest }
 
@@ -101,13 +103,13 @@ fn predict_probe(probe: Probe, fit: Fit, logged: Setup, tried: Setup) -> Probe? 
         and probe.profile is some(profile)
         and not profile.measurements[0].is_partial
         and lags.fit(profile.trace, logged.passage) == fit
-        and probes.measure(profile.trace, rows, logged) == profile {
+        and profiles.measure(profile.trace, rows, logged) == profile {
       result == probe
     }
   }
 
   trace = try predict_trace((try probe.profile).trace, fit, logged, tried)
-  Probe { ..probe, profile: try probes.measure_without_gaps(trace, tried) }
+  Probe { ..probe, profile: try profiles.measure_without_gaps(trace, tried) }
 }
 
 // Runs a board that has no obstacle through `oven`. Returns none if that run can't be measured.

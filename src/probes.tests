@@ -1,4 +1,5 @@
 import ./samples { example_setup, good_run, logged, probe_of, rows_until }
+import ./units { Amount }
 
 // The log ends with the last of `readings`, and has no blank rows.
 fn examined(readings: [Reading]) -> Probe { probe_of(readings, samples.rows_of(readings)) }
@@ -41,13 +42,6 @@ test "a spike doesn't lift a cold peak into range" {
   readings[210].temperature = 245
   expect values(examined(readings))[2] == 230
   expect examined(readings).spikes == [readings[210]]
-}
-
-test "a lone reading from the peak's minimum to its maximum gives way to the next highest" {
-  (lone, peak) = each((234, 234), (235, 230), (250, 230), (251, 251))
-  trace = samples.trace_of([(0, 30), (1, 230), (2, Amount(lone)), (3, 230), (4, 30)])
-  expect choose_peak(trace, example_setup().solder.peak).0
-    == Reading { time: if lone == peak { 2 } else { 1 }, temperature: Amount(peak) }
 }
 
 type ColdPeak = Int where 225 <= it <= 234

@@ -3,7 +3,8 @@ import ./boards { Board }
 import ./faults
 import ./logs { Column, RowTimes, TemperatureLog }
 import ./ovens { Oven }
-import ./probes { Probe, Setup }
+import ./probes { Probe }
+import ./setups { Setup }
 import ./solders
 import ./traces { Reading, Trace }
 import ./units { Amount }

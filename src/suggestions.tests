@@ -1,6 +1,6 @@
 import ./limits { Measurement, Range }
-import ./probes
 import ./samples
+import ./setups { Setup }
 import ./solders
 
 fn change_of(belt_percent: Step, preheat_c: Step, reflow_c: Step) -> Change {
@@ -57,7 +57,7 @@ test "a change that makes no difference isn't suggested" {
   // No zone is above the melting point, so the third change has nothing to act on.
   board = samples.board_of([("U1", samples.lagging_run(20))])
   solder = solders.Solder { ..board.setup.solder, melting_c: 250 }
-  cold = Board { ..board, setup: probes.Setup { ..board.setup, solder } }
+  cold = Board { ..board, setup: Setup { ..board.setup, solder } }
   fits = predictions.fit_probes(cold)
   trials = [-5, 0, 5].map(reflow_c => trial_of(cold, fits, change_of(0, 5, reflow_c)))
   expect best_of(trials)?.change == change_of(0, 5, 0)

@@ -3,7 +3,7 @@ import markup
 import unicode
 import /src/boards { Board }
 import /src/predictions { Forecast }
-import /src/probes { Setup }
+import /src/setups { Setup }
 import /src/units { brief }
 import /src/wording
 import ./curves

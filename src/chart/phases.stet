@@ -1,7 +1,8 @@
 // A lane for each probe, on the same clock as the curves, that shows the phases that were found.
 import markup
 import /src/boards { Board }
-import /src/probes { Probe, Profile }
+import /src/probes { Probe }
+import /src/profiles { Profile }
 import /src/traces { Spell }
 import ./curves
 import ./drawing { Panel, Scale, box, dot, group, label, line, plot_left }
