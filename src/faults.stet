@@ -1,7 +1,7 @@
 // Tells a probe that came loose from one that's on a part. A loose probe isn't judged, so each sign
 // here has to be something that no part could do, however badly the oven is set.
 import ./rates { Change, Span }
-import ./sifting { leap_span, sift }
+import ./sifting { Sifted, leap_span }
 import ./solders { Rate }
 import ./traces { Reading, is_in_order }
 import ./units { Amount, Seconds }
@@ -151,17 +151,22 @@ fn earlier(a: Fault?, b: Fault?) -> Fault? {
   if b is some(second) and second.time < first.time { b } else { a }
 }
 
-// Returns the earliest sign that a probe came loose, given its readings from `since` on.
+// Returns the earliest sign that a probe came loose, given its readings from `since` on, and
+// what sifting them gave.
 pub fn find_fault(
   readings: [Reading],
+  sifted: Sifted,
   since: Seconds,
   log_end: Seconds,
   span: Span,
   leap_rate: Rate,
 ) -> Fault? {
+  proved require every reading in sifted.believed { readings.has(reading) }
+  proved require every reading in sifted.spikes { readings.has(reading) }
+  proved require if is_in_order(readings) { is_in_order(sifted.spikes) }
+
   // A probe is only excused for a sign that its readings show, at the time that's given.
   claim if result is some(fault) {
-    sifted = sift(readings, leap_rate)
     match fault.sign {
       :leap => leaps_at(changes_each_second(sifted.believed), leap_rate, fault.time)
       :rattle => rattles_at(sifted.spikes, fault.time)
@@ -177,7 +182,6 @@ pub fn find_fault(
 
   // No sign is missed, or passed over for a later one.
   claim every time: Seconds {
-    sifted = sift(readings, leap_rate)
     has_sign = leaps_at(changes_each_second(sifted.believed), leap_rate, time)
       or rattles_at(sifted.spikes, time)
       or goes_silent_at(readings, since, log_end, span, time)
@@ -185,7 +189,6 @@ pub fn find_fault(
     if is_in_order(readings) and has_sign { is_found_by(result, time) }
   }
 
-  sifted = sift(readings, leap_rate)
   silence = find_silence(readings, since, log_end, span)
   leap = find_leap(changes_each_second(sifted.believed), leap_rate)
   earlier(earlier(silence, find_rattle(sifted.spikes)), earlier(leap, find_flat(sifted.believed)))

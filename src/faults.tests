@@ -1,6 +1,9 @@
 import ./samples { good_run, logged }
+import ./sifting { sift }
 
-fn fault_of(readings: [Reading]) -> Fault? { find_fault(readings, 0, 340, 2, default_leap_rate) }
+fn fault_of(readings: [Reading]) -> Fault? {
+  find_fault(readings, sift(readings, default_leap_rate), 0, 340, 2, default_leap_rate)
+}
 
 expect fault_of(good_run()) is none
 

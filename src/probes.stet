@@ -52,19 +52,21 @@ pub spec fn read_until(probe: Probe, time: Seconds, setup: Setup) -> [Reading] {
   sifting.sift(readings, setup.leap_rate).believed.filter(reading => reading.time <= time)
 }
 
-// Returns the readings for a probe's profile, which are none at all if it came loose. One that was
-// pulled off after the run is judged on what came before, or that would hide its failures.
-fn usable_readings(believed: [Reading], fault: Fault?, setup: Setup) -> List<Reading> {
-  some(found) = fault else return copy believed
-  before = believed.filter(reading => reading.time <= found.time)
-  last = before.last() else return []
-  is_done =
-    found.time >= ovens.exit_time(setup.passage) and last.temperature <= setup.solder.melting_c
-  if is_done { before } else { [] }
+// Whether a probe had seen its part through by the time it came loose, given its readings until
+// then. One that was pulled off after the run is still judged, or that would hide its failures.
+fn was_done(before: [Reading], fault: Fault, setup: Setup) -> Bool {
+  fault.time >= ovens.exit_time(setup.passage)
+    and before.last() is some(last)
+    and last.temperature <= setup.solder.melting_c
 }
 
 // `column` has the readings from `since` on.
 fn examine_from(column: Column, since: Seconds, rows: RowTimes, setup: Setup) -> Probe {
+  spec span = setup.solder.warming.span_s
+  spec after_sifting = sifting.sift(column.readings, setup.leap_rate)
+  spec first_sign =
+    faults.find_fault(column.readings, after_sifting, since, end_time(rows), span, setup.leap_rate)
+
   claim result.name == column.name
 
   // A probe that came loose in the oven is never usable.
@@ -73,37 +75,23 @@ fn examine_from(column: Column, since: Seconds, rows: RowTimes, setup: Setup) ->
   }
 
   claim result.readings == column.readings and result.early_fault is none
-  claim result.spikes == sifting.sift(column.readings, setup.leap_rate).spikes
+  claim result.spikes == after_sifting.spikes
 
   // A probe with no sign of coming loose is measured on all of its own readings but the spikes,
   // unless they're too few for a rate.
-  claim if faults.find_fault(
-    column.readings,
-    since,
-    end_time(rows),
-    setup.solder.warming.span_s,
-    setup.leap_rate,
-  ) is none {
-    believed = sifting.sift(column.readings, setup.leap_rate).believed
-    if rates.holds_span(believed, setup.solder.warming.span_s) {
+  claim if first_sign is none {
+    if rates.holds_span(after_sifting.believed, span) {
       result.fault is none
         and result.profile is not none
-        and result.profile == measure(believed, rows, setup)
+        and result.profile == measure(after_sifting.believed, rows, setup)
     } else {
       result.fault?.sign == :too_few_readings and result.profile is none
     }
   }
 
   // One that came loose after the oven, with its solder solid, is measured on all that came before.
-  claim if faults.find_fault(
-    column.readings,
-    since,
-    end_time(rows),
-    setup.solder.warming.span_s,
-    setup.leap_rate,
-  ) is some(fault) {
-    before = sifting.sift(column.readings, setup.leap_rate).believed
-      .filter(reading => reading.time <= fault.time)
+  claim if first_sign is some(fault) {
+    before = after_sifting.believed.filter(reading => reading.time <= fault.time)
     is_solid = before.last() is some(last) and last.temperature <= setup.solder.melting_c
     result.fault == fault
       and if is_solid and fault.time >= ovens.exit_time(setup.passage) {
@@ -115,8 +103,7 @@ fn examine_from(column: Column, since: Seconds, rows: RowTimes, setup: Setup) ->
 
   // One that isn't usable only counts for what it had read by the time it came loose.
   claim if result.profile is none and result.fault is some(fault) {
-    before = sifting.sift(column.readings, setup.leap_rate).believed
-      .filter(reading => reading.time <= fault.time)
+    before = after_sifting.believed.filter(reading => reading.time <= fault.time)
     result.overruns == find_overruns(before, setup.solder)
   } else {
     result.overruns.is_empty()
@@ -131,31 +118,28 @@ fn examine_from(column: Column, since: Seconds, rows: RowTimes, setup: Setup) ->
     }
   }
 
-  sifted = sifting.sift(column.readings, setup.leap_rate)
-  var fault = faults.find_fault(
-    column.readings,
+  Column { name, readings } = column
+  sifted = sifting.sift(readings, setup.leap_rate)
+  found = faults.find_fault(
+    readings,
+    sifted,
     since,
     end_time(rows),
     setup.solder.warming.span_s,
     setup.leap_rate,
   )
-  usable = usable_readings(sifted.believed, fault, setup)
-  profile = if usable.is_empty() { none } else { measure(usable, rows, setup) }
-  if profile is none and fault is none { fault = Fault { sign: :too_few_readings, time: 0 } }
-  overruns = if profile is none and fault is some(found) {
-    find_overruns(sifted.believed.filter(reading => reading.time <= found.time), setup.solder)
-  } else {
-    List<Measurement>()
+  if found is none
+      and not sifted.believed.is_empty()
+      and measure(sifted.believed, rows, setup) is some(profile) {
+    return Probe { name, readings, spikes: sifted.spikes, fault: none, profile, overruns: [] }
   }
 
-  Probe {
-    name: column.name,
-    readings: column.readings,
-    spikes: sifted.spikes,
-    fault,
-    profile,
-    overruns,
-  }
+  // It's loose, so only its readings up to the fault count.
+  fault = found else Fault { sign: :too_few_readings, time: 0 }
+  before = sifted.believed.filter(reading => reading.time <= fault.time)
+  profile = if was_done(before, fault, setup) { measure(before, rows, setup) } else { none }
+  overruns = if profile is none { find_overruns(before, setup.solder) } else { List<Measurement>() }
+  Probe { name, readings, spikes: sifted.spikes, fault, profile, overruns }
 }
 
 // Probes are plugged in and handled while the board waits. That's no reason to excuse one that then
@@ -183,6 +167,16 @@ pub fn examine(column: Column, rows: RowTimes, setup: Setup) -> Probe {
         and result.overruns == rest.overruns
     } else {
       result == whole
+    }
+  }
+
+  // All that a loose probe had read by then is either measured or searched for overruns.
+  claim if result.fault is some(fault) {
+    before = read_until(result, fault.time, setup)
+    if result.profile is some(profile) {
+      profile.trace == before
+    } else {
+      result.overruns == find_overruns(before, setup.solder)
     }
   }
 
