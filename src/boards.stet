@@ -21,17 +21,17 @@ pub fn examine(log: TemperatureLog, setup: Setup) -> Board {
   claim result.setup == setup and result.log_end == logs.end_time(log.rows)
 
   // Losing its probe never excuses a part that had already been too hot, or molten for too long.
-  claim if result.passes() {
-    every probe in result.probes {
-      if probe.fault is some(fault) {
-        before = probes.read_until(probe, fault.time, setup)
-        if before.first() is some(first) and first.temperature <= setup.solder.melting_c {
-          before.all(reading => reading.temperature <= setup.solder.peak.max_c)
-            and traces.milliseconds_above(before, before.size, setup.solder.melting_c)
-              <= setup.solder.molten.max_s.units
-        }
+  claim every probe in result.probes {
+    if result.passes() and probe.fault is some(fault) {
+      before = probes.read_until(probe, fault.time, setup)
+      if before.first() is some(first) and first.temperature <= setup.solder.melting_c {
+        before.all(reading => reading.temperature <= setup.solder.peak.max_c)
+          and traces.milliseconds_above(before, before.size, setup.solder.melting_c)
+            <= setup.solder.molten.max_s.units
       }
     }
+  } by {
+    cases probe.is_usable()
   }
 
   Board {
@@ -64,7 +64,7 @@ pub fn Board.findings(self) -> List<Finding> {
 
 pub fn Board.passes(self) -> Bool {
   claim result
-    == ((any probe in @probes { probe.profile is not none }) and every probe in @probes {
+    == ((any probe in @probes { probe.is_usable() }) and every probe in @probes {
       if probe.profile is some(profile) {
         every each in profile.measurements {
           not each.is_partial
@@ -76,7 +76,7 @@ pub fn Board.passes(self) -> Bool {
       }
     })
 
-  @probes.any(probe => probe.profile is not none)
+  @probes.any(probe => probe.is_usable())
     and @probes.all(probe => if probe.profile is some(profile) {
       profile.measurements.all(each => each.is_met())
     } else {
@@ -111,7 +111,7 @@ pub fn tightest_of(findings: [Finding]) -> Finding? {
 
 pub fn Board.tightest(self) -> Finding? {
   claim (result is none)
-    == every probe in @probes { probe.profile is none and probe.overruns.is_empty() }
+    == every probe in @probes { not probe.is_usable() and probe.overruns.is_empty() }
 
   // It's one of the measurements of the probe that it names.
   claim if result is some(tightest) {

@@ -31,19 +31,18 @@ pub fn fit_probes(board: Board) -> List<Fit?> {
 // Returns the first reason that the logged run can't be used for any prediction.
 pub fn find_obstacle(board: Board, fits: [Fit?]) -> Obstacle? {
   claim (result is none)
-    == ((any probe in board.probes { probe.profile is not none })
-      and every index, probe in board.probes {
-        probe.measurements().all(each => not each.is_partial)
-          and (probe.profile is none or fits.get(index) is some(some(_)))
-      })
+    == ((any probe in board.probes { probe.is_usable() }) and every index, probe in board.probes {
+      probe.measurements().all(each => not each.is_partial)
+        and (not probe.is_usable() or fits.get(index) is some(some(_)))
+    })
 
-  if board.probes.all(probe => probe.profile is none) { return :no_usable_probe }
+  if not board.probes.any(probe => probe.is_usable()) { return :no_usable_probe }
   for probe in board.probes {
     if probe.measurements().any(each => each.is_partial) { return :partly_measured(probe.name) }
   }
 
   for index, probe in board.probes {
-    if probe.profile is not none and fits[index] is none { return :off_the_zones(probe.name) }
+    if probe.is_usable() and fits[index] is none { return :off_the_zones(probe.name) }
   }
 
   none
@@ -95,7 +94,7 @@ fn predict_trace(trace: Trace, fit: Fit, logged: Setup, tried: Setup) -> Trace? 
 // Returns none if the predicted readings can't be measured.
 fn predict_probe(probe: Probe, fit: Fit, logged: Setup, tried: Setup) -> Probe? {
   claim if result is some(predicted) {
-    predicted.profile is not none and predicted == Probe { ..probe, profile: predicted.profile }
+    predicted.is_usable() and predicted == Probe { ..probe, profile: predicted.profile }
   }
 
   claim every rows: RowTimes {
@@ -154,10 +153,10 @@ pub fn predict(board: Board, oven: Oven) -> Forecast {
   // No probe is dropped, and a loose one stays just as it was.
   claim if result is :predicted(predicted) {
     predicted.probes.size == board.probes.size and every index, probe in board.probes {
-      if probe.profile is none {
-        predicted.probes[index] == probe
+      if probe.is_usable() {
+        predicted.probes[index].name == probe.name and predicted.probes[index].is_usable()
       } else {
-        predicted.probes[index].name == probe.name and predicted.probes[index].profile is not none
+        predicted.probes[index] == probe
       }
     }
   }

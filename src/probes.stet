@@ -10,7 +10,7 @@ import ./sifting
 import ./traces { Reading }
 import ./units { Seconds }
 
-// A probe has a profile if it's usable. It has a fault too if it came loose when its work was done.
+// A usable probe has a profile. It has a fault too if it came loose when its work was done.
 // An `early_fault` came before the oven, and then only the readings from the board's entry count.
 // If it isn't usable, `overruns` has what was already over a maximum when it came loose.
 pub data Probe {
@@ -22,6 +22,15 @@ pub data Probe {
   profile: Profile?,
   overruns: List<Measurement>,
 } where fault is not none or profile is not none
+
+// A usable probe is held to every limit, and a board needs at least one to pass. That's a probe
+// that never came loose, or only did after the oven.
+pub fn Probe.is_usable(self) -> Bool {
+  // Other claims use this word, so it's pinned down here.
+  claim result == (@profile is not none)
+
+  @profile is not none
+}
 
 // Returns all that counts toward the verdict.
 pub fn Probe.measurements(self) -> List<Measurement> {
@@ -38,7 +47,8 @@ pub fn Probe.measurement_of(self, kind: Kind) -> Measurement? {
   @measurements().first_where(each => each.kind == kind)
 }
 
-pub fn Probe.is_judged(self) -> Bool { @profile is not none or not @overruns.is_empty() }
+// Whether it has a say in the verdict, which one that isn't usable only has for its overruns.
+pub fn Probe.is_judged(self) -> Bool { @is_usable() or not @overruns.is_empty() }
 
 // A probe's readings up to and including `time`, without spikes. If it had trouble before the oven,
 // they start at the board's entry.
@@ -71,7 +81,7 @@ fn examine_from(column: Column, since: Seconds, rows: RowTimes, setup: Setup) ->
 
   // A probe that came loose in the oven is never usable.
   claim if result.fault is some(fault) and fault.time < ovens.exit_time(setup.passage) {
-    result.profile is none
+    not result.is_usable()
   }
 
   claim result.readings == column.readings and result.early_fault is none
@@ -82,10 +92,10 @@ fn examine_from(column: Column, since: Seconds, rows: RowTimes, setup: Setup) ->
   claim if first_sign is none {
     if rates.holds_span(after_sifting.believed, span) {
       result.fault is none
-        and result.profile is not none
+        and result.is_usable()
         and result.profile == measure(after_sifting.believed, rows, setup)
     } else {
-      result.fault?.sign == :too_few_readings and result.profile is none
+      result.fault?.sign == :too_few_readings and not result.is_usable()
     }
   }
 
@@ -97,12 +107,12 @@ fn examine_from(column: Column, since: Seconds, rows: RowTimes, setup: Setup) ->
       and if is_solid and fault.time >= ovens.exit_time(setup.passage) {
         result.profile == measure(before, rows, setup)
       } else {
-        result.profile is none
+        not result.is_usable()
       }
   }
 
   // One that isn't usable only counts for what it had read by the time it came loose.
-  claim if result.profile is none and result.fault is some(fault) {
+  claim if not result.is_usable() and result.fault is some(fault) {
     before = after_sifting.believed.filter(reading => reading.time <= fault.time)
     result.overruns == find_overruns(before, setup.solder)
   } else {

@@ -95,7 +95,7 @@ test "a wild reading with blanks on one side is measured as one more blank" (
   clean = probe_of(before + after)
   noisy = probe_of(before + [wild] + after)
   expect noisy.spikes == [wild]
-  expect noisy.profile is not none and noisy.profile == clean.profile
+  expect noisy.is_usable() and noisy.profile == clean.profile
 }
 
 test "two wild readings in a row hide their rows as two blanks do" {
@@ -111,7 +111,7 @@ test "a probe that comes loose in the oven isn't usable" {
   var readings = good_run()
   for edit reading in readings[281..] { reading.temperature = 60 }
   expect examined(readings).fault == Fault { sign: :leap, time: 280 }
-  expect examined(readings).profile is none
+  expect not examined(readings).is_usable()
 }
 
 test "a probe that's pulled off after the oven is still judged" {

@@ -71,7 +71,7 @@ pub fn verdict(board: Board) -> Str {
 
 // Gives the reason for the verdict.
 pub fn reason(board: Board) -> Text {
-  usable = board.probes.count(probe => probe.profile is not none)
+  usable = board.probes.count(probe => probe.is_usable())
   missed = board.findings().count(found => not found.measurement.is_met())
   if usable == 0 { return "No probe is usable." }
   if missed > 0 {
@@ -108,7 +108,7 @@ fn when_and_why(fault: Fault) -> Text {
 
 fn loose_note(probe: Probe) -> Text? {
   fault = try probe.fault
-  outcome = if probe.profile is not none {
+  outcome = if probe.is_usable() {
     "That was after the oven, so it's still judged."
   } else if probe.is_judged() {
     "It had already read over a maximum, so that counts."

@@ -169,10 +169,10 @@ fn free_spot(x: F64, y: F64, width: F64, taken: [Spot]) -> Spot? {
   none
 }
 
-// Draws what has no profile in gray, with a cross where the probe came loose.
+// Draws what wasn't measured in gray, with a cross where the probe came loose.
 fn loose_part(probe: Probe, axes: Axes, edit captions: List<Spot>) -> Html {
   fault = probe.fault else return ""
-  shown = probe.readings.filter(reading => probe.profile is none or reading.time >= fault.time)
+  shown = probe.readings.filter(reading => not probe.is_usable() or reading.time >= fault.time)
   var parts: List<Html> = [curve(shown, axes, "curve loose")]
   if shown.last_where(reading => reading.time <= fault.time) is some(last) {
     Point { x, y } = axes.point(last)

@@ -17,8 +17,8 @@ const probe_colors = 10
 
 // Loose probes are all gray, and don't use up a color.
 pub fn probe_color(probes: [Probe], index: Size) -> Text {
-  if probes[index].profile is none { return "gray" }
-  "probe-{probes[..index].count(probe => probe.profile is not none) % probe_colors}"
+  if not probes[index].is_usable() { return "gray" }
+  "probe-{probes[..index].count(probe => probe.is_usable()) % probe_colors}"
 }
 
 pub fn px(coordinate: F64) -> Text { coordinate.to_fixed(1).without_trailing_zeros() }
@@ -125,7 +125,7 @@ pub fn group(color: Str, tooltip: Str, parts: [Html]) -> Html {
 // A probe's name in the left column, after a sample of its curve.
 pub fn name_tag(probe: Probe, y: F64) -> Html {
   Html.join([
-    line(margin, y, margin + 16.0, y, if probe.profile is none { "curve loose" } else { "swatch" }),
+    line(margin, y, margin + 16.0, y, if probe.is_usable() { "swatch" } else { "curve loose" }),
     label(margin + 22.0, y + 4.0, "", shorten(probe.name, plot_left - margin - 28.0)),
   ])
 }

@@ -71,7 +71,7 @@ fn key(board: Board, has_prediction: Bool, y: F64) -> Html {
     ("setting", "zone setting"),
   ]
 
-  if board.probes.any(probe => probe.profile is not none and not probe.spikes.is_empty()) {
+  if board.probes.any(probe => probe.is_usable() and not probe.spikes.is_empty()) {
     entries.push(("spike", "spike, left out"))
   }
 
