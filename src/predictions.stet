@@ -100,7 +100,7 @@ fn predict_probe(probe: Probe, fit: Fit, logged: Setup, tried: Setup) -> Probe? 
   claim every rows: RowTimes {
     if tried == logged
         and probe.profile is some(profile)
-        and not profile.measurements[0].is_partial
+        and not profile.measurement_of(:warming).is_partial
         and lags.fit(profile.trace, logged.passage) == fit
         and profiles.measure(profile.trace, rows, logged) == profile {
       result == probe

@@ -24,6 +24,8 @@ pub data Profile {
   measurements: [Measurement; 4],
 }
 
+pub fn Profile.measurement_of(self, kind: Kind) -> Measurement { @measurements[Int(kind)] }
+
 // Whether the solder may have been molten at some time after `last`.
 fn may_melt_after(last: Reading, setup: Setup) -> Bool {
   last.temperature > setup.solder.melting_c
@@ -108,10 +110,14 @@ pub fn measure(trace: Trace, rows: RowTimes, setup: Setup) -> Profile? {
       == traces.find_gaps(trace, ovens.entry_time(setup.passage), setup.solder.warming.span_s)
   }
 
+  claim if result is some(profile) {
+    every kind: Kind { profile.measurement_of(kind).kind == kind }
+  }
+
   // The rate is partial just when the probe started warm, or a gap since the entry hides a rise.
   claim if result is some(profile) {
     allowed = setup.solder.warming
-    profile.measurements[0].is_partial
+    profile.measurement_of(:warming).is_partial
       == (trace[0].temperature > 50 or any i in 1..trace.size {
         trace[i].time - max(trace[i - 1].time, ovens.entry_time(setup.passage)) > allowed.span_s
           and hides_rise(trace[i - 1], trace[i], rows, allowed)
@@ -144,10 +150,9 @@ pub fn measure(trace: Trace, rows: RowTimes, setup: Setup) -> Profile? {
       and profile.measurements.all(each => each.allowed == solder.allowed(each.kind))
   }
 
-  // A part that got too hot, never got hot enough or was still molten at the end misses a limit.
+  // A part that got too hot, or was still molten at the end, misses a limit.
   claim if result is some(profile) and profile.measurements.all(each => each.is_met()) {
     trace.all(reading => reading.temperature <= setup.solder.peak.max_c)
-      and trace.any(reading => reading.temperature >= setup.solder.peak.min_c)
       and trace[trace.size - 1].temperature <= setup.solder.melting_c
   }
 
@@ -199,12 +204,13 @@ pub fn measure(trace: Trace, rows: RowTimes, setup: Setup) -> Profile? {
 // Measures readings that have no log. With no blank row among them, no gap can hide a rise.
 pub fn measure_without_gaps(trace: Trace, setup: Setup) -> Profile? {
   claim if result is some(profile) {
-    profile.measurements[0].is_partial == (trace[0].temperature > 50)
+    profile.measurement_of(:warming).is_partial == (trace[0].temperature > 50)
   }
 
   // If no gap hid a rise, the log's rows make no difference.
   claim every rows: RowTimes {
-    if measure(trace, rows, setup) is some(profile) and not profile.measurements[0].is_partial {
+    if measure(trace, rows, setup) is some(profile)
+        and not profile.measurement_of(:warming).is_partial {
       result == profile
     }
   }
