@@ -1,10 +1,10 @@
 // Tells a probe that came loose from one that's on a part. A loose probe isn't judged, so each sign
 // here has to be something that no part could do, however badly the oven is set.
-import ./rates { Change, Span }
+import ./rates { Change }
 import ./sifting { Sifted, leap_span }
 import ./solders { Rate }
 import ./traces { Reading, is_in_order }
-import ./units { Amount, Seconds }
+import ./units { Amount, Seconds, Span }
 
 // In degrees a second. Boards warm and cool at up to about 6, and a bare probe is much quicker.
 pub const default_leap_rate: Rate = 10

@@ -1,9 +1,8 @@
 // Reads a logger's CSV file: a column of seconds, and then a column of degrees for each probe.
 import csv
 import printf
-import ./rates { Span }
 import ./traces { Reading }
-import ./units { Amount, Celsius, Seconds, brief }
+import ./units { Amount, Celsius, Seconds, Span, brief }
 
 // A probe's readings, without the rows in which it had none.
 pub data Column { name: Text, readings: List<Reading> }

@@ -3,9 +3,7 @@
 // A span alone doesn't stop noise, since its ends are single readings. So each rise is worked out
 // again with each reading at its ends left out.
 import ./traces { Reading, Spell, Trace }
-import ./units { Amount, Seconds, nearest }
-
-pub type Span = Seconds where it > 0
+import ./units { Amount, Seconds, Span, nearest }
 
 // The temperature went up by from `least` to `most` during a spell, depending on which reading is
 // left out. A fall is negative.

@@ -2,9 +2,9 @@
 part lemmas/sifting
 
 import ./chains { Chain, rank }
-import ./rates { Span }
 import ./solders { Rate }
 import ./traces { Reading, is_in_order }
+import ./units { Span }
 
 // Nothing is taken for a leap or a spike unless it moves further than the leap rate allows in this.
 pub const leap_span: Span = 1

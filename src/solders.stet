@@ -1,8 +1,7 @@
 // A solder's limits, as its JSON file gives them.
 import json { Json }
 import ./limits { Kind, Range }
-import ./rates { Span }
-import ./units { Amount, Celsius, Seconds }
+import ./units { Amount, Celsius, Seconds, Span }
 
 pub type Rate = Amount where 0 < it <= 100_000
 

@@ -3,6 +3,7 @@
 
 pub type Amount = Decimal(3)
 pub type Seconds = Amount where 0 <= it <= 10_000_000
+pub type Span = Seconds where it > 0  // the time that a rise is measured over
 pub type Celsius = Amount where -273.15 <= it <= 100_000
 
 // Returns `a / b` as the nearest whole number, with a tie going up.
