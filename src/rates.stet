@@ -98,16 +98,11 @@ fn change_between(trace: Trace, from: Place, to: Place) -> Change {
   Change { spell: Spell { start: from.time, end: to.time }, least, most }
 }
 
-// The position of the reading that spans may start at. A rate's start at the first reading. A
-// change's start at the second, since it's worked out without each reading at its ends, and the
-// first has no neighbor to stand in for it.
-type Earliest = Int where 0 <= it <= 1
-
 // Whether the span from `start` is measured. It has to start or end at a reading, and keep clear of
 // the last.
-spec fn is_span_start(trace: Trace, span: Span, earliest: Earliest, start: Int) -> Bool {
+spec fn is_span_start(trace: Trace, span: Span, start: Int) -> Bool {
   holds_span(trace, span)
-    and trace[earliest].time.units <= start
+    and trace[0].time.units <= start
     and start + span.units <= trace[trace.size - 2].time.units
     and any reading in trace {
       reading.time.units == start or reading.time.units == start + span.units
@@ -120,10 +115,8 @@ pub spec fn holds_span(trace: [Reading], span: Span) -> Bool {
 }
 
 // Returns when each span that's measured starts, in order.
-fn span_starts(trace: Trace, span: Span, earliest: Earliest) -> List<Amount> {
-  claim every start: Amount {
-    result.has(start) == is_span_start(trace, span, earliest, start.units)
-  }
+fn span_starts(trace: Trace, span: Span) -> List<Amount> {
+  claim every start: Amount { result.has(start) == is_span_start(trace, span, start.units) }
 
   claim every j in 0..result.size {
     every i in 0..j { result[i] < result[j] }
@@ -136,17 +129,18 @@ fn span_starts(trace: Trace, span: Span, earliest: Earliest) -> List<Amount> {
   if latest < trace[1].time { return [] }
   var starts: List<Amount> = trace.map(reading => Amount(reading.time))
   starts.extend(trace.map(reading => reading.time - span))
-  starts.retain(start => trace[earliest].time <= start <= latest)
+  starts.retain(start => trace[0].time <= start <= latest)
   starts.sort()
   starts.dedup()
   starts
 }
 
-// Returns the change over each span, in order.
+// Returns the change over each span, in order. It's worked out without each reading at its ends,
+// and the first has no neighbor to stand in for it, so the spans start at the second.
 pub fn changes(trace: Trace, span: Span) -> List<Change> {
-  claim result.size == spans_of(trace, span, earliest: 1).size
-  claim every i, ends in spans_of(trace, span, earliest: 1) {
-    result[i].spell.start == ends.from.time
+  claim every start: Amount {
+    result.any(change => change.spell.start == start)
+      == (is_span_start(trace, span, start.units) and start >= trace[1].time)
   }
 
   claim every j in 0..result.size {
@@ -163,7 +157,9 @@ pub fn changes(trace: Trace, span: Span) -> List<Change> {
     )
   }
 
-  spans_of(trace, span, earliest: 1).map(ends => change_between(trace, ends.from, ends.to))
+  spans_of(trace, span)
+    .filter(ends => ends.from.index > 0)
+    .map(ends => change_between(trace, ends.from, ends.to))
 }
 
 // The two ends of a span.
@@ -387,21 +383,21 @@ fn steepest_climb(trace: Trace, spans: [Ends]) -> Climb? {
 }
 
 // Returns every span that's measured, in order.
-fn spans_of(trace: Trace, span: Span, earliest: Earliest) -> List<Ends> {
+fn spans_of(trace: Trace, span: Span) -> List<Ends> {
   claim every j in 0..result.size {
     every i in 0..j { result[i].from.time < result[j].from.time }
   }
 
-  claim result.size == span_starts(trace, span, earliest).size
-  claim every i, start in span_starts(trace, span, earliest) { result[i].from.time == start }
+  claim result.size == span_starts(trace, span).size
+  claim every i, start in span_starts(trace, span) { result[i].from.time == start }
   claim every ends in result {
     ends.to.time - ends.from.time == span
-      and is_span_start(trace, span, earliest, ends.from.time.units)
+      and is_span_start(trace, span, ends.from.time.units)
       and ends.from == place_of(trace, ends.from.time)
       and ends.to == place_of(trace, ends.to.time)
   }
 
-  span_starts(trace, span, earliest).map(start => ends_of(trace, span, start))
+  span_starts(trace, span).map(start => ends_of(trace, span, start))
 }
 
 // The steepest part of a trace, and its rate in degrees a second.
@@ -420,7 +416,7 @@ pub fn fastest_warming(trace: Trace, span: Span) -> Warming? {
   // No one reading sets the rate: without it, some span is still as steep. Nor is the rate too low:
   // all that's steeper in a group of spans can be put down to a single reading.
   claim if result is some(warming) {
-    spans = spans_of(trace, span, earliest: 0)
+    spans = spans_of(trace, span)
     any climb: Climb {
       is_rate_of(warming.rate, climb.rise, span)
         and spans.has(climb.ends)
@@ -436,16 +432,16 @@ pub fn fastest_warming(trace: Trace, span: Span) -> Warming? {
   claim if result is not none {
     every reading in trace {
       if reading.time.units + span.units <= trace[trace.size - 2].time.units {
-        any ends in spans_of(trace, span, earliest: 0) { ends.from.time == reading.time }
+        any ends in spans_of(trace, span) { ends.from.time == reading.time }
       }
     }
   }
 
-  spans = spans_of(trace, span, earliest: 0)
+  spans = spans_of(trace, span)
   prove every reading in trace {
     if holds_span(trace, span)
         and reading.time.units + span.units <= trace[trace.size - 2].time.units {
-      span_starts(trace, span, earliest: 0).has(reading.time)
+      span_starts(trace, span).has(reading.time)
     }
   }
 
