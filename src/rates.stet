@@ -19,6 +19,10 @@ fn place_of(trace: Trace, time: Seconds) -> Place {
   Place { time, index: trace.partition_point(reading => reading.time <= time) - 1 }
 }
 
+// A `left_out` is the position of a reading, or this to leave none out. An optional in its place
+// made `--suggest` slower.
+const no_reading = -1
+
 // The thousandths of a degree at `place` on the line through all the readings but one. It's 0 if
 // that line doesn't reach there.
 spec fn level_without(trace: Trace, place: Place, left_out: Int) -> Int {
@@ -82,12 +86,12 @@ fn change_between(trace: Trace, from: Place, to: Place) -> Change {
 
   // Both bounds are reached, so they hide no change that every reading agrees on.
   claim {
-    choices: [Int; 5] = [trace.size, from.index, from.index + 1, to.index, to.index + 1]
+    choices: [Int; 5] = [no_reading, from.index, from.index + 1, to.index, to.index + 1]
     (any left_out in choices { result.least == rise_without(trace, from, to, left_out) })
       and any left_out in choices { result.most == rise_without(trace, from, to, left_out) }
   }
 
-  rise = rise_without(trace, from, to, trace.size)  // This leaves nothing out.
+  rise = rise_without(trace, from, to, left_out: no_reading)
   var least = rise, most = rise
   for left_out in [from.index, from.index + 1, to.index, to.index + 1] {
     other = rise_without(trace, from, to, left_out)
@@ -173,8 +177,7 @@ fn ends_of(trace: Trace, span: Span, start: Amount) -> Ends {
 // the spans that start before the second go with it.
 spec fn Ends.remains_without(self, left_out: Int) -> Bool { left_out != 0 or @from.index > 0 }
 
-// The thousandths of a degree that the trace gains over a span, with one reading left out, or with
-// none if `left_out` is -1.
+// The thousandths of a degree that the trace gains over a span, without the reading at `left_out`.
 spec fn gain(trace: Trace, ends: Ends, left_out: Int) -> Int {
   opaque
   level_without(trace, ends.to, left_out) - level_without(trace, ends.from, left_out)
@@ -193,7 +196,7 @@ proof fn others_make_no_difference(trace: Trace, ends: Ends) {
   claim every other in 0..trace.size {
     ends.from.index <= other <= ends.from.index + 1
       or ends.to.index <= other <= ends.to.index + 1
-      or gain(trace, ends, other) == gain(trace, ends, -1)
+      or gain(trace, ends, other) == gain(trace, ends, no_reading)
   }
 }
 
@@ -237,7 +240,7 @@ fn believed_climb(trace: Trace, spans: [Ends]) -> Climb {
 
   claim survives_noise(trace, spans, result.rise.units)
 
-  whole = steepest_without(trace, spans, -1)  // This leaves nothing out.
+  whole = steepest_without(trace, spans, left_out: no_reading)
   Ends { from, to } = whole.ends
   suspects: [Int; 4] = [from.index, from.index + 1, to.index, to.index + 1]
   var believed = whole
@@ -310,7 +313,7 @@ pub proof fn two_spans_are_believed(
     not (rests_on(trace, a, reading) and rests_on(trace, b, reading))
   }
 
-  claim rise >= min(gain(trace, a, -1), gain(trace, b, -1))
+  claim rise >= min(gain(trace, a, no_reading), gain(trace, b, no_reading))
 }
 
 proof fn stays_capped(trace: Trace, spans: [Ends], last: Int, rise: Int, higher: Int) {
