@@ -1,6 +1,6 @@
 // Tells a probe that came loose from one that's on a part. A loose probe isn't judged, so each sign
 // here has to be something that no part could do, however badly the oven is set.
-import ./rates { Change }
+import ./leaps { Change }
 import ./sifting { Sifted, leap_span }
 import ./solders { Rate }
 import ./traces { Reading, is_in_order }
@@ -30,9 +30,9 @@ spec fn is_found_by(fault: Fault?, time: Seconds) -> Bool {
 }
 
 fn changes_each_second(believed: List<Reading>) -> List<Change> {
-  claim if not believed.is_empty() { result == rates.changes(believed, 1) }
+  claim if not believed.is_empty() { result == leaps.changes(believed, 1) }
 
-  if believed.is_empty() { [] } else { rates.changes(believed, leap_span) }
+  if believed.is_empty() { [] } else { leaps.changes(believed, leap_span) }
 }
 
 // In the second from `time`, it moved by more than the leap rate, whichever reading is left out.

@@ -4,7 +4,7 @@ import ./limits { Kind, Measurement }
 import ./logs { Column, RowTimes, end_time }
 import ./ovens
 import ./profiles { Profile, find_overruns, measure }
-import ./rates
+import ./rises
 import ./setups { Setup }
 import ./sifting
 import ./traces { Reading }
@@ -90,7 +90,7 @@ fn examine_from(column: Column, since: Seconds, rows: RowTimes, setup: Setup) ->
   // A probe with no sign of coming loose is measured on all of its own readings but the spikes,
   // unless they're too few for a rate.
   claim if first_sign is none {
-    if rates.holds_span(after_sifting.believed, span) {
+    if rises.holds_span(after_sifting.believed, span) {
       result.fault is none
         and result.is_usable()
         and result.profile == measure(after_sifting.believed, rows, setup)

@@ -3,6 +3,7 @@ import ./limits { Kind, Measurement }
 import ./logs { RowTimes }
 import ./ovens
 import ./rates { Warming }
+import ./rises
 import ./setups { Setup }
 import ./solders { PeakLimits, Solder, WarmingLimits }
 import ./traces { Reading, Spell, Trace, milliseconds_above, total_time }
@@ -94,7 +95,7 @@ fn choose_peak(trace: Trace, allowed: PeakLimits) -> (Reading, Reading?) {
 
 // Returns none if the trace is too short to have a rate.
 pub fn measure(trace: Trace, rows: RowTimes, setup: Setup) -> Profile? {
-  claim (result is not none) == rates.holds_span(trace, setup.solder.warming.span_s)
+  claim (result is not none) == rises.holds_span(trace, setup.solder.warming.span_s)
 
   // What's drawn is the whole trace, and the phases that were measured.
   claim if result is some(profile) {

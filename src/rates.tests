@@ -1,4 +1,5 @@
 import ./samples { Step, degrees_at, trace_of, trace_of_steps }
+import ./traces { Reading }
 
 // Warms by 2.5 degrees a second, with a reading each second.
 fn steady_ramp() -> List<Reading> {
