@@ -1,7 +1,21 @@
-// How fast a trace warms over a span of time.
+// The warming rate: the steepest rise over a span that no one noisy reading accounts for.
+//
+// Spans are weighed in overlapping groups. A group has those that start from one reading to the
+// second after it, so there's one for each three readings in a row. Each group leaves out the one
+// reading that lowers its steepest span the most, and the rate comes from the group that's then
+// the steepest.
+//
+// If the whole trace could leave out only one reading, a second noisy one would set the rate. If
+// each span chose its own, noise could hide a short burst. It could spoil the one span that's
+// wholly inside the burst, while the others were let off a good reading at its corners.
+part lemmas/rates
+
 import ./rises { Ends, holds_span, level_without, no_reading, rise_without, span_starts, spans_of }
 import ./traces { Spell, Trace }
 import ./units { Amount, Span, nearest }
+
+// The steepest part of a trace, and its rate in degrees a second.
+pub data Warming { spell: Spell, rate: Amount }
 
 // The thousandths of a degree that the trace gains over a span, without the reading at `left_out`.
 spec fn gain(trace: Trace, ends: Ends, left_out: Int) -> Int {
@@ -17,15 +31,39 @@ spec fn gains_at_least(trace: Trace, ends: Ends, left_out: Int, rise: Int) -> Bo
   ends.remains_without(left_out) and gain(trace, ends, left_out) >= rise
 }
 
-// Only the readings on each side of a span's ends make any difference to it.
-proof fn others_make_no_difference(trace: Trace, ends: Ends) {
-  claim every other in 0..trace.size {
-    ends.from.index <= other <= ends.from.index + 1
-      or ends.to.index <= other <= ends.to.index + 1
-      or gain(trace, ends, other) == gain(trace, ends, no_reading)
+// Whichever reading is left out, one of the spans still gains `rise`.
+spec fn survives_noise(trace: Trace, spans: [Ends], rise: Int) -> Bool {
+  every noisy in 0..trace.size {
+    any ends in spans { gains_at_least(trace, ends, noisy, rise) }
   }
 }
 
+// With one reading left out, no span in the group that ends at `last` gains more than `rise`.
+spec fn is_capped_without(
+  trace: Trace,
+  spans: [Ends],
+  last: Int,
+  left_out: Int,
+  rise: Int,
+) -> Bool {
+  2 <= last < trace.size and every ends in spans {
+    if trace[last - 2].time <= ends.from.time <= trace[last].time {
+      gains_at_most(trace, ends, left_out, rise)
+    }
+  }
+}
+
+// All that's steeper than `rise` in that group can be put down to a single reading.
+spec fn is_capped(trace: Trace, spans: [Ends], last: Int, rise: Int) -> Bool {
+  any left_out: Int { is_capped_without(trace, spans, last, left_out, rise) }
+}
+
+// Whether `rate` is `rise` over `span`, to the nearest thousandth.
+spec fn is_rate_of(rate: Amount, rise: Amount, span: Span) -> Bool {
+  (2 * rate.units * span.units - 2000 * rise.units).abs() <= span.units
+}
+
+// The rise over one span, without the reading at `left_out`.
 data Climb { ends: Ends, left_out: Int, rise: Amount }
 
 fn climb_without(trace: Trace, ends: Ends, left_out: Int) -> Climb {
@@ -53,9 +91,7 @@ fn steepest_without(trace: Trace, spans: [Ends], left_out: Int) -> Climb {
   steepest
 }
 
-// Returns the steepest of `spans`, without the one reading that adds the most to that. They all do
-// without the same one. If each had its own choice, a noisy reading could spoil the one span that's
-// wholly inside a short burst, while the others were let off a good reading at its corners.
+// Returns the steepest of a group's `spans`, without the one reading that adds the most to that.
 fn believed_climb(trace: Trace, spans: [Ends]) -> Climb {
   proved require spans.size > 0 and spans[spans.size - 1].from.index > 0
   claim spans.has(result.ends) and result.ends.remains_without(result.left_out)
@@ -87,68 +123,8 @@ fn believed_climb(trace: Trace, spans: [Ends]) -> Climb {
   believed
 }
 
-// Whichever reading is left out, one of the spans still gains `rise`.
-spec fn survives_noise(trace: Trace, spans: [Ends], rise: Int) -> Bool {
-  every noisy in 0..trace.size {
-    any ends in spans { gains_at_least(trace, ends, noisy, rise) }
-  }
-}
-
-// With one reading left out, no span in the group that ends at `last` gains more than `rise`.
-spec fn is_capped_without(
-  trace: Trace,
-  spans: [Ends],
-  last: Int,
-  left_out: Int,
-  rise: Int,
-) -> Bool {
-  2 <= last < trace.size and every ends in spans {
-    if trace[last - 2].time <= ends.from.time <= trace[last].time {
-      gains_at_most(trace, ends, left_out, rise)
-    }
-  }
-}
-
-// All that's steeper than `rise` in that group can be put down to a single reading.
-spec fn is_capped(trace: Trace, spans: [Ends], last: Int, rise: Int) -> Bool {
-  any left_out: Int { is_capped_without(trace, spans, last, left_out, rise) }
-}
-
-// Whether a span's rise is worked out from the reading at position `reading`.
-spec fn rests_on(trace: Trace, ends: Ends, reading: Int) -> Bool {
-  reading == ends.from.index
-    or reading == ends.to.index
-    or (reading == ends.from.index + 1 and trace.get(ends.from.index)?.time != ends.from.time)
-    or (reading == ends.to.index + 1 and trace.get(ends.to.index)?.time != ends.to.time)
-}
-
-// Noise can't hide a rise that two spans of a group show from separate readings, whatever the rest
-// of the trace says.
-pub proof fn two_spans_are_believed(
-  trace: Trace,
-  spans: [Ends],
-  last: Int,
-  rise: Int,
-  a: Ends,
-  b: Ends,
-) {
-  require 2 <= last < trace.size, is_capped(trace, spans, last, rise)
-  require spans.has(a), trace[last - 2].time <= a.from.time <= trace[last].time
-  require spans.has(b), trace[last - 2].time <= b.from.time <= trace[last].time
-  require every reading: Int {
-    not (rests_on(trace, a, reading) and rests_on(trace, b, reading))
-  }
-
-  claim rise >= min(gain(trace, a, no_reading), gain(trace, b, no_reading))
-}
-
-proof fn stays_capped(trace: Trace, spans: [Ends], last: Int, rise: Int, higher: Int) {
-  require is_capped(trace, spans, last, rise), rise <= higher
-  claim is_capped(trace, spans, last, higher)
-}
-
-// Spans are weighed in overlapping groups: those that start from one reading to the second after
-// it. Each group may leave out one reading, so noisy readings that are apart are all ignored.
+// Returns the steepest climb of any group. The group that ends at the reading `last` is
+// `spans[low..high]`.
 fn steepest_climb(trace: Trace, spans: [Ends]) -> Climb? {
   proved require every j in 0..spans.size {
     every i in 0..j { spans[i].from.time < spans[j].from.time }
@@ -209,14 +185,6 @@ fn steepest_climb(trace: Trace, spans: [Ends]) -> Climb? {
   }
 
   steepest
-}
-
-// The steepest part of a trace, and its rate in degrees a second.
-pub data Warming { spell: Spell, rate: Amount }
-
-// Whether `rate` is `rise` over `span`, to the nearest thousandth.
-spec fn is_rate_of(rate: Amount, rise: Amount, span: Span) -> Bool {
-  (2 * rate.units * span.units - 2000 * rise.units).abs() <= span.units
 }
 
 // Returns none if the trace is too short to hold the span.

@@ -2,6 +2,8 @@
 //
 // A span alone doesn't stop noise, since its ends are single readings. So a rise can be worked out
 // with any one reading left out. leaps.stet and rates.stet each choose which.
+part lemmas/rises
+
 import ./traces { Reading, Trace }
 import ./units { Amount, Seconds, Span, nearest }
 
@@ -130,10 +132,4 @@ fn temperature_without(trace: Trace, place: Place, left_out: Int) -> Amount {
 
 pub fn rise_without(trace: Trace, from: Place, to: Place, left_out: Int) -> Amount {
   temperature_without(trace, to, left_out) - temperature_without(trace, from, left_out)
-}
-
-// However wrong the reading that's left out is, it makes no difference.
-pub proof fn noise_is_ignored(clean: Trace, noisy: Trace, place: Place, at: Int) {
-  require clean.size == noisy.size, every i in 0..clean.size { i == at or clean[i] == noisy[i] }
-  claim temperature_without(noisy, place, at) == temperature_without(clean, place, at)
 }
