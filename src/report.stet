@@ -35,27 +35,12 @@ fn verdict_line(board: Board, verdict: Str) -> Text {
   claim if has_plain_names(board) and not verdict.has('\n') { not result.has('\n') }
   claim if wording.loose_names(board) is some(names) { result.ends_with(names) }
 
-  var line = "{verdict}: {wording.reason(board)}"
+  var line = wording.verdict_sentence(board, verdict)
   if wording.loose_names(board) is some(names) { line.add(" {names}") }
   line
 }
 
-fn tightest_line(board: Board) -> Text? {
-  claim if has_plain_names(board) and result is some(line) { not line.has('\n') }
-
-  "Tightest: {wording.finding(board, try board.tightest())}."
-}
-
-// The verdict, the table and the tightest measurement.
-fn summary(board: Board, verdict: Str) -> Text {
-  claim every line in headlines(board, verdict) { result.contains(line) }
-
-  var out = "{verdict_line(board, verdict)}\n\n{measurement_table(board)}\n"
-  if tightest_line(board) is some(line) { out.add("{line}\n") }
-  out
-}
-
-// The lines of the summary that aren't its table.
+// The verdict's line, and then the tightest measurement's if there is one.
 fn headlines(board: Board, verdict: Str) -> List<Text> {
   claim result.size > 0 and result[0].starts_with("{verdict}: ")
   claim if wording.loose_names(board) is some(names) { result[0].ends_with(names) }
@@ -64,8 +49,30 @@ fn headlines(board: Board, verdict: Str) -> List<Text> {
   }
 
   var lines: List<Text> = [verdict_line(board, verdict)]
-  if tightest_line(board) is some(line) { lines.push(line) }
+  if wording.tightest_sentence(board) is some(line) { lines.push(line) }
   lines
+}
+
+// The headlines, with the table after the first.
+fn summary(board: Board, verdict: Str) -> Text {
+  claim every line in headlines(board, verdict) { result.contains(line) }
+
+  lines = headlines(board, verdict)
+  with_lines("{lines[0]}\n\n{measurement_table(board)}\n", lines[1..])
+}
+
+fn with_lines(start: Str, lines: [Text]) -> Text {
+  claim result.starts_with(start)
+  claim every line in lines { result.contains(line) }
+
+  var out = Text(start)
+  for line in lines {
+    spec before = out
+    out.add("{line}\n")
+    prove out.contains(line) by { contains_at(out, line, before.size) }
+  }
+
+  out
 }
 
 pub fn text(board: Board) -> Text {
@@ -73,15 +80,7 @@ pub fn text(board: Board) -> Text {
   claim every line in headlines(board, wording.verdict(board)) { result.contains(line) }
   claim every note in board.probes.flat_map(wording.notes) { result.contains(note) }
 
-  notes = board.probes.flat_map(wording.notes)
-  var out = summary(board, wording.verdict(board))
-  for note in notes {
-    spec before = out
-    out.add("{note}\n")
-    prove out.contains(note) by { contains_at(out, note, before.size) }
-  }
-
-  out
+  with_lines(summary(board, wording.verdict(board)), board.probes.flat_map(wording.notes))
 }
 
 // Whether `lines` call a probe loose, in the verdict's list or in a note of its own.

@@ -44,7 +44,7 @@ pub fn range(allowed: Range, kind: Kind) -> Text {
 }
 
 // Says how far a measurement is from its nearest limit, as in "1.5 s under the maximum of 90 s".
-pub fn margin(measurement: Measurement) -> Text {
+fn margin(measurement: Measurement) -> Text {
   nearest = measurement.margin()
   (amount, places) = rounded(measurement)
   unit = measurement.kind.unit
@@ -60,9 +60,21 @@ pub fn margin(measurement: Measurement) -> Text {
   "{digits} {unit} {if amount > nearest.limit { "over" } else { "under" }} {limit}"
 }
 
-pub fn finding(board: Board, found: Finding) -> Text {
-  measurement = found.measurement
-  "{board.probes[found.probe].name}, {measurement.kind.title} {value(measurement)} {measurement.kind.unit}, {margin(measurement)}"
+const tightest_label: Str = "Tightest:"
+
+// Names the tightest measurement, if anything was measured.
+pub fn tightest_sentence(board: Board) -> Text? {
+  claim if result is some(sentence) and board.probes.all(each => not each.name.has('\n')) {
+    not sentence.has('\n')
+  }
+
+  Finding { probe, measurement } = try board.tightest()
+  "{tightest_label} {board.probes[probe].name}, {measurement.kind.title} {value(measurement)} {measurement.kind.unit}, {margin(measurement)}."
+}
+
+// This goes by the measurement's own gauge, so it needn't name it.
+pub fn tightest_caption(measurement: Measurement) -> Text {
+  "{tightest_label} {margin(measurement)}"
 }
 
 pub fn verdict(board: Board) -> Str {
@@ -84,6 +96,9 @@ pub fn reason(board: Board) -> Text {
     "All {usable} usable probes meet every limit."
   }
 }
+
+// `word` is the verdict, measured or predicted.
+pub fn verdict_sentence(board: Board, word: Str) -> Text { "{word}: {reason(board)}" }
 
 // Names the probes that weren't judged, if there are any.
 pub fn loose_names(board: Board) -> Text? {

@@ -104,7 +104,7 @@ fn arrowhead(tip: Point, back: Point, class: Str) -> Html {
 fn pointer(measurement: Measurement, y: F64) -> Html {
   x = position(measurement)
   class = if measurement.is_met() { "ink" } else { "failed" }
-  words = "Tightest: {wording.margin(measurement)}"
+  words = wording.tightest_caption(measurement)
   half = drawing.text_width(words) / 2.0 + 10.0
   scale = scale_for(measurement.kind, measurement.allowed)
   middle = min((scale.from + scale.to) / 2.0, plot_right - half)

@@ -52,10 +52,7 @@ fn conditions(board: Board) -> Text {
 
 fn heading(board: Board) -> Panel {
   var sentences = List<Text>()
-  if board.tightest() is some(tightest) {
-    sentences.push("Tightest: {wording.finding(board, tightest)}.")
-  }
-
+  if wording.tightest_sentence(board) is some(tightest) { sentences.push(tightest) }
   if wording.loose_names(board) is some(names) { sentences.push(names) }
   sentences.push(conditions(board))
   details = paragraphs(sentences)
@@ -75,11 +72,8 @@ fn prediction(forecast: Forecast?) -> Panel {
     none => return Panel { body: "", height: 0.0 }
     some(:withheld(obstacle)) => [wording.no_prediction(obstacle)]
     some(:predicted(board)) => {
-      var outcome = "{wording.predicted_verdict(board)}: {wording.reason(board)}"
-      if board.tightest() is some(tightest) {
-        outcome.add(" Tightest: {wording.finding(board, tightest)}.")
-      }
-
+      var outcome = wording.verdict_sentence(board, wording.predicted_verdict(board))
+      if wording.tightest_sentence(board) is some(tightest) { outcome.add(" {tightest}") }
       [wording.predicted_settings(board.setup.oven), outcome]
     }
   }
@@ -116,7 +110,7 @@ pub fn svg(board: Board, forecast: Forecast? = none) -> Text {
 
   page: Html = """
     <svg xmlns='http://www.w3.org/2000/svg' width='{px(page_width)}' height='{px(height)}' viewBox='0 0 {px(page_width)} {px(height)}' role='img'>
-    <title>{wording.verdict(board)}: {wording.reason(board)}</title>
+    <title>{wording.verdict_sentence(board, wording.verdict(board))}</title>
     {style}{box(0.0, 0.0, page_width, height, "paper")}{parts}</svg>
 
     """

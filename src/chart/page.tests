@@ -76,13 +76,14 @@ test "the chart gives the predicted settings, verdict and tightest, under the me
   board = board_of([("U1", samples.lagging_run(20))])
   :predicted(predicted) =
     predictions.predict(board, samples.example_oven_with(60, 5)) else panic("it follows the zones")
-  tightest = wording.finding(predicted, predicted.tightest() else panic("it has measurements"))
+  tightest = wording.tightest_sentence(predicted) else panic("it has measurements")
+  expect tightest.starts_with("Tightest: U1, ") and tightest != wording.tightest_sentence(board)
   chart = svg(board, :predicted(predicted))
   expect chart.contains(heading(board).body.text())
   expect chart.contains(
     ">Predicted for 60 cm/min, with the zones at 115, 165, 180, 190, 210, 255, 255, 145, 65 °C:<"
   )
-  expect chart.contains(">WOULD FAIL: {wording.reason(predicted)} Tightest: {tightest}.<")
+  expect chart.contains(">WOULD FAIL: {wording.reason(predicted)} {tightest}<")
 }
 
 test "the chart says why there's no prediction, and otherwise draws what it did" {
