@@ -84,7 +84,7 @@ fn find_rattle(spikes: [Reading]) -> Fault? {
 
 // Over 5 s and over two spans went by from `time`, when the probe was last heard, until the reading
 // at position `next`, or until the log's end. The wait for the first reading counts from `since`.
-spec fn is_gap(
+spec fn is_silence(
   readings: [Reading],
   since: Seconds,
   log_end: Seconds,
@@ -103,7 +103,7 @@ spec fn goes_silent_at(
   span: Span,
   time: Seconds,
 ) -> Bool {
-  any next in 0..=readings.size { is_gap(readings, since, log_end, span, time, next) }
+  any next in 0..=readings.size { is_silence(readings, since, log_end, span, time, next) }
 }
 
 // Rows are at most a span apart, so one missing reading is never a silence.

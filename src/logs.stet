@@ -2,7 +2,7 @@
 import csv
 import printf
 import ./traces { Reading }
-import ./units { Amount, Celsius, Seconds, Span, brief }
+import ./units { Amount, Celsius, Seconds, Span, number_text }
 
 // A probe's readings, without the rows in which it had none.
 pub data Column { name: Text, readings: List<Reading> }
@@ -66,7 +66,7 @@ fn pause_problem(pause: Amount, span: Span) -> Text? {
 
   // A straight line across a longer pause could hide a rate that's over the limit.
   if pause > span {
-    return "this row comes {brief(pause)} s after the one before, which is too long to measure a rate over {brief(span)} s"
+    return "this row comes {number_text(pause)} s after the one before, which is too long to measure a rate over {number_text(span)} s"
   }
 
   none

@@ -61,11 +61,11 @@ test "every cell reaches its own probe at its own time, whichever others are mis
   for row in rows {
     end += row.pause
     times.push(end)
-    text.add(brief(500 + end))
+    text.add(number_text(500 + end))
     for index, cell in row.cells {
       text.add(separator)
       temperature = cell else continue
-      text.add(brief(temperature))
+      text.add(number_text(temperature))
       columns[index].readings.push(Reading { time: end, temperature })
     }
 
@@ -111,7 +111,8 @@ test "a log is read by its own separator, whichever others are in its names and 
   }
 
   [a, b] = tenths.map(count => Amount.units(100 * Int(count))) else panic("there are two")
-  var rows = [[0, a, b], [0.5, b, a]].map(row => row.map(brief).join(separator.text)).join("\n")
+  var rows =
+    [[0, a, b], [0.5, b, a]].map(row => row.map(number_text).join(separator.text)).join("\n")
   if has_decimal_commas and separator != :comma { rows = rows.replace(".", ",") }
   expect parse("{header.join(separator.text)}\n{rows}\n", 2).columns == [
     Column { name: names[1], readings: trace_of([(0, a), (0.5, b)]) },

@@ -94,9 +94,12 @@ pub spec fn level_without(trace: Trace, place: Place, left_out: Int) -> Int {
   if a.time == place.time { return a.temperature.units }
   b = trace.get(if left_out == place.index + 1 { left_out + 1 } else { place.index + 1 })
     else return 0
-  gap = b.time.units - a.time.units
-  a.temperature.units
-    + rounded_share(b.temperature.units - a.temperature.units, place.time.units - a.time.units, gap)
+  pause = b.time.units - a.time.units
+  a.temperature.units + rounded_share(
+    b.temperature.units - a.temperature.units,
+    place.time.units - a.time.units,
+    pause,
+  )
 }
 
 spec fn rounded_share(amount: Int, part: Int, whole: Int) -> Int {

@@ -84,7 +84,7 @@ pub proof fn agreeing_readings_are_kept(readings: [Reading], index: Int, leap_ra
 }
 
 // The nearer neighbor sets the time for both, so that blank cells can't excuse a wild reading.
-fn leaps_away(reading: Reading, a: Reading, b: Reading, leap_rate: Rate) -> Bool {
+fn is_spike(reading: Reading, a: Reading, b: Reading, leap_rate: Rate) -> Bool {
   claim result == is_far_from(reading, a, b, leap_rate)
 
   (from_a, from_b) = (reading.temperature - a.temperature, reading.temperature - b.temperature)
@@ -127,7 +127,7 @@ fn find_spikes(readings: [Reading], chain: Chain, suspects: [Int], leap_rate: Ra
   var spikes = List<Int>()
   for suspect in suspects {
     (a, b) = chain.neighbors(suspect) else continue
-    if leaps_away(readings[suspect], readings[a], readings[b], leap_rate) { spikes.push(suspect) }
+    if is_spike(readings[suspect], readings[a], readings[b], leap_rate) { spikes.push(suspect) }
   }
 
   spikes

@@ -187,11 +187,11 @@ spec fn step_between(a: Reading, b: Reading, low: Celsius, high: Celsius) -> Int
   b.time.units - a.time.units - step_below(a, b, low) - step_above(a, b, high)
 }
 
-// The milliseconds up to the reading at `top` that are neither below `low` nor above `high`.
-pub spec fn milliseconds_between(trace: [Reading], top: Int, low: Celsius, high: Celsius) -> Int {
-  if top < 1 or top >= trace.size { return 0 }
-  milliseconds_between(trace, top - 1, low, high)
-    + step_between(trace[top - 1], trace[top], low, high)
+// The milliseconds up to the reading at `end` that are neither below `low` nor above `high`.
+pub spec fn milliseconds_between(trace: [Reading], end: Int, low: Celsius, high: Celsius) -> Int {
+  if end < 1 or end >= trace.size { return 0 }
+  milliseconds_between(trace, end - 1, low, high)
+    + step_between(trace[end - 1], trace[end], low, high)
 }
 
 // Whether the reading at `at` and the next are both molten.
@@ -201,21 +201,22 @@ spec fn melts_at(trace: [Reading], at: Int, melting_point: Celsius) -> Bool {
     and trace[at + 1].temperature > melting_point
 }
 
-// Whether the way up ends at `top`: at the first of two molten readings in a row, or if no two are,
+// Whether the soak ends at `end`: at the first of two molten readings in a row, or if no two are,
 // at the first peak.
-spec fn is_top(trace: [Reading], top: Int, melting_point: Celsius) -> Bool {
-  0 <= top < trace.size
+spec fn is_soak_end(trace: [Reading], end: Int, melting_point: Celsius) -> Bool {
+  0 <= end < trace.size
     and if (any i in 0..trace.size { melts_at(trace, i, melting_point) }) {
-      melts_at(trace, top, melting_point)
-        and every i in 0..top { not melts_at(trace, i, melting_point) }
+      melts_at(trace, end, melting_point)
+        and every i in 0..end { not melts_at(trace, i, melting_point) }
     } else {
-      (every i in 0..top { trace[i].temperature < trace[top].temperature })
-        and every reading in trace { reading.temperature <= trace[top].temperature }
+      (every i in 0..end { trace[i].temperature < trace[end].temperature })
+        and every reading in trace { reading.temperature <= trace[end].temperature }
     }
 }
 
-pub fn find_top(trace: Trace, melting_point: Celsius) -> Size {
-  claim is_top(trace, result, melting_point)
+// Returns the position of the reading that ends the way up, and with it the soak.
+pub fn find_soak_end(trace: Trace, melting_point: Celsius) -> Size {
+  claim is_soak_end(trace, result, melting_point)
 
   // No one reading ends the soak of a part that goes on to melt: the next one bears it out.
   claim every i in 1..trace.size {
@@ -244,17 +245,17 @@ pub fn soak_spells(
 
   // No time in the soak's range on the way up is left out, and none is counted twice.
   claim milliseconds_in(result)
-    == milliseconds_between(trace, find_top(trace, melting_point), low, high)
+    == milliseconds_between(trace, find_soak_end(trace, melting_point), low, high)
 
   // A soak that's too short can't be made up for after the solder has melted, or while it cools.
-  claim every spell in result { spell.end <= trace[find_top(trace, melting_point)].time }
+  claim every spell in result { spell.end <= trace[find_soak_end(trace, melting_point)].time }
 
   // A part that never got warm enough gets no credit.
   claim if trace.all(reading => reading.temperature < low) { result.is_empty() }
 
-  top = find_top(trace, melting_point)
+  end = find_soak_end(trace, melting_point)
   var spells = List<Spell>()
-  for i in 0..top {
+  for i in 0..end {
     // The spells so far add up to the time in range so far.
     invariant milliseconds_in(spells) == milliseconds_between(trace, i, low, high)
 

@@ -17,10 +17,10 @@ pub fn nearest(a: Int, b: Int) -> Int {
 expect [nearest(14, 10), nearest(15, 10), nearest(-15, 10), nearest(-16, 10)] == [1, 2, -1, -2]
 
 // Writes an amount exactly, with no zeros after its last decimal place.
-pub fn brief(amount: Amount) -> Text {
+pub fn number_text(amount: Amount) -> Text {
   claim not result.has('\n')
 
   amount.text().without_trailing_zeros()
 }
 
-expect [brief(120), brief(0.5), brief(0)] == ["120", "0.5", "0"]
+expect [number_text(120), number_text(0.5), number_text(0)] == ["120", "0.5", "0"]

@@ -5,7 +5,7 @@ import ./limits { Kind, Measurement, Range }
 import ./ovens { Oven }
 import ./predictions { Obstacle }
 import ./probes { Probe }
-import ./units { Amount, brief }
+import ./units { Amount, number_text }
 
 // Whether `a` and `b` are both below `limit`, both on it or both above it.
 fn is_same_side(a: Amount, b: Amount, limit: Amount) -> Bool {
@@ -39,8 +39,8 @@ pub fn value(measurement: Measurement) -> Text {
 }
 
 pub fn range(allowed: Range, kind: Kind) -> Text {
-  some(least) = allowed.min else return "up to {brief(allowed.max)} {kind.unit}"
-  "{brief(least)} to {brief(allowed.max)} {kind.unit}"
+  some(least) = allowed.min else return "up to {number_text(allowed.max)} {kind.unit}"
+  "{number_text(least)} to {number_text(allowed.max)} {kind.unit}"
 }
 
 // Says how far a measurement is from its nearest limit, as in "1.5 s under the maximum of 90 s".
@@ -48,13 +48,13 @@ fn margin(measurement: Measurement) -> Text {
   nearest = measurement.margin()
   (amount, places) = rounded(measurement)
   unit = measurement.kind.unit
-  limit = "the {nearest.side.name} of {brief(nearest.limit)} {unit}"
+  limit = "the {nearest.side.name} of {number_text(nearest.limit)} {unit}"
   if amount == nearest.limit { return "right on {limit}" }
   distance = (amount - nearest.limit).abs()
   digits = if distance.round(places, :down) == distance {
     with_places(distance, places)
   } else {
-    brief(distance)
+    number_text(distance)
   }
 
   "{digits} {unit} {if amount > nearest.limit { "over" } else { "under" }} {limit}"
@@ -118,7 +118,7 @@ proof fn join_keeps_parts(parts: [[u8]]) {
 }
 
 fn when_and_why(fault: Fault) -> Text {
-  "{if fault.time > 0 { " at {brief(fault.time)} s" } else { "" }}: {fault.sign.meaning}"
+  "{if fault.time > 0 { " at {number_text(fault.time)} s" } else { "" }}: {fault.sign.meaning}"
 }
 
 fn loose_note(probe: Probe) -> Text? {
@@ -159,7 +159,7 @@ pub fn notes(probe: Probe) -> List<Text> {
     }
 
     sentences.push(
-      "{probe.name} had {which} of {brief(spike.temperature)} °C at {brief(spike.time)} s, left out as noise."
+      "{probe.name} had {which} of {number_text(spike.temperature)} °C at {number_text(spike.time)} s, left out as noise."
     )
   }
 
@@ -171,7 +171,7 @@ pub fn notes(probe: Probe) -> List<Text> {
     }
 
     sentences.push(
-      "{probe.name} had {which} from {brief(gap.start)} to {brief(gap.end)} s. That's longer than the span, so it could hide a faster rise."
+      "{probe.name} had {which} from {number_text(gap.start)} to {number_text(gap.end)} s. That's longer than the span, so it could hide a faster rise."
     )
   }
 
@@ -185,7 +185,7 @@ pub fn notes(probe: Probe) -> List<Text> {
 
   if profile.lone_high is some(high) {
     sentences.push(
-      "{probe.name} read {brief(high.temperature)} °C at {brief(high.time)} s, but one reading alone can't meet the peak's minimum."
+      "{probe.name} read {number_text(high.temperature)} °C at {number_text(high.time)} s, but one reading alone can't meet the peak's minimum."
     )
   }
 
@@ -211,8 +211,8 @@ pub fn essential_notes(probe: Probe) -> List<Text> {
 }
 
 pub fn predicted_settings(oven: Oven) -> Text {
-  settings = oven.zones.map(zone => brief(zone.set_c)).join(", ")
-  "Predicted for {brief(oven.belt_cm_per_min)} cm/min, with the zones at {settings} °C:"
+  settings = oven.zones.map(zone => number_text(zone.set_c)).join(", ")
+  "Predicted for {number_text(oven.belt_cm_per_min)} cm/min, with the zones at {settings} °C:"
 }
 
 pub fn predicted_verdict(predicted: Board) -> Text { "WOULD {verdict(predicted)}" }

@@ -6,7 +6,7 @@ import /src/predictions
 import /src/probes { Probe }
 import /src/solders { Solder }
 import /src/traces { Reading }
-import /src/units { Amount, brief }
+import /src/units { Amount, number_text }
 import ./drawing {
   Panel, Point, Scale, box, dot, group, label, line, margin, plot_left, plot_right, polyline,
 }
@@ -68,7 +68,7 @@ fn zone_settings(board: Board, axes: Axes) -> Html {
     (left, right) = (axes.time.at(visit.spell.start), axes.time.at(visit.spell.end))
     (middle, y) = ((left + right) / 2.0, axes.heat.at(visit.zone.set_c))
     name = if visit.zone.name.is_empty() { "Zone {index + 1}" } else { visit.zone.name }
-    setting = "{brief(visit.zone.set_c)} °C"
+    setting = "{number_text(visit.zone.set_c)} °C"
     is_cooling = index > 0
       and board.setup.passage[index..].all(
         later => later.zone.set_c < board.setup.passage[index - 1].zone.set_c
@@ -101,13 +101,13 @@ fn grid(axes: Axes) -> Html {
   for degrees in axes.heat.ticks(10) {
     y = axes.heat.at(degrees)
     parts.push(line(plot_left, y, plot_right, y, "grid"))
-    parts.push(label(plot_left - 6.0, y + 4.0, "end quiet", brief(degrees)))
+    parts.push(label(plot_left - 6.0, y + 4.0, "end quiet", number_text(degrees)))
   }
 
   for seconds in axes.time.ticks(18) {
     x = axes.time.at(seconds)
     parts.push(line(x, bottom, x, bottom + 5.0, "axis"))
-    parts.push(label(x, bottom + 19.0, "middle quiet", brief(seconds)))
+    parts.push(label(x, bottom + 19.0, "middle quiet", number_text(seconds)))
   }
 
   parts.push(line(plot_left, bottom, plot_right, bottom, "axis"))
@@ -127,9 +127,19 @@ fn solder_levels(board: Board, heat: Scale) -> Html {
     box(plot_left, heat.at(peak.max_c), plot_right, heat.at(peak.min_c), "peak band"),
     box(plot_left, heat.at(soak.to_c), plot_right, heat.at(soak.from_c), "soak band"),
     line(plot_left, melting_y, plot_right, melting_y, "melting"),
-    label(margin, peak_y + 4.0, "peak-words", "Peak {brief(peak.min_c)}–{brief(peak.max_c)} °C"),
-    label(margin, melting_y + 4.0, "molten-words", "Melts at {brief(melting_c)} °C"),
-    label(margin, soak_y + 4.0, "soak-words", "Soak {brief(soak.from_c)}–{brief(soak.to_c)} °C"),
+    label(
+      margin,
+      peak_y + 4.0,
+      "peak-words",
+      "Peak {number_text(peak.min_c)}–{number_text(peak.max_c)} °C",
+    ),
+    label(margin, melting_y + 4.0, "molten-words", "Melts at {number_text(melting_c)} °C"),
+    label(
+      margin,
+      soak_y + 4.0,
+      "soak-words",
+      "Soak {number_text(soak.from_c)}–{number_text(soak.to_c)} °C",
+    ),
   ])
 }
 

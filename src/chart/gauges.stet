@@ -4,7 +4,7 @@ import markup
 import /src/boards { Board }
 import /src/limits { Kind, Measurement, Range }
 import /src/probes { Probe }
-import /src/units { brief }
+import /src/units { number_text }
 import /src/wording
 import ./drawing {
   Panel, Point, Scale, box, dot, group, label, line, margin, plot_left, plot_right, polygon,
@@ -32,9 +32,9 @@ fn column(kind: Kind, allowed: Range, bottom: F64) -> Html {
       from,
       top - 6.0,
       "middle quiet",
-      if allowed.min is some(least) { "min {brief(least)}" } else { "0" },
+      if allowed.min is some(least) { "min {number_text(least)}" } else { "0" },
     ),
-    label(to, top - 6.0, "middle quiet", "max {brief(allowed.max)}"),
+    label(to, top - 6.0, "middle quiet", "max {number_text(allowed.max)}"),
     line(to, top, to, bottom, "limit"),
   ]
 

@@ -4,7 +4,7 @@ import unicode
 import /src/boards { Board }
 import /src/predictions { Forecast }
 import /src/setups { Setup }
-import /src/units { brief }
+import /src/units { number_text }
 import /src/wording
 import ./curves
 import ./drawing { Panel, box, label, margin, page_width, plot_left, plot_right, px }
@@ -42,9 +42,9 @@ fn conditions(board: Board) -> Text {
   Setup { oven, solder, .. } = board.setup
   facts: List<Text> = [
     oven.name,
-    "belt at {brief(oven.belt_cm_per_min)} cm/min",
+    "belt at {number_text(oven.belt_cm_per_min)} cm/min",
     solder.name,
-    "rates over {brief(solder.warming.span_s)} s",
+    "rates over {number_text(solder.warming.span_s)} s",
   ]
 
   "Oven profile: {facts.filter(fact => not fact.is_empty()).join(", ")}."

@@ -2,7 +2,7 @@
 import /src/ovens { Oven, Positive, Zone }
 import /src/samples { logged }
 import /src/traces { Reading }
-import /src/units { Amount, brief }
+import /src/units { Amount, number_text }
 
 // `zones` has each one's length in cm and its setting in °C.
 pub fn oven_of(belt: Positive, zones: [(Int, Int)]) -> Oven {
@@ -25,9 +25,9 @@ pub fn four_zones(belt: Positive, reflow_c: Int) -> Oven {
 
 pub fn json_of(oven: Oven) -> Text {
   zones = oven.zones.map(
-    zone => "\{\"length_cm\": {brief(zone.length_cm)}, \"set_c\": {brief(zone.set_c)}}"
+    zone => "\{\"length_cm\": {number_text(zone.length_cm)}, \"set_c\": {number_text(zone.set_c)}}"
   )
-  "\{\"belt_cm_per_min\": {brief(oven.belt_cm_per_min)}, \"zones\": [{zones.join(", ")}]}"
+  "\{\"belt_cm_per_min\": {number_text(oven.belt_cm_per_min)}, \"zones\": [{zones.join(", ")}]}"
 }
 
 // A run has a reading for each second from 0. This one suits `short_oven`, and ends at 300 s.
@@ -110,7 +110,7 @@ pub fn column(name: Str, run: [Reading], from: Int = 0, odd: Str = "") -> Column
 fn Column.cell(self, second: Int, pause: Int) -> Text {
   if @odd.get((second - @from).floor_div(pause)) is some(word) { return word }
   reading = @run.get(second) else return ""
-  brief(reading.temperature.round(1, :half_even) else panic("it's far from overflowing"))
+  number_text(reading.temperature.round(1, :half_even) else panic("it's far from overflowing"))
 }
 
 // Has a row every `pause` seconds, until `end` or else until the longest run ends. The first row's
