@@ -98,9 +98,9 @@ test "however a probe comes loose, the board fails just if it had read over a ma
     :rattle => for later in [0, 3, 6] { readings[second + later].temperature += 200 }
   }
 
-  believed = readings[..if loss == :rattle { second } else { second + 1 }]
+  before = readings[..if loss == :rattle { second } else { second + 1 }]
   is_over =
-    believed.any(reading => reading.temperature > 250) or min(believed.size - 1 - 177, molten) > 90
+    before.any(reading => reading.temperature > 250) or min(before.size - 1 - 177, molten) > 90
   board = board_of([("U1", good_run()), ("Q5", readings)])
   expect board.probes[1].fault?.time == Amount(second)
   expect board.passes() != is_over

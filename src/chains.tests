@@ -1,4 +1,4 @@
-test "the first and last have the two nearest as neighbors, until only two are left" {
+test "the first and last have the two nearest as neighbors, until only two are kept" {
   var chain = Chain(5)
   _ = chain.drop(1)
   expect [0, 1, 2, 3, 4][..].map(at => chain.neighbors(at))

@@ -22,17 +22,17 @@ pub table Sign     | meaning: Str {
   too_few_readings | "it has too few readings to measure a rate"
 }
 
-// `time` is when the probe's readings stop being believed.
+// `time` is when the probe's readings stop counting.
 pub data Fault { sign: Sign, time: Seconds }
 
 spec fn is_found_by(fault: Fault?, time: Seconds) -> Bool {
   fault is some(found) and found.time <= time
 }
 
-fn changes_each_second(believed: List<Reading>) -> List<Change> {
-  claim if not believed.is_empty() { result == leaps.changes(believed, 1) }
+fn changes_each_second(kept: List<Reading>) -> List<Change> {
+  claim if not kept.is_empty() { result == leaps.changes(kept, 1) }
 
-  if believed.is_empty() { [] } else { leaps.changes(believed, leap_span) }
+  if kept.is_empty() { [] } else { leaps.changes(kept, leap_span) }
 }
 
 // In the second from `time`, it moved by more than the leap rate, whichever reading is left out.
@@ -129,19 +129,19 @@ fn find_silence(readings: [Reading], since: Seconds, log_end: Seconds, span: Spa
 }
 
 // There are readings, and no two are as much as 10 °C apart.
-spec fn is_flat(believed: [Reading]) -> Bool {
-  believed.size > 0 and every a in believed {
-    every b in believed { a.temperature.units - b.temperature.units < 10_000 }
+spec fn is_flat(kept: [Reading]) -> Bool {
+  kept.size > 0 and every a in kept {
+    every b in kept { a.temperature.units - b.temperature.units < 10_000 }
   }
 }
 
-fn find_flat(believed: List<Reading>) -> Fault? {
-  claim (result is not none) == is_flat(believed)
+fn find_flat(kept: List<Reading>) -> Fault? {
+  claim (result is not none) == is_flat(kept)
   claim if result is some(fault) { fault.sign == :never_warmed and fault.time == 0 }
 
-  if believed.is_empty() { return none }
-  peak = believed[traces.find_peak(believed)].temperature
-  if believed.any(reading => peak - reading.temperature >= min_swing) { return none }
+  if kept.is_empty() { return none }
+  peak = kept[traces.find_peak(kept)].temperature
+  if kept.any(reading => peak - reading.temperature >= min_swing) { return none }
   Fault { sign: :never_warmed, time: 0 }
 }
 
@@ -161,17 +161,17 @@ pub fn find_fault(
   span: Span,
   leap_rate: Rate,
 ) -> Fault? {
-  proved require every reading in sifted.believed { readings.has(reading) }
+  proved require every reading in sifted.kept { readings.has(reading) }
   proved require every reading in sifted.spikes { readings.has(reading) }
   proved require if is_in_order(readings) { is_in_order(sifted.spikes) }
 
   // A probe is only excused for a sign that its readings show, at the time that's given.
   claim if result is some(fault) {
     match fault.sign {
-      :leap => leaps_at(changes_each_second(sifted.believed), leap_rate, fault.time)
+      :leap => leaps_at(changes_each_second(sifted.kept), leap_rate, fault.time)
       :rattle => rattles_at(sifted.spikes, fault.time)
       :silence => goes_silent_at(readings, since, log_end, span, fault.time)
-      :never_warmed => is_flat(sifted.believed) and fault.time == 0
+      :never_warmed => is_flat(sifted.kept) and fault.time == 0
       :too_few_readings => false
     }
   }
@@ -182,14 +182,14 @@ pub fn find_fault(
 
   // No sign is missed, or passed over for a later one.
   claim every time: Seconds {
-    has_sign = leaps_at(changes_each_second(sifted.believed), leap_rate, time)
+    has_sign = leaps_at(changes_each_second(sifted.kept), leap_rate, time)
       or rattles_at(sifted.spikes, time)
       or goes_silent_at(readings, since, log_end, span, time)
-      or is_flat(sifted.believed)
+      or is_flat(sifted.kept)
     if is_in_order(readings) and has_sign { is_found_by(result, time) }
   }
 
   silence = find_silence(readings, since, log_end, span)
-  leap = find_leap(changes_each_second(sifted.believed), leap_rate)
-  earlier(earlier(silence, find_rattle(sifted.spikes)), earlier(leap, find_flat(sifted.believed)))
+  leap = find_leap(changes_each_second(sifted.kept), leap_rate)
+  earlier(earlier(silence, find_rattle(sifted.spikes)), earlier(leap, find_flat(sifted.kept)))
 }

@@ -86,7 +86,7 @@ test "a prediction weighs the first span, and its soak outlasts one noisy sample
   expect profile.trace[26].temperature > 217
   expect profile.soak.any(spell => spell.start > 130)
 
-  // The first span is the steepest, so the second is believed.
+  // The first span is the steepest, so the second sets the rate.
   second_rise = profile.trace[2].temperature - profile.trace[1].temperature
   expect profile.warming.rate.units >= second_rise.units / 5
 }

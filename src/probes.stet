@@ -59,7 +59,7 @@ pub spec fn read_until(probe: Probe, time: Seconds, setup: Setup) -> [Reading] {
     probe.readings.filter(reading => reading.time >= ovens.entry_time(setup.passage))
   }
 
-  sifting.sift(readings, setup.leap_rate).believed.filter(reading => reading.time <= time)
+  sifting.sift(readings, setup.leap_rate).kept.filter(reading => reading.time <= time)
 }
 
 // Whether a probe had seen its part through by the time it came loose, given its readings until
@@ -90,10 +90,10 @@ fn examine_from(column: Column, since: Seconds, rows: RowTimes, setup: Setup) ->
   // A probe with no sign of coming loose is measured on all of its own readings but the spikes,
   // unless they're too few for a rate.
   claim if first_sign is none {
-    if rises.holds_span(after_sifting.believed, span) {
+    if rises.holds_span(after_sifting.kept, span) {
       result.fault is none
         and result.is_usable()
-        and result.profile == measure(after_sifting.believed, rows, setup)
+        and result.profile == measure(after_sifting.kept, rows, setup)
     } else {
       result.fault?.sign == :too_few_readings and not result.is_usable()
     }
@@ -101,7 +101,7 @@ fn examine_from(column: Column, since: Seconds, rows: RowTimes, setup: Setup) ->
 
   // One that came loose after the oven, with its solder solid, is measured on all that came before.
   claim if first_sign is some(fault) {
-    before = after_sifting.believed.filter(reading => reading.time <= fault.time)
+    before = after_sifting.kept.filter(reading => reading.time <= fault.time)
     is_solid = before.last() is some(last) and last.temperature <= setup.solder.melting_c
     result.fault == fault
       and if is_solid and fault.time >= ovens.exit_time(setup.passage) {
@@ -113,7 +113,7 @@ fn examine_from(column: Column, since: Seconds, rows: RowTimes, setup: Setup) ->
 
   // One that isn't usable only counts for what it had read by the time it came loose.
   claim if not result.is_usable() and result.fault is some(fault) {
-    before = after_sifting.believed.filter(reading => reading.time <= fault.time)
+    before = after_sifting.kept.filter(reading => reading.time <= fault.time)
     result.overruns == find_overruns(before, setup.solder)
   } else {
     result.overruns.is_empty()
@@ -139,14 +139,14 @@ fn examine_from(column: Column, since: Seconds, rows: RowTimes, setup: Setup) ->
     setup.leap_rate,
   )
   if found is none
-      and not sifted.believed.is_empty()
-      and measure(sifted.believed, rows, setup) is some(profile) {
+      and not sifted.kept.is_empty()
+      and measure(sifted.kept, rows, setup) is some(profile) {
     return Probe { name, readings, spikes: sifted.spikes, fault: none, profile, overruns: [] }
   }
 
   // It's loose, so only its readings up to the fault count.
   fault = found else Fault { sign: :too_few_readings, time: 0 }
-  before = sifted.believed.filter(reading => reading.time <= fault.time)
+  before = sifted.kept.filter(reading => reading.time <= fault.time)
   profile = if was_done(before, fault, setup) { measure(before, rows, setup) } else { none }
   overruns = if profile is none { find_overruns(before, setup.solder) } else { List<Measurement>() }
   Probe { name, readings, spikes: sifted.spikes, fault, profile, overruns }

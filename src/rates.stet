@@ -92,7 +92,7 @@ fn steepest_without(trace: Trace, spans: [Ends], left_out: Int) -> Climb {
 }
 
 // Returns the steepest of a group's `spans`, without the one reading that adds the most to that.
-fn believed_climb(trace: Trace, spans: [Ends]) -> Climb {
+fn group_climb(trace: Trace, spans: [Ends]) -> Climb {
   proved require spans.size > 0 and spans[spans.size - 1].from.index > 0
   claim spans.has(result.ends) and result.ends.remains_without(result.left_out)
   claim result.rise.units == gain(trace, result.ends, result.left_out)
@@ -105,22 +105,20 @@ fn believed_climb(trace: Trace, spans: [Ends]) -> Climb {
   whole = steepest_without(trace, spans, left_out: no_reading)
   Ends { from, to } = whole.ends
   suspects: [Int; 4] = [from.index, from.index + 1, to.index, to.index + 1]
-  var believed = whole
+  var least = whole
   for at, left_out in suspects {
-    invariant spans.has(believed.ends) and believed.rise <= whole.rise
+    invariant spans.has(least.ends) and least.rise <= whole.rise
     invariant every i in 0..at {
-      any ends in spans {
-        gains_at_least(trace, ends, suspects[i], believed.rise.units)
-      }
+      any ends in spans { gains_at_least(trace, ends, suspects[i], least.rise.units) }
     }
 
     other = steepest_without(trace, spans, left_out)
-    if other.rise < believed.rise { believed = other }
+    if other.rise < least.rise { least = other }
   }
 
   // Without any other reading, the steepest span is as steep as it was.
   proof others_make_no_difference(trace, whole.ends)
-  believed
+  least
 }
 
 // Returns the steepest climb of any group. The group that ends at the reading `last` is
@@ -169,7 +167,7 @@ fn steepest_climb(trace: Trace, spans: [Ends]) -> Climb? {
     while high < spans.size and spans[high].from.time <= trace[last].time { high += 1 }
     if low >= high { continue }
 
-    climb = believed_climb(trace, spans[low..high])
+    climb = group_climb(trace, spans[low..high])
     if steepest is some(other) and climb.rise <= other.rise { continue }
 
     // The earlier groups were capped by a lower rise, or had no spans.

@@ -113,7 +113,7 @@ spec fn rounded_share(amount: Int, part: Int, whole: Int) -> Int {
 fn temperature_without(trace: Trace, place: Place, left_out: Int) -> Amount {
   claim result.units == level_without(trace, place, left_out)
 
-  // It's on the line between the nearest readings that are left, to the nearest thousandth.
+  // It's on the line between the nearest of the other readings, to the nearest thousandth.
   claim {
     from = trace[if left_out == place.index { left_out - 1 } else { place.index }]
     if from.time == place.time {

@@ -1,4 +1,4 @@
-// Tells spikes, which are electrical noise, from the readings that can be believed.
+// Tells spikes, which are electrical noise, from the readings that are kept.
 part lemmas/sifting
 
 import ./chains { Chain, rank }
@@ -52,13 +52,13 @@ spec fn has_spike(readings: [Reading], leap_rate: Rate) -> Bool {
   any i in 0..readings.size { stands_out(readings, i, leap_rate) }
 }
 
-// What's left when all that stand out are left out together, again and again until none does.
-spec fn settled(readings: [Reading], leap_rate: Rate) -> [Reading] {
+// What's kept when all that stand out are left out together, again and again until none does.
+spec fn without_spikes(readings: [Reading], leap_rate: Rate) -> [Reading] {
   decreases readings.size
   claim not has_spike(result, leap_rate)
 
   if not has_spike(readings, leap_rate) { return readings }
-  settled(searched(readings, readings.size, leap_rate), leap_rate)
+  without_spikes(searched(readings, readings.size, leap_rate), leap_rate)
 }
 
 // Whether a reading is within a second of a neighbor, and beyond both by more than a second allows.
@@ -94,34 +94,34 @@ fn is_spike(reading: Reading, a: Reading, b: Reading, leap_rate: Rate) -> Bool {
   i128(distance.units) * 1000 > i128(leap_rate.units) * i128(max(time, leap_span).units)
 }
 
-// Those of the first `count` readings that are left, in order.
-spec fn those_left(readings: [Reading], is_left: [Bool], count: Int) -> [Reading] {
-  claim if 0 <= count <= readings.size and is_left.size == readings.size {
-    result.size == rank(is_left, count) and every at in 0..count {
-      if is_left[at] {
-        rank(is_left, at) < result.size and result[rank(is_left, at)] == readings[at]
+// Those of the first `count` readings that are kept, in order.
+spec fn those_kept(readings: [Reading], is_kept: [Bool], count: Int) -> [Reading] {
+  claim if 0 <= count <= readings.size and is_kept.size == readings.size {
+    result.size == rank(is_kept, count) and every at in 0..count {
+      if is_kept[at] {
+        rank(is_kept, at) < result.size and result[rank(is_kept, at)] == readings[at]
       }
     }
   }
 
-  if count < 1 or count > readings.size or count > is_left.size { return [] }
-  earlier = those_left(readings, is_left, count - 1)
-  if is_left[count - 1] { earlier + [readings[count - 1]] } else { earlier }
+  if count < 1 or count > readings.size or count > is_kept.size { return [] }
+  earlier = those_kept(readings, is_kept, count - 1)
+  if is_kept[count - 1] { earlier + [readings[count - 1]] } else { earlier }
 }
 
-// Whether the reading at `at` is left, and stands out among those that are.
-spec fn stands_out_among(readings: [Reading], is_left: [Bool], at: Int, leap_rate: Rate) -> Bool {
-  0 <= at < is_left.size
-    and is_left[at]
-    and stands_out(those_left(readings, is_left, readings.size), rank(is_left, at), leap_rate)
+// Whether the reading at `at` is kept, and stands out among those that are.
+spec fn stands_out_among(readings: [Reading], is_kept: [Bool], at: Int, leap_rate: Rate) -> Bool {
+  0 <= at < is_kept.size
+    and is_kept[at]
+    and stands_out(those_kept(readings, is_kept, readings.size), rank(is_kept, at), leap_rate)
 }
 
-// Returns those of `suspects` that are spikes among the readings that are left.
+// Returns those of `suspects` that are spikes among the readings that are kept.
 fn find_spikes(readings: [Reading], chain: Chain, suspects: [Int], leap_rate: Rate) -> List<Int> {
-  proved require chain.is_left.size == readings.size
+  proved require chain.is_kept.size == readings.size
   claim every at: Int {
     result.has(at)
-      == (suspects.has(at) and stands_out_among(readings, chain.is_left, at, leap_rate))
+      == (suspects.has(at) and stands_out_among(readings, chain.is_kept, at, leap_rate))
   }
 
   var spikes = List<Int>()
@@ -133,84 +133,84 @@ fn find_spikes(readings: [Reading], chain: Chain, suspects: [Int], leap_rate: Ra
   spikes
 }
 
-spec fn keeps_agreeing(readings: [Reading], is_left: [Bool], leap_rate: Rate) -> Bool {
-  is_left.size == readings.size and every i in 1..readings.size {
-    if agree(readings[i - 1], readings[i], leap_rate) { is_left[i - 1] and is_left[i] }
+spec fn keeps_agreeing(readings: [Reading], is_kept: [Bool], leap_rate: Rate) -> Bool {
+  is_kept.size == readings.size and every i in 1..readings.size {
+    if agree(readings[i - 1], readings[i], leap_rate) { is_kept[i - 1] and is_kept[i] }
   }
 }
 
-// Leaves out all the spikes at once, and searches what's left until there are none. A reading only
+// Leaves out all the spikes at once, and searches what's kept until there are none. A reading only
 // becomes a spike when its neighbors change, so however many searches that takes, all of them
 // together cost no more than a few passes.
 fn drop_spikes(readings: [Reading], leap_rate: Rate) -> Chain {
-  claim result.is_left.size == readings.size
-  claim those_left(readings, result.is_left, readings.size) == settled(readings, leap_rate)
-  claim keeps_agreeing(readings, result.is_left, leap_rate)
+  claim result.is_kept.size == readings.size
+  claim those_kept(readings, result.is_kept, readings.size) == without_spikes(readings, leap_rate)
+  claim keeps_agreeing(readings, result.is_kept, leap_rate)
   claim every at in 0..readings.size {
-    if stands_out(readings, at, leap_rate) { not result.is_left[at] }
+    if stands_out(readings, at, leap_rate) { not result.is_kept[at] }
   }
 
   var chain = Chain(readings.size), suspects = List.filled_by(readings.size, at => at)
-  proof all_are_left(readings, chain.is_left, readings.size)
+  proof all_are_kept(readings, chain.is_kept, readings.size)
   loop {
-    // Each time around is one search of all that's left, since every spike is a suspect.
-    invariant settled(those_left(readings, chain.is_left, readings.size), leap_rate)
-      == settled(readings, leap_rate)
+    // Each time around is one search of all that's kept, since every spike is a suspect.
+    invariant without_spikes(those_kept(readings, chain.is_kept, readings.size), leap_rate)
+      == without_spikes(readings, leap_rate)
     invariant every at in 0..readings.size {
-      if stands_out_among(readings, chain.is_left, at, leap_rate) { suspects.has(at) }
+      if stands_out_among(readings, chain.is_kept, at, leap_rate) { suspects.has(at) }
     }
 
     // No search drops readings that agree, and the first drops all that stand out in the log.
-    invariant keeps_agreeing(readings, chain.is_left, leap_rate)
+    invariant keeps_agreeing(readings, chain.is_kept, leap_rate)
     invariant every at in 0..readings.size {
-      if stands_out(readings, at, leap_rate) and chain.is_left[at] {
-        stands_out_among(readings, chain.is_left, at, leap_rate)
+      if stands_out(readings, at, leap_rate) and chain.is_kept[at] {
+        stands_out_among(readings, chain.is_kept, at, leap_rate)
       }
     }
 
     spikes = find_spikes(readings, chain, suspects, leap_rate)
     prove every at in 0..readings.size {
-      spikes.has(at) == stands_out_among(readings, chain.is_left, at, leap_rate)
+      spikes.has(at) == stands_out_among(readings, chain.is_kept, at, leap_rate)
     }
 
     if spikes.is_empty() {
-      proof no_spike_is_left(readings, chain.is_left, readings.size, leap_rate)
+      proof no_spike_is_kept(readings, chain.is_kept, readings.size, leap_rate)
       return chain
     }
 
-    prove has_spike(those_left(readings, chain.is_left, readings.size), leap_rate) by {
-      prove stands_out_among(readings, chain.is_left, spikes[0], leap_rate)
+    prove has_spike(those_kept(readings, chain.is_kept, readings.size), leap_rate) by {
+      prove stands_out_among(readings, chain.is_kept, spikes[0], leap_rate)
     }
 
-    proof agreeing_readings_stay(readings, chain.is_left, leap_rate)
+    proof agreeing_readings_stay(readings, chain.is_kept, leap_rate)
     spec before = chain
     suspects = chain.drop_all(spikes)
-    proof drops_make_a_search(readings, before.is_left, chain.is_left, readings.size, leap_rate)
+    proof drops_make_a_search(readings, before.is_kept, chain.is_kept, readings.size, leap_rate)
     prove every at in 0..readings.size {
-      if stands_out_among(readings, chain.is_left, at, leap_rate) { suspects.has(at) }
+      if stands_out_among(readings, chain.is_kept, at, leap_rate) { suspects.has(at) }
     } by {
       same_neighbors_same_spike(readings, before, chain, at, leap_rate)
     }
   }
 }
 
-pub data Sifted { believed: List<Reading>, spikes: List<Reading> }
+pub data Sifted { kept: List<Reading>, spikes: List<Reading> }
 
 // Sets spikes aside, so that electrical noise can't be taken for the peak.
 pub fn sift(readings: [Reading], leap_rate: Rate) -> Sifted {
-  claim result.believed == settled(readings, leap_rate)
+  claim result.kept == without_spikes(readings, leap_rate)
 
   // All the others are spikes, and they're in time order, whichever search found them.
-  claim is_permutation(result.believed + result.spikes, readings)
-  claim every reading in readings { result.believed.has(reading) or result.spikes.has(reading) }
-  claim every reading in result.believed { readings.has(reading) }
+  claim is_permutation(result.kept + result.spikes, readings)
+  claim every reading in readings { result.kept.has(reading) or result.spikes.has(reading) }
+  claim every reading in result.kept { readings.has(reading) }
   claim every reading in result.spikes { readings.has(reading) }
   claim if is_in_order(readings) { is_in_order(result.spikes) }
 
   // No reading that's kept is a spike among the others that are kept.
-  claim every i in 0..result.believed.size { not stands_out(result.believed, i, leap_rate) }
+  claim every i in 0..result.kept.size { not stands_out(result.kept, i, leap_rate) }
 
-  // Blank cells on one side of a wild reading don't get it believed.
+  // Blank cells on one side of a wild reading don't get it kept.
   claim every i in 1..readings.size - 1 {
     if is_sudden(readings[i - 1], readings[i], readings[i + 1], leap_rate) {
       result.spikes.has(readings[i])
@@ -220,7 +220,7 @@ pub fn sift(readings: [Reading], leap_rate: Rate) -> Sifted {
   // However hot two readings in a row are, no search drops either if they agree with each other.
   claim every i in 1..readings.size {
     if agree(readings[i - 1], readings[i], leap_rate) {
-      result.believed.has(readings[i - 1]) and result.believed.has(readings[i])
+      result.kept.has(readings[i - 1]) and result.kept.has(readings[i])
     }
   }
 
@@ -231,18 +231,18 @@ pub fn sift(readings: [Reading], leap_rate: Rate) -> Sifted {
   }
 
   chain = drop_spikes(readings, leap_rate)
-  var sifted = Sifted { believed: [], spikes: [] }
+  var sifted = Sifted { kept: [], spikes: [] }
   for index, reading in readings {
-    invariant is_permutation(sifted.believed + sifted.spikes, readings[..index])
+    invariant is_permutation(sifted.kept + sifted.spikes, readings[..index])
     invariant every at in 0..index {
-      if chain.is_left[at] {
-        sifted.believed.has(readings[at])
+      if chain.is_kept[at] {
+        sifted.kept.has(readings[at])
       } else {
         sifted.spikes.has(readings[at])
       }
     }
 
-    if chain.has(index) { sifted.believed.push(reading) } else { sifted.spikes.push(reading) }
+    if chain.has(index) { sifted.kept.push(reading) } else { sifted.spikes.push(reading) }
   }
 
   sifted

@@ -15,7 +15,7 @@ test "a spike has to be further from both neighbors than the leap rate allows" {
   direction = each(1, -1)
   var readings = List.filled_by(5, i => Reading { time: pause * i, temperature: 100 })
   readings[2].temperature += Amount(allowed * direction)
-  expect sift(readings, default_leap_rate).believed == readings
+  expect sift(readings, default_leap_rate).kept == readings
   readings[2].temperature += Amount.units(direction)
   expect sift(readings, default_leap_rate).spikes == [readings[2]]
 }
@@ -30,7 +30,7 @@ test "the nearer neighbor sets how far a spike has to be, from either" {
     (Amount(10 + after), Amount(last)),
     (20, Amount(last)),
   ])
-  expect sift(readings, default_leap_rate).believed == readings
+  expect sift(readings, default_leap_rate).kept == readings
   readings[2].temperature += 0.001
   expect sift(readings, default_leap_rate).spikes == [readings[2]]
 }
@@ -42,7 +42,7 @@ test "a search leaves out all its spikes at once, before the next one looks" {
 }
 
 // A slow model, from the rules in NOTES.md. It searches the whole list each time.
-fn slow_believed(readings: [Reading]) -> List<Reading> {
+fn slow_kept(readings: [Reading]) -> List<Reading> {
   if readings.size < 3 { return copy readings }
   var kept = List<Reading>()
   for index, reading in readings {
@@ -57,7 +57,7 @@ fn slow_believed(readings: [Reading]) -> List<Reading> {
     }
   }
 
-  if kept.size == readings.size { kept } else { slow_believed(kept) }
+  if kept.size == readings.size { kept } else { slow_kept(kept) }
 }
 
 // There are few of each, so that a reading is often right on the edge of being a spike.
@@ -71,7 +71,7 @@ test "the spikes agree with the slow model" (steps: List<(HalfSeconds, Fives)>) 
     readings.push(Reading { time, temperature: Amount(5 * level) })
   }
 
-  believed = slow_believed(readings)
-  spikes = readings.filter(reading => not believed.has(reading))
-  expect sift(readings, default_leap_rate) == Sifted { believed, spikes }
+  kept = slow_kept(readings)
+  spikes = readings.filter(reading => not kept.has(reading))
+  expect sift(readings, default_leap_rate) == Sifted { kept, spikes }
 }

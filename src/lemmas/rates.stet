@@ -25,7 +25,7 @@ spec fn rests_on(trace: Trace, ends: Ends, reading: Int) -> Bool {
 
 // Noise can't hide a rise that two spans of a group show from separate readings, whatever the rest
 // of the trace says.
-pub proof fn two_spans_are_believed(
+pub proof fn two_spans_are_never_missed(
   trace: Trace,
   spans: [Ends],
   last: Int,

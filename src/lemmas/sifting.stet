@@ -8,23 +8,23 @@ proof fn same_neighbors_same_spike(
   at: Int,
   leap_rate: Rate,
 ) {
-  require a.is_left.size == readings.size, b.is_left.size == readings.size
+  require a.is_kept.size == readings.size, b.is_kept.size == readings.size
   claim if a.neighbors(at) == b.neighbors(at) {
-    stands_out_among(readings, a.is_left, at, leap_rate)
-      == stands_out_among(readings, b.is_left, at, leap_rate)
+    stands_out_among(readings, a.is_kept, at, leap_rate)
+      == stands_out_among(readings, b.is_kept, at, leap_rate)
   }
 }
 
-proof fn all_are_left(readings: [Reading], is_left: [Bool], count: Int) {
-  require 0 <= count <= readings.size, is_left.size == readings.size
-  require every at in 0..is_left.size { is_left[at] }
-  claim those_left(readings, is_left, count) == readings[..count]
-  claim every at in 0..=count { rank(is_left, at) == at }
+proof fn all_are_kept(readings: [Reading], is_kept: [Bool], count: Int) {
+  require 0 <= count <= readings.size, is_kept.size == readings.size
+  require every at in 0..is_kept.size { is_kept[at] }
+  claim those_kept(readings, is_kept, count) == readings[..count]
+  claim every at in 0..=count { rank(is_kept, at) == at }
 
-  if count > 0 { all_are_left(readings, is_left, count - 1) }
+  if count > 0 { all_are_kept(readings, is_kept, count - 1) }
 }
 
-// Dropping just the positions that stand out is one search of the readings that were left.
+// Dropping just the positions that stand out is one search of the readings that were kept.
 proof fn drops_make_a_search(
   readings: [Reading],
   before: [Bool],
@@ -37,38 +37,38 @@ proof fn drops_make_a_search(
     after[at] == (before[at] and not stands_out_among(readings, before, at, leap_rate))
   }
 
-  claim those_left(readings, after, count)
-    == searched(those_left(readings, before, readings.size), rank(before, count), leap_rate)
+  claim those_kept(readings, after, count)
+    == searched(those_kept(readings, before, readings.size), rank(before, count), leap_rate)
 
   if count > 0 {
     drops_make_a_search(readings, before, after, count - 1, leap_rate)
   }
 }
 
-// If no position stands out, none of the readings that are left does.
-proof fn no_spike_is_left(readings: [Reading], is_left: [Bool], count: Int, leap_rate: Rate) {
-  require 0 <= count <= readings.size, is_left.size == readings.size
-  require every at in 0..readings.size { not stands_out_among(readings, is_left, at, leap_rate) }
-  claim every i in 0..rank(is_left, count) {
-    not stands_out(those_left(readings, is_left, readings.size), i, leap_rate)
+// If no position stands out, none of the readings that are kept does.
+proof fn no_spike_is_kept(readings: [Reading], is_kept: [Bool], count: Int, leap_rate: Rate) {
+  require 0 <= count <= readings.size, is_kept.size == readings.size
+  require every at in 0..readings.size { not stands_out_among(readings, is_kept, at, leap_rate) }
+  claim every i in 0..rank(is_kept, count) {
+    not stands_out(those_kept(readings, is_kept, readings.size), i, leap_rate)
   }
 
-  if count > 0 { no_spike_is_left(readings, is_left, count - 1, leap_rate) }
+  if count > 0 { no_spike_is_kept(readings, is_kept, count - 1, leap_rate) }
 }
 
 // Two readings that agree stay next to each other, so neither ever comes to stand out.
-proof fn agreeing_readings_stay(readings: [Reading], is_left: [Bool], leap_rate: Rate) {
-  require keeps_agreeing(readings, is_left, leap_rate)
+proof fn agreeing_readings_stay(readings: [Reading], is_kept: [Bool], leap_rate: Rate) {
+  require keeps_agreeing(readings, is_kept, leap_rate)
   claim every i in 1..readings.size {
     if agree(readings[i - 1], readings[i], leap_rate) {
-      not stands_out_among(readings, is_left, i - 1, leap_rate)
-        and not stands_out_among(readings, is_left, i, leap_rate)
+      not stands_out_among(readings, is_kept, i - 1, leap_rate)
+        and not stands_out_among(readings, is_kept, i, leap_rate)
     }
   } by {
     if agree(readings[i - 1], readings[i], leap_rate) {
       agreeing_readings_are_kept(
-        those_left(readings, is_left, readings.size),
-        rank(is_left, i),
+        those_kept(readings, is_kept, readings.size),
+        rank(is_kept, i),
         leap_rate,
       )
     }
