@@ -21,6 +21,7 @@
 ### Inputs
 - A log may use commas, semicolons, tabs or bars, and decimal commas with the last three. It's read as Latin-1 if it isn't UTF-8.
 - A cell that's blank, `OPEN`, `NaN`, `N/A`, or a number below absolute zero or above 100,000 is a missing reading. Any other cell that isn't a number is refused, and so is a number too large for a 64-bit float, such as `1e999`.
+- A line break or other control character in a probe's name is replaced.
 - Times count from the log's first row, for up to 10,000,000 s. The log's numbers are rounded to thousandths, and the JSON files' can't have more places than that.
 - `--leap-rate` has to be above the solder's maximum warming rate, and `--out` can't be an input, the tried oven included.
 
@@ -33,10 +34,11 @@
 - A probe that isn't usable has its peak and time molten taken from the same readings, unless the first of them is molten. One that's over its maximum is shown with ≥, and the rest of the row as `loose`. It's in the verdict's totals and on the gauges, and can be the tightest. The probe's note says that it counts, and it isn't listed as "Loose, and not judged".
 
 ### Measurements
+- Between two readings, the temperature is taken to follow a straight line, which crosses a level at the nearest millisecond.
 - The warming rate is the steepest rise anywhere on the trace, among spans that start or end at a reading, from the first measured one on, and keep clear of the last. Spans are weighed in overlapping groups, of those that start from one reading to the second after it, and each group leaves out the one reading that lowers its steepest span the most. If that's the first reading, the spans that start before the second go with it. So two noisy readings in one group can raise the rate. It's taken to the nearest thousandth before it's judged. Cooling has no limit.
 - The soak is all the time from `from_c` to `to_c` up to the first of two measured readings in a row that are above the melting point. If no two are, it ends at the highest reading, even if that one is noise.
 - The peak is the highest measured reading. If that's the only one at or above the peak's minimum, and it isn't over the maximum, the peak is the next highest, on the chart too. The probe's last note says so, and the other measurements do use that reading.
-- A wait for a reading that's too short for a silence is bridged with a straight line. If it's longer than the span, counting from the board's entry and with spikes left out, the report and the chart note it as a gap.
+- A wait for a reading that's too short for a silence is a gap if it's longer than the span, counting from the board's entry and with spikes left out. The report and the chart note it.
 - A probe rose too far across a gap if that lies between two measured readings, with two or more of the log's rows between them (blank or spikes), and it rose from one to the other by more than the maximum rate times the span. If the board went in between those readings, the rows and the rise count from the earlier one.
 - A measurement that the log only partly covers is shown with ≥, and fails. That's the warming rate under rule 8, the soak if the first measured reading is above `from_c`, and time molten if the last is molten or comes before the end of a zone that's set above the melting point.
 - A value that's exactly on a limit meets it. A range with no minimum is as wide as from zero to its maximum, but zero isn't a limit. A tie for tightest goes to the earlier probe, and then the earlier column.

@@ -35,10 +35,21 @@ pub fn refusal(message: Str) -> CommandResult {
 
 test "a good board passes with 0, and its loose probe is named" with scenarios {
   with_tool(() => {
-    outcome = reflow("good")
-    expect outcome.exit_code == 0
-    expect outcome.stdout.lines()[0]
-      == "PASS: All 4 usable probes meet every limit. Loose, and not judged: Q5 DPAK."
+    // README.md shows this report.
+    expect_output("good", 0, """
+      PASS: All 4 usable probes meet every limit. Loose, and not judged: Q5 DPAK.
+
+      probe         warming rate    soak time           peak  time molten
+      allowed       up to 3 °C/s  60 to 120 s  235 to 250 °C   45 to 90 s
+      U1 BGA           2.10 °C/s       92.3 s       244.9 °C       64.6 s
+      L2 inductor      2.23 °C/s       94.7 s       246.5 °C       65.9 s
+      J3 connector     2.43 °C/s       96.5 s       247.5 °C       66.8 s
+      C14 0402         2.65 °C/s       98.3 s       248.4 °C       67.6 s
+      Q5 DPAK              loose        loose          loose        loose
+
+      Tightest: C14 0402, peak 248.4 °C, 1.6 °C under the maximum of 250 °C.
+      Q5 DPAK came loose at 187 s: its temperature leapt faster than a part's can. It isn't judged.
+      """)
   })
 }
 
