@@ -66,12 +66,7 @@ fn with_lines(start: Str, lines: [Text]) -> Text {
   claim every line in lines { result.contains(line) }
 
   var out = Text(start)
-  for line in lines {
-    spec before = out
-    out.add("{line}\n")
-    prove out.contains(line) by { contains_at(out, line, before.size) }
-  }
-
+  for line in lines { out.add("{line}\n") }
   out
 }
 
@@ -181,9 +176,4 @@ proof fn join_adds_no_break(parts: [[u8]]) {
   claim if (every part in parts { not part.has('\n') }) { not parts.join(" ").has('\n') }
 
   if parts.size > 1 { join_adds_no_break(parts[..parts.size - 1]) }
-}
-
-proof fn contains_at(whole: [u8], part: [u8], at: Int) {
-  require 0 <= at <= whole.size - part.size, whole[at..at + part.size] == part
-  claim whole.contains(part)
 }

@@ -169,6 +169,8 @@ fn drop_spikes(readings: [Reading], leap_rate: Rate) -> Chain {
     }
 
     spikes = find_spikes(readings, chain, suspects, leap_rate)
+
+    // Looking only at the suspects found every spike.
     prove every at in 0..readings.size {
       spikes.has(at) == stands_out_among(readings, chain.is_kept, at, leap_rate)
     }

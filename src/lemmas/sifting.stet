@@ -66,6 +66,7 @@ proof fn agreeing_readings_stay(readings: [Reading], is_kept: [Bool], leap_rate:
     }
   } by {
     if agree(readings[i - 1], readings[i], leap_rate) {
+      // They're neighbors among the kept readings too.
       agreeing_readings_are_kept(
         those_kept(readings, is_kept, readings.size),
         rank(is_kept, i),
